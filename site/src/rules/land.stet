@@ -1,0 +1,51 @@
+// The shape of the ground. It's a square grid of posts, each a whole number of feet above the sea,
+// and each square of four posts is two flat triangles that meet from north-west to south-east.
+
+// The feet from one post to the next.
+pub const spacing = 50
+
+// Between the posts, heights are counted in fiftieths of a foot, which makes them exact.
+pub const parts_per_foot = spacing
+
+pub const max_side = 1024
+
+pub type Side = Int where 2 <= it <= max_side
+pub type Coordinate = Int where 0 <= it <= max_side * spacing
+
+// A place on the ground, in whole feet east and south of the north-west corner.
+pub data Spot { x: Coordinate, y: Coordinate }
+
+// A post is known by its position in `heights`, which runs row by row from the north.
+pub data Land { side: Side, heights: List<u16> } where heights.size == side * side
+
+pub fn Land.spot_of(self, post: Size) -> Spot {
+  require post < @heights.size
+
+  Spot { x: post % @side * spacing, y: post / @side * spacing }
+}
+
+// The six posts that share a triangle's edge with this one. At the rim of the grid some are out of
+// range, and some wrap round to the far side, which is harmless because an island's rim is all sea.
+pub fn Land.neighbors(self, post: Size) -> [Int; 6] {
+  [post - @side - 1, post - @side, post - 1, post + 1, post + @side, post + @side + 1]
+}
+
+// The height of the ground in parts of a foot. Beyond the grid there's only sea.
+pub fn Land.exact_height(self, spot: Spot) -> u32 {
+  (column, row) = (spot.x / spacing, spot.y / spacing)
+  if column >= @side - 1 or row >= @side - 1 { return 0 }
+
+  (east, south) = (spot.x % spacing, spot.y % spacing)
+  (less, more) = (min(east, south), max(east, south))
+  first = row * @side + column
+  middle = if east > south { first + 1 } else { first + @side }
+  last = first + @side + 1
+  u32(
+    (spacing - more) * Int(@heights[first])
+      + (more - less) * Int(@heights[middle])
+      + less * Int(@heights[last])
+  )
+}
+
+// The height of the ground in whole feet, rounded down.
+pub fn Land.height(self, spot: Spot) -> Int { Int(@exact_height(spot)) / parts_per_foot }

@@ -1,0 +1,59 @@
+// The facts about walks that the proofs in prominence.stet rest on.
+part of prominence
+
+// If a walk could step on this post, then the search has seen it.
+spec fn is_covered(land: Land, post: Int, seen: [u8], floor: Int) -> Bool {
+  if 0 <= post < land.heights.size and land.heights[post] >= floor {
+    post < seen.size and seen[post] != 0
+  }
+}
+
+spec fn is_surrounded(land: Land, post: Size, seen: [u8], floor: Int) -> Bool {
+  every next in land.neighbors(post) { is_covered(land, next, seen, floor) }
+}
+
+proof fn connects_to_itself(land: Land, post: Size, floor: Int) {
+  require post < land.heights.size and land.heights[post] >= floor
+  claim connects(land, post, post, floor)
+
+  prove is_walk(land, Walk { posts: [post] }, post, post, floor)
+}
+
+proof fn connects_one_further(land: Land, from: Size, post: Size, next: Size, floor: Int) {
+  require connects(land, from, post, floor) and land.neighbors(post).has(next)
+  require next < land.heights.size and land.heights[next] >= floor
+  claim connects(land, from, next, floor)
+
+  prove every walk: Walk {
+    if is_walk(land, walk, from, post, floor) { connects(land, from, next, floor) }
+  } by {
+    prove is_walk(land, Walk { posts: walk.posts + [next] }, from, next, floor)
+  }
+}
+
+proof fn deeper_leads_higher(land: Land, post: Size, less: Int, more: Int) {
+  require less <= more
+  claim if leads_higher(land, post, less) { leads_higher(land, post, more) }
+}
+
+// Once every post that was seen is surrounded, no walk can leave them.
+proof fn no_way_out(land: Land, from: Size, seen: [u8], floor: Int) {
+  require from < seen.size == land.heights.size and seen[from] != 0
+  require every p in 0..seen.size {
+    if seen[p] != 0 { is_surrounded(land, p, seen, floor) }
+  }
+
+  claim every to in 0..seen.size {
+    if connects(land, from, to, floor) { seen[to] != 0 }
+  }
+
+  prove every walk: Walk {
+    every to in 0..seen.size {
+      if is_walk(land, walk, from, to, floor) { seen[to] != 0 }
+    }
+  } by {
+    if walk.posts.last() is some(last) and is_walk(land, walk, from, last, floor) {
+      prove every i in 0..walk.posts.size { seen[walk.posts[i]] != 0 }
+    }
+  }
+}

@@ -1,0 +1,19 @@
+// Small islands for the tests, whose answers can be worked out by hand.
+import ./land { Land, Spot, spacing }
+
+// An island with these rows of heights, and a rim of sea round them.
+pub fn island(rows: [List<u16>]) -> Land {
+  side = max(rows.size, rows.map(row => row.size).max() else 0) + 2
+  var heights = List.filled(side * side, u16(0))
+  for y, row in rows {
+    for x, height in row { heights[(y + 1) * side + x + 1] = height }
+  }
+
+  Land { side, heights }
+}
+
+// An island that's a single ridge from west to east.
+pub fn ridge(heights: [u16]) -> Land { island([heights.list()]) }
+
+// Where the nth height of a ridge stands.
+pub fn along_ridge(n: Int) -> Spot { Spot { x: (n + 1) * spacing, y: spacing } }
