@@ -66,10 +66,19 @@ pub fn finds_higher(land: Land, from: Size, drop: u16) -> Bool {
   claim result == leads_higher(land, from, drop)
 
   floor = Int(land.heights[from]) - drop
+  proof connects_to_itself(land, from, floor)
+
+  // Nearly every post is on a slope, and needs no search.
+  for next in land.neighbors(from) {
+    if 0 <= next < land.heights.size and land.heights[next] > land.heights[from] {
+      proof connects_one_further(land, from, from, next, floor)
+      return true
+    }
+  }
+
   var seen = List.filled(land.heights.size, u8(0))
   var queue: List<Size> = [from], done: Size = 0
   seen[from] = 1
-  proof connects_to_itself(land, from, floor)
   while done < queue.size {
     invariant done <= queue.size and seen[from] != 0
     invariant every p in 0..seen.size {

@@ -1,5 +1,6 @@
 // Small islands for the tests, whose answers can be worked out by hand.
 import ./land { Land, Spot, spacing }
+import ./range { Range }
 
 // An island with these rows of heights, and a rim of sea round them.
 pub fn island(rows: [List<u16>]) -> Land {
@@ -17,3 +18,6 @@ pub fn ridge(heights: [u16]) -> Land { island([heights.list()]) }
 
 // Where the nth height of a ridge stands.
 pub fn along_ridge(n: Int) -> Spot { Spot { x: (n + 1) * spacing, y: spacing } }
+
+// The survey adds a foot to the highest post.
+pub fn surveyed(take land: Land) -> Range { Range.survey(land) else panic("this land has no peak") }

@@ -1,0 +1,117 @@
+// A mountain range is some land, and a survey of the tops on it.
+import ./land { Land, Spot }
+import ./prominence { finds_higher, is_prominence, leads_higher, prominence }
+
+// A top counts as a separate peak if its prominence is more than this many feet.
+pub const peak_threshold = 300
+
+// A bump whose prominence is no more than this isn't a top at all.
+pub const top_threshold = 40
+
+pub data Top { post: Size, spot: Spot, height: Int, prominence: Int }
+
+// A top that isn't a peak is a shoulder.
+pub fn Top.is_peak(self) -> Bool { @prominence > peak_threshold }
+
+// The height of the lowest point on the best walk to anything taller.
+pub fn Top.col(self) -> Int { @height - @prominence }
+
+pub spec fn is_measured(land: Land, top: Top) -> Bool {
+  is_prominence(land, top.post, top.prominence)
+    and top.prominence > top_threshold
+    and top.height == land.heights[top.post]
+    and top.spot == land.spot_of(top.post)
+}
+
+// Every post that stands out enough to be a top, up to `end`, is in the list.
+pub spec fn lists_all(land: Land, tops: [Top], end: Int) -> Bool {
+  every post in 0..min(end, land.heights.size) {
+    land.heights[post] <= top_threshold
+      or leads_higher(land, post, top_threshold)
+      or any top in tops { top.post == post }
+  }
+}
+
+// A top is known by its position in `tops`, and `summit` is the highest one's.
+pub type Range { pub readonly land: Land, pub readonly tops: List<Top>, pub readonly summit: Size }
+  claim every top in @tops { is_measured(@land, top) }
+  claim lists_all(@land, @tops, @land.heights.size)
+  // The summit is a peak, and every other top and post is at least a foot lower.
+  claim @summit < @tops.size and @tops[@summit].is_peak()
+  claim every id, top in @tops { id == @summit or top.height < @tops[@summit].height }
+  claim every post, height in @land.heights {
+    post == @tops[@summit].post or height < @tops[@summit].height
+  }
+
+// Returns none if the land is too low to have a peak.
+pub fn Range.survey(take land: Land) -> Range? {
+  claim (result is not none) == any height in land.heights { height > peak_threshold }
+
+  var ground = land
+  highest = try highest_post(ground.heights)
+  if ground.heights[highest] <= peak_threshold { return none }
+
+  // One more foot settles any tie for the highest.
+  ground.heights[highest] += 1
+  tops = find_tops(ground)
+  summit = try tops.find_where(top => top.post == highest)
+  Range { land: ground, tops, summit }
+}
+
+pub fn Range.highest(self) -> Top { @tops[@summit] }
+
+pub fn Range.top_at(self, spot: Spot) -> Size? { @tops.find_where(top => top.spot == spot) }
+
+// The tops that count as separate peaks, from the highest down.
+pub fn Range.peaks(self) -> List<Size> {
+  claim every id in result { id < @tops.size }
+  claim every id, top in @tops { result.has(id) == (top.prominence > 300) }
+
+  // However you go, you can't get from a peak to higher ground without losing over 300 feet.
+  claim every id in result { not leads_higher(@land, @tops[id].post, 300) }
+
+  var peaks = List<Size>()
+  for id, top in @tops {
+    if top.is_peak() { peaks.push(id) }
+  }
+
+  peaks.sort_by(id => -@tops[id].height)
+  peaks
+}
+
+fn highest_post(heights: [u16]) -> Size? {
+  claim (result is none) == heights.is_empty()
+  claim if result is some(post) {
+    post < heights.size and every height in heights { height <= heights[post] }
+  }
+
+  heights.find(try heights.max())
+}
+
+fn find_tops(land: Land) -> List<Top> {
+  claim every top in result { is_measured(land, top) }
+  claim lists_all(land, result, land.heights.size)
+  claim every j in 0..result.size {
+    every i in 0..j { result[i].post < result[j].post }
+  }
+
+  var tops = List<Top>()
+  for post, height in land.heights {
+    invariant lists_all(land, tops, post)
+
+    if stands_out(land, post) {
+      tops.push(Top { post, spot: land.spot_of(post), height, prominence: prominence(land, post) })
+    }
+  }
+
+  tops
+}
+
+// Whether a post is prominent enough to be a top.
+pub fn stands_out(land: Land, post: Size) -> Bool {
+  require post < land.heights.size
+  claim result
+    == (land.heights[post] > top_threshold and not leads_higher(land, post, top_threshold))
+
+  land.heights[post] > top_threshold and not finds_higher(land, post, top_threshold)
+}

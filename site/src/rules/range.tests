@@ -1,0 +1,24 @@
+import ./samples { along_ridge, island, ridge, surveyed }
+
+test "a top is a peak only if its prominence passes the threshold" {
+  range = surveyed(ridge([800, 500, 2000, 500, 801, 100, 140, 100, 141]))
+  expect range.tops.map(top => (top.height, top.prominence))
+    == [(800, 300), (2001, 2001), (801, 301), (141, 41)]
+  expect range.peaks() == [1, 2]
+  expect range.top_at(along_ridge(4)) == 2
+  expect range.top_at(along_ridge(6)) is none
+}
+
+test "a tie for the highest is settled by a foot" {
+  range = surveyed(ridge([900, 100, 900]))
+  expect range.tops.map(top => (top.height, top.prominence)) == [(901, 901), (900, 800)]
+}
+
+test "a level plateau has just one summit" {
+  expect surveyed(island([[500, 500], [500, 500]])).tops.size == 1
+}
+
+test "land that's too low for a peak isn't a range" {
+  expect Range.survey(ridge([300, 10, 250])) is none
+  expect Range.survey(island([])) is none
+}
