@@ -1,0 +1,67 @@
+// What a walker can see from where she stands. It's all worked out in whole numbers.
+import ./land { Land, Spot, parts_per_foot }
+
+// The feet from her boots to her eyes.
+pub const eye_height = 6
+
+// A sight line is tested in steps of a foot, east to west or north to south, whichever is longer.
+pub fn step_count(from: Spot, to: Spot) -> u16 {
+  u16(max((to.x - from.x).abs(), (to.y - from.y).abs()))
+}
+
+// The spot that's nearest to the sight line after some of its steps.
+pub fn spot_along(from: Spot, to: Spot, step: u16) -> Spot {
+  require 0 < step < step_count(from, to)
+
+  steps = Int(step_count(from, to))
+  Spot {
+    x: (from.x * (steps - step) + to.x * step + steps / 2) / steps,
+    y: (from.y * (steps - step) + to.y * step + steps / 2) / steps,
+  }
+}
+
+// At no step does the ground rise above the straight line from her eyes to the target.
+pub spec fn is_in_sight(land: Land, from: Spot, to: Spot) -> Bool {
+  eye = land.exact_height(from) + eye_height * parts_per_foot
+  every step in 1..step_count(from, to) {
+    (land.exact_height(spot_along(from, to, step)) - eye) * step_count(from, to)
+      <= (land.exact_height(to) - eye) * step
+  }
+}
+
+pub fn can_see(land: Land, from: Spot, to: Spot) -> Bool {
+  claim result == is_in_sight(land, from, to)
+
+  first_obstacle(land, from, to) is none
+}
+
+// The ground that she sees when she looks toward a spot, which is that spot or something in its
+// way.
+pub fn ground_toward(land: Land, from: Spot, to: Spot) -> Spot {
+  claim is_in_sight(land, from, result)
+  claim if is_in_sight(land, from, to) { result == to }
+
+  // Higher ground can only hide behind ground that's also above her, which makes the game fair.
+  claim if land.height(to) > land.height(from) { land.height(result) > land.height(from) }
+
+  var seen = to
+  while first_obstacle(land, from, seen) is some(obstacle) { seen = obstacle }
+  seen
+}
+
+fn first_obstacle(land: Land, from: Spot, to: Spot) -> Spot? {
+  claim (result is none) == is_in_sight(land, from, to)
+  claim if result is some(obstacle) and land.height(to) > land.height(from) {
+    land.height(obstacle) > land.height(from)
+  }
+
+  eye = Int(land.exact_height(from)) + eye_height * parts_per_foot
+  target = Int(land.exact_height(to))
+  steps = step_count(from, to)
+  for step in 1..steps {
+    spot = spot_along(from, to, step)
+    if Int(land.exact_height(spot)) * steps > eye * (steps - step) + target * step { return spot }
+  }
+
+  none
+}

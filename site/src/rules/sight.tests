@@ -1,0 +1,26 @@
+import ./samples { along_ridge, ridge }
+
+test "a top that just touches the sight line hides nothing, and one more foot does" {
+  // Her eyes are at 100 feet, so halfway to a top of 300 the line is at 200.
+  expect can_see(ridge([94, 0, 200, 0, 300]), along_ridge(0), along_ridge(4))
+  expect not can_see(ridge([94, 0, 201, 0, 300]), along_ridge(0), along_ridge(4))
+}
+
+test "looking toward a hidden top shows the slope that's in its way" {
+  // The slope rises 5 feet a foot from x = 100, and the line 1 foot a foot from 150 there.
+  expect ground_toward(ridge([94, 0, 250, 0, 300]), along_ridge(0), along_ridge(4))
+    == Spot { x: 138, y: 50 }
+}
+
+test "the brow of her own hill hides the ground below it" {
+  expect not can_see(ridge([500, 499, 100]), along_ridge(0), along_ridge(2))
+  expect can_see(ridge([500, 499, 100]), along_ridge(1), along_ridge(2))
+}
+
+test "each step of a sight line is within half a foot of it" (from: Spot, to: Spot, step: u16) {
+  if not 0 < step < step_count(from, to) { return }
+  share = F64(step) / F64(step_count(from, to))
+  spot = spot_along(from, to, step)
+  expect F64(spot.x - from.x).is_near(F64(to.x - from.x) * share, 0.5001)
+  expect F64(spot.y - from.y).is_near(F64(to.y - from.y) * share, 0.5001)
+}
