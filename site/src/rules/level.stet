@@ -1,0 +1,67 @@
+// The sighting level, which says whether the ground that it's aimed at stands above the walker.
+import ./compass { bearing_to, direction, nearest_spot, point_of, turn_between }
+import ./land { Land, Spot, spacing }
+import ./range { Range }
+import ./sight { can_see, eye_height, ground_toward, is_in_sight }
+
+// The level settles on a top that's within this many degrees of its aim.
+pub const aim_tolerance = 2.0
+
+pub type Verdict = above | level | below
+
+// `top` is none if no top is in the sights, and then the reading is of the skyline.
+pub data Reading { spot: Spot, top: Size?, verdict: Verdict }
+
+// Returns none if there's only sea that way. The verdict compares the ground there with the ground
+// under her boots, and not with her eyes.
+pub fn read(range: Range, from: Spot, bearing: F64) -> Reading? {
+  claim if result is some(reading) { is_in_sight(range.land, from, reading.spot) }
+  claim if result is some(reading) {
+    rise = range.land.height(reading.spot) - range.land.height(from)
+    (reading.verdict == :above) == (rise > 0) and (reading.verdict == :below) == (rise < 0)
+  }
+
+  claim if result is some(reading) and reading.top is some(id) {
+    id < range.tops.size and range.tops[id].spot == reading.spot
+  }
+
+  top = top_in_sights(range, from, bearing)
+  spot = if top is some(id) { range.tops[id].spot } else { try skyline(range.land, from, bearing) }
+  rise = range.land.height(spot) - range.land.height(from)
+  Reading { spot, top, verdict: if rise > 0 { :above } else if rise < 0 { :below } else { :level } }
+}
+
+// Of the tops that she can see, the one that's nearest to her aim.
+fn top_in_sights(range: Range, from: Spot, bearing: F64) -> Size? {
+  claim if result is some(id) {
+    id < range.tops.size and is_in_sight(range.land, from, range.tops[id].spot)
+  }
+
+  var nearest: Size? = none, least_miss = aim_tolerance
+  for id, top in range.tops {
+    miss = turn_between(bearing, bearing_to(point_of(from), top.spot)).abs()
+    if top.spot != from and miss < least_miss and can_see(range.land, from, top.spot) {
+      (nearest, least_miss) = (id, miss)
+    }
+  }
+
+  nearest
+}
+
+// The land that looks highest along a bearing. A coarse search proposes it, and `ground_toward`
+// makes sure that it can be seen.
+fn skyline(land: Land, from: Spot, bearing: F64) -> Spot? {
+  claim if result is some(spot) { is_in_sight(land, from, spot) }
+
+  eye = land.height(from) + eye_height
+  ahead = direction(bearing)
+  var best: Spot? = none, steepest = -F64.infinity()
+  for distance in 20..2 * land.side * spacing by 20 {
+    spot = nearest_spot(point_of(from) + ahead * F64(distance))
+    height = land.height(spot)
+    slope = F64(height - eye) / F64(distance)
+    if height > 0 and slope > steepest { (best, steepest) = (spot, slope) }
+  }
+
+  ground_toward(land, from, try best)
+}
