@@ -32,10 +32,10 @@ pub fn Land.neighbors(self, post: Size) -> [Int; 6] {
 
 // The height of the ground in parts of a foot. Beyond the grid there's only sea.
 pub fn Land.exact_height(self, spot: Spot) -> u32 {
-  (column, row) = (spot.x / spacing, spot.y / spacing)
-  if column >= @side - 1 or row >= @side - 1 { return 0 }
+  if max(spot.x, spot.y) > (@side - 1) * spacing { return 0 }
 
-  (east, south) = (spot.x % spacing, spot.y % spacing)
+  (column, row) = (min(spot.x / spacing, @side - 2), min(spot.y / spacing, @side - 2))
+  (east, south) = (spot.x - column * spacing, spot.y - row * spacing)
   (less, more) = (min(east, south), max(east, south))
   first = row * @side + column
   middle = if east > south { first + 1 } else { first + @side }
@@ -49,3 +49,13 @@ pub fn Land.exact_height(self, spot: Spot) -> u32 {
 
 // The height of the ground in whole feet, rounded down.
 pub fn Land.height(self, spot: Spot) -> Int { Int(@exact_height(spot)) / parts_per_foot }
+
+pub proof fn ground_meets_post(land: Land, post: Size) {
+  require post < land.heights.size
+  claim land.height(land.spot_of(post)) == land.heights[post]
+}
+
+pub proof fn ground_is_below_posts(land: Land, spot: Spot, limit: Int) {
+  require every height in land.heights { height <= limit }
+  claim land.height(spot) <= limit
+}

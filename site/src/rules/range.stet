@@ -1,5 +1,5 @@
 // A mountain range is some land, and a survey of the tops on it.
-import ./land { Land, Spot }
+import ./land { Land, Spot, ground_is_below_posts, ground_meets_post }
 import ./prominence { finds_higher, is_prominence, leads_higher, prominence }
 
 // A top counts as a separate peak if its prominence is more than this many feet.
@@ -21,6 +21,7 @@ pub spec fn is_measured(land: Land, top: Top) -> Bool {
     and top.prominence > top_threshold
     and top.height == land.heights[top.post]
     and top.spot == land.spot_of(top.post)
+    and top.height == land.height(top.spot)
 }
 
 // Every post that stands out enough to be a top, up to `end`, is in the list.
@@ -42,6 +43,7 @@ pub type Range { pub readonly land: Land, pub readonly tops: List<Top>, pub read
   claim every post, height in @land.heights {
     post == @tops[@summit].post or height < @tops[@summit].height
   }
+  claim every spot: Spot { @land.height(spot) <= @tops[@summit].height }
 
 // Returns none if the land is too low to have a peak.
 pub fn Range.survey(take land: Land) -> Range? {
@@ -55,6 +57,10 @@ pub fn Range.survey(take land: Land) -> Range? {
   ground.heights[highest] += 1
   tops = find_tops(ground)
   summit = try tops.find_where(top => top.post == highest)
+  prove every spot: Spot { ground.height(spot) <= ground.heights[highest] } by {
+    ground_is_below_posts(ground, spot, ground.heights[highest])
+  }
+
   Range { land: ground, tops, summit }
 }
 
@@ -100,6 +106,7 @@ fn find_tops(land: Land) -> List<Top> {
     invariant lists_all(land, tops, post)
 
     if stands_out(land, post) {
+      proof ground_meets_post(land, post)
       tops.push(Top { post, spot: land.spot_of(post), height, prominence: prominence(land, post) })
     }
   }
