@@ -1,0 +1,88 @@
+// One day on the hill, from setting out until the walker finishes or it gets dark.
+import ./compass { Point, nearest_spot, point_of }
+import ./land { Spot }
+import ./level { Reading }
+import ./notebook { Notebook }
+import ./range { Range }
+import ./sight { is_in_sight }
+import ./stride { stride }
+
+pub const daylight_minutes = 480.0
+
+// The trail has a point every so many feet.
+const trail_spacing = 80.0
+
+pub type Day {
+  pub readonly range: Frozen<Range>,
+  pub readonly position: Point,
+  pub readonly minutes: F64 = 0.0,
+  pub readonly feet_walked: F64 = 0.0,
+  pub readonly feet_climbed: Int = 0,
+  pub readonly trail: List<Point>,
+  pub readonly notebook: Notebook = Notebook(),
+  pub readonly is_over: Bool = false,
+}
+  claim @notebook.is_true_of(@range.value)
+  // Whoever trusts the notebook is never steered away from the highest peak.
+  claim not @notebook.rules_out(@range.summit)
+
+pub fn Day.new(take range: Frozen<Range>, start: Spot) -> Day {
+  Day { range, position: point_of(start), trail: [point_of(start)] }
+}
+
+pub fn Day.spot(self) -> Spot { nearest_spot(@position) }
+pub fn Day.height(self) -> Int { @range.land.height(@spot()) }
+pub fn Day.top_here(self) -> Size? { @range.top_at(@spot()) }
+pub fn Day.is_dark(self) -> Bool { @minutes >= daylight_minutes }
+
+pub fn Day.is_won(self) -> Bool {
+  claim result == (@is_over and not @is_dark() and @spot() == @range.highest().spot)
+  claim if result {
+    every spot: Spot { @range.land.height(spot) <= @height() }
+  }
+
+  @is_over and not @is_dark() and @top_here() == @range.summit
+}
+
+pub fn Day.finish(edit self) { @is_over = true }
+
+// Walks straight toward a goal until the minutes are up, or she gets there, or meets the sea.
+pub fn Day.walk(edit self, goal: Point, minutes: F64) {
+  claim if old @is_over { identical(self, old self) }
+
+  var left = minutes
+  while not @is_over and left > 0.000_001 {
+    taken = stride(@range.land, @position, goal, left) else return
+    left -= taken.minutes
+    @step_to(taken.to)
+    @minutes = min(@minutes + taken.minutes, daylight_minutes)
+    @is_over = @is_dark()
+  }
+}
+
+fn Day.step_to(edit self, to: Point) {
+  height_before = @height()
+  @feet_walked += (to - @position).length()
+  @position = to
+  @feet_climbed += max(@height() - height_before, 0)
+  if @trail.last() is some(last) and (to - last).length() >= trail_spacing { @trail.push(to) }
+  @notebook.record_height(@height())
+  if @top_here() is some(id) { @notebook.record_climb(id, @height()) }
+}
+
+// Reads the level, and notes down any top that it shows. That takes no time.
+pub fn Day.sight(edit self, bearing: F64) -> Reading? {
+  claim if result is some(reading) { is_in_sight(@range.land, @spot(), reading.spot) }
+  claim every id, top in @range.tops {
+    @notebook.notes.get(id) == old @notebook.notes.get(id)
+      or is_in_sight(@range.land, @spot(), top.spot)
+  }
+
+  claim identical(self, Day { ..old self, notebook: @notebook })
+  claim if old @is_over { identical(self, old self) }
+
+  if @is_over { return none }
+  reading = try level.read(@range.value, @spot(), bearing)
+  if reading.top is some(id) { @notebook.record_sighting(id, reading.verdict, @height()) }
+  reading
+}

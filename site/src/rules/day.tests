@@ -1,0 +1,61 @@
+import vectors { vec2 }
+import ./notebook { Note }
+import ./samples { along_ridge, ridge, surveyed }
+
+// She starts at 100 feet. To her east are a shoulder of 500, a peak of 899 and the summit of 901.
+fn morning() -> Day {
+  Day(Frozen.of(surveyed(ridge([100, 500, 450, 899, 200, 900]))), along_ridge(0))
+}
+
+fn Day.walk_to(edit self, n: Int) { @walk(point_of(along_ridge(n)), 1000.0) }
+
+test "a walk adds up its distance, its ascent and its time" {
+  var day = morning()
+  day.walk_to(3)
+  expect day.height() == 899 and day.feet_climbed == 849
+  expect day.feet_walked.is_near(150.0, 0.001)
+  expect day.minutes.is_near(150.0 / 130.0 + 849.0 / 30.0 + 50.0 / 120.0, 0.001)
+}
+
+test "a walk goes as far in many short frames as in one long one" {
+  var smooth = morning(), jerky = morning()
+  goal = point_of(along_ridge(5))
+  for _ in 0..1200 { smooth.walk(goal, 1.0 / 60.0) }
+  jerky.walk(goal, 20.0)
+  expect smooth.minutes.is_near(20.0, 0.01) and jerky.minutes.is_near(20.0, 0.01)
+  expect smooth.position.x.is_near(jerky.position.x, 1.0)
+}
+
+test "only finishing on the highest peak wins" {
+  place = each(0..6)
+  var day = morning()
+  day.walk_to(place)
+  expect not day.is_won()
+  day.finish()
+  expect day.is_won() == (place == 5)
+}
+
+test "the sea stops her, and standing at its edge takes no time" {
+  var day = morning()
+  day.walk(vec2(-500.0, 50.0), 100.0)
+  expect day.height() > 0 and day.minutes < 2.0
+}
+
+test "dark ends the day wherever she is" {
+  var day = morning()
+  for _ in 0..20 {
+    day.walk_to(5)
+    day.walk_to(0)
+  }
+
+  expect day.is_over and day.minutes == 480.0 and not day.is_won()
+}
+
+test "sightings and climbs go in the notebook" {
+  var day = morning()
+  day.walk_to(3)
+  expect day.sight(90.0)?.verdict == :above
+  expect day.notebook.notes.get(1)
+    == Note { number: 2, at_least: 899, at_most: 899, is_climbed: true }
+  expect day.notebook.notes.get(2) == Note { number: 3, at_least: 900 }
+}

@@ -1,0 +1,40 @@
+// How fast the walker goes, after Naismith's rule: so long for distance, and more for ascent.
+import ./compass { Point, nearest_spot }
+import ./land { Land, parts_per_foot }
+
+const level_feet_a_minute = 130.0
+const ascent_feet_a_minute = 30.0
+const descent_feet_a_minute = 120.0
+
+// A stride is short enough that the slope hardly changes under it.
+const longest_stride = 10.0
+
+pub data Stride { to: Point, minutes: F64 }
+
+// One stride toward a goal, which takes no more than `minutes`. It's none if she's there already,
+// or if it would take her into the sea.
+pub fn stride(land: Land, from: Point, goal: Point, minutes: F64) -> Stride? {
+  claim if result is some(taken) { land.exact_height(nearest_spot(taken.to)) > 0 }
+
+  ahead = try (goal - from).normalize()
+  pace = minutes_a_foot(slope(land, from, ahead))
+  distance = (goal - from).length()
+  length = min(min(distance, longest_stride), minutes / pace)
+  to = if length == distance { goal } else { from + ahead * length }
+  if land.exact_height(nearest_spot(to)) == 0 { return none }
+  Stride { to, minutes: length * pace }
+}
+
+fn slope(land: Land, from: Point, ahead: Point) -> F64 {
+  here = land.exact_height(nearest_spot(from))
+  there = land.exact_height(nearest_spot(from + ahead * longest_stride))
+  (F64(there) - F64(here)) / F64(parts_per_foot) / longest_stride
+}
+
+fn minutes_a_foot(slope: F64) -> F64 {
+  1.0 / level_feet_a_minute + max(slope / ascent_feet_a_minute, -slope / descent_feet_a_minute)
+}
+
+expect (minutes_a_foot(0.0) * 1300.0).is_near(10.0, 0.001)
+expect (minutes_a_foot(0.3) * 1300.0).is_near(23.0, 0.001)
+expect (minutes_a_foot(-0.6) * 1300.0).is_near(16.5, 0.001)
