@@ -1,0 +1,95 @@
+// Makes an island from a number. The same number always makes the same island.
+import random
+import vectors { vec2 }
+import extra/perlin { Noise }
+import ../rules/compass { Point, bearing_to, nearest_spot }
+import ../rules/land { Land, Spot, spacing }
+import ../rules/range { Range, stands_out }
+import ./erosion { erode, soften }
+import ./ridges { Crest, Skeleton, skeleton }
+
+const side = 512
+const radius = F64(side * spacing / 2)
+pub const middle = vec2(radius, radius)
+
+// A mountain's flanks level out toward this depth under the sea.
+const sea_bed = 1500.0
+
+pub type Seed = Int where 1 <= it <= 999_999
+
+pub data Island { range: Range, start: Spot, bearing: F64 }
+
+pub fn generate(seed: Seed) -> Island {
+  plan = raise_land(seed)
+  var land = plan.land
+  separate_twins(edit land)
+  range = Range.survey(land) else panic("every skeleton has peaks")
+  Island { range, start: plan.start, bearing: plan.bearing }
+}
+
+pub data Plan { land: Land, start: Spot, bearing: F64 }
+
+export fn raise_land(seed: Seed) -> Plan {
+  var rng = random.new(seed)
+  bones = skeleton(edit rng)
+  var heights = List.filled_by(side * side, post => {
+    place = vec2(F64(post % side), F64(post / side)) * F64(spacing) - middle
+    raw_height(bones.crests, place, u64(seed) * 8)
+  })
+
+  erode(edit heights, side, 110_000, edit rng)
+  soften(edit heights, side, 0.5)
+  land = Land { side, heights: heights.map(height => u16(height.to_int_clamped(0, 9999))) }
+  start = landing(land, bones)
+  Plan {
+    land,
+    start,
+    bearing: bearing_to(bones.foot + middle, nearest_spot(bones.first_peak + middle)),
+  }
+}
+
+fn raw_height(crests: [Crest], place: Point, seed: u64) -> F64 {
+  bent = place + vec2(noise(place, seed, 2600.0, 3), noise(place, seed + 1, 2600.0, 3)) * 330.0
+  var height = -sea_bed, from_crest = F64.infinity()
+  for crest in crests {
+    knot = crest.nearest_to(bent)
+    distance = ((knot.at - bent).length_squared() + 2500.0).sqrt() - 50.0
+    height =
+      max(height, (knot.height + sea_bed) / (1.0 + distance / 4300.0) - sea_bed - distance * 0.06)
+    from_crest = min(from_crest, distance)
+  }
+
+  // The flanks have ribs, which fade out near a crest so that it keeps its shape.
+  ribs = (0.3 - noise(bent, seed + 2, 2300.0, 3).abs()) * min(from_crest * 0.45, 330.0)
+  crags = noise(place, seed + 3, 600.0, 3) * 38.0
+
+  // The rim of the grid has to be under water.
+  offshore = max(place.length() / radius - 0.82, 0.0) / 0.18
+  (height + ribs + crags) - offshore * offshore * 1500.0
+}
+
+fn noise(place: Point, seed: u64, feet: F64, octaves: perlin.Octaves) -> F64 {
+  Noise { grid_spacing: feet, seed, octaves }.sample(place.x, place.y)
+}
+
+// The first dry ground on the way in from the sea to the foot of the first spur.
+fn landing(land: Land, bones: Skeleton) -> Spot {
+  var place = bones.foot * 1.2
+  while land.height(nearest_spot(place + middle)) < 150 { place *= 0.998 }
+  nearest_spot(place + middle)
+}
+
+// Two tops of one height on the same hill would each count as a peak, since neither is taller than
+// the other. So this gives every top a height of its own.
+fn separate_twins(edit land: Land) {
+  var tops = List<Size>()
+  for post in 0..land.heights.size {
+    if stands_out(land, post) { tops.push(post) }
+  }
+
+  var used = Set<u16>()
+  for post in tops {
+    while used.has(land.heights[post]) { land.heights[post] += 1 }
+    used.add(land.heights[post])
+  }
+}
