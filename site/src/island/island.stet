@@ -2,7 +2,7 @@
 import random
 import vectors { vec2 }
 import extra/perlin { Noise }
-import ../rules/compass { Point, bearing_to, nearest_spot }
+import ../rules/compass { Point, bearing_to, nearest_spot, point_of }
 import ../rules/land { Land, Spot, spacing }
 import ../rules/range { Range, stands_out }
 import ./erosion { erode, soften }
@@ -37,14 +37,14 @@ export fn raise_land(seed: Seed) -> Plan {
     raw_height(bones.crests, place, u64(seed) * 8)
   })
 
-  erode(edit heights, side, 110_000, edit rng)
-  soften(edit heights, side, 0.5)
+  erode(edit heights, side, 50_000, edit rng)
+  soften(edit heights, side, 0.3)
   land = Land { side, heights: heights.map(height => u16(height.to_int_clamped(0, 9999))) }
-  start = landing(land, bones)
+  start = landing(land, bones.foot + middle, bones.first_peak + middle)
   Plan {
     land,
     start,
-    bearing: bearing_to(bones.foot + middle, nearest_spot(bones.first_peak + middle)),
+    bearing: bearing_to(point_of(start), nearest_spot(bones.first_peak + middle)),
   }
 }
 
@@ -61,22 +61,40 @@ fn raw_height(crests: [Crest], place: Point, seed: u64) -> F64 {
 
   // The flanks have ribs, which fade out near a crest so that it keeps its shape.
   ribs = (0.3 - noise(bent, seed + 2, 2300.0, 3).abs()) * min(from_crest * 0.45, 330.0)
-  crags = noise(place, seed + 3, 600.0, 3) * 38.0
+  crags = (0.3 - noise(place, seed + 3, 1100.0, 1).abs()) * min(30.0 + from_crest * 0.2, 90.0)
+    + (0.3 - noise(place, seed + 4, 450.0, 2).abs()) * 45.0
+  ruggedness = (0.3 + height / 2000.0).clamp(0.3, 1.0)
 
   // The rim of the grid has to be under water.
   offshore = max(place.length() / radius - 0.82, 0.0) / 0.18
-  (height + ribs + crags) - offshore * offshore * 1500.0
+  height + ribs + crags * ruggedness - offshore * offshore * 1500.0
 }
 
 fn noise(place: Point, seed: u64, feet: F64, octaves: perlin.Octaves) -> F64 {
   Noise { grid_spacing: feet, seed, octaves }.sample(place.x, place.y)
 }
 
-// The first dry ground on the way in from the sea to the foot of the first spur.
-fn landing(land: Land, bones: Skeleton) -> Spot {
-  var place = bones.foot * 1.2
-  while land.height(nearest_spot(place + middle)) < 150 { place *= 0.998 }
-  nearest_spot(place + middle)
+// Of the low ground near the foot of the first spur, the spot with the most open view of its peak.
+fn landing(land: Land, foot: Point, peak: Point) -> Spot {
+  var spots = List<Spot>()
+  for y in -2425..2500 by 200 {
+    for x in -2425..2500 by 200 { spots.push(nearest_spot(foot + vec2(F64(x), F64(y)))) }
+  }
+
+  spots.min_by(spot => (not 60 <= land.height(spot) <= 500, steepest_ahead(land, spot, peak)))
+    else panic("there are spots to choose from")
+}
+
+// The steepest that the nearby ground rises on the way to a goal, in feet for each thousand.
+fn steepest_ahead(land: Land, from: Spot, goal: Point) -> Int {
+  ahead = (goal - point_of(from)).normalize_or_zero()
+  var steepest = Int.min_value()
+  for distance in 50..1500 by 50 {
+    height = land.height(nearest_spot(point_of(from) + ahead * F64(distance)))
+    steepest = max(steepest, (height - land.height(from)) * 1000 / distance)
+  }
+
+  steepest
 }
 
 // Two tops of one height on the same hill would each count as a peak, since neither is taller than
