@@ -21,3 +21,16 @@ pub fn along_ridge(n: Int) -> Spot { Spot { x: (n + 1) * spacing, y: spacing } }
 
 // The survey adds a foot to the highest post.
 pub fn surveyed(take land: Land) -> Range { Range.survey(land) else panic("this land has no peak") }
+
+// Pointed hills in a row, whose sides fall a foot in two. Each is given as its x and its height,
+// and they all stand at y = 2000.
+pub fn cones(hills: [(Int, Int)]) -> Range {
+  side = 120
+  heights = List.filled_by(side * side, post => {
+    (x, y) = (post % side * spacing, post / side * spacing)
+    slopes = hills.map(((at, height)) => height - ((x - at).abs() + (y - 2000).abs()) / 2)
+    u16(max(slopes.max() else 0, 0))
+  })
+
+  surveyed(Land { side, heights })
+}

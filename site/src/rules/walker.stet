@@ -1,0 +1,62 @@
+// The walker as the player steers her: which way she faces, and whether she's on the move.
+import ./compass { Point, bearing_to, direction, distance_to, point_of, turn_between }
+import ./day { Day }
+import ./land { Spot }
+
+// The day only passes while she walks, and then this many minutes go by in each second.
+const minutes_a_second = 1.4
+
+const degrees_a_second = 75.0
+
+// A top is a single point, so she's drawn onto any that's ahead of her and within this many feet.
+const pull_of_a_top = 220.0
+
+pub type Gait = standing | forward | backward
+
+// Why she has stopped of her own accord.
+pub type Halt = on_top | at_the_sea
+
+pub type Walker { pub day: Day, pub readonly bearing: F64, pub readonly gait: Gait = :standing }
+
+pub fn Walker.new(take day: Day, bearing: F64) -> Walker { Walker { day, bearing } }
+
+pub fn Walker.turn(edit self, degrees: F64) { @bearing = (@bearing + degrees).floor_mod(360.0) }
+
+pub fn Walker.go(edit self, gait: Gait) { @gait = gait }
+
+// `steering` runs from -1, for a full turn to the left, to 1.
+pub fn Walker.advance(edit self, seconds: F64, steering: F64) -> Halt? {
+  @turn(steering * degrees_a_second * seconds)
+  goal = try @goal()
+  (from, top_before) = (@day.position, @day.top_here())
+  @day.walk(goal, seconds * minutes_a_second)
+
+  halt: Halt? = if @day.top_here() is some(id) and id != top_before {
+    :on_top
+  } else if @day.position == from and seconds > 0.0 and not @day.is_over {
+    :at_the_sea
+  } else {
+    none
+  }
+
+  if halt is not none or @day.is_over { @gait = :standing }
+  halt
+}
+
+fn Walker.goal(self) -> Point? {
+  match @gait {
+    :standing => none
+    :forward => @top_ahead().map(point_of) else (@day.position + direction(@bearing) * 1000.0)
+    :backward => @day.position - direction(@bearing) * 1000.0
+  }
+}
+
+fn Walker.top_ahead(self) -> Spot? {
+  near = @day.range.tops.filter(top => {
+    top.spot != @day.spot()
+      and distance_to(@day.position, top.spot) < pull_of_a_top
+      and turn_between(@bearing, bearing_to(@day.position, top.spot)).abs() < 75.0
+  })
+
+  near.min_by(top => distance_to(@day.position, top.spot))?.spot
+}

@@ -1,0 +1,39 @@
+import ./samples { cones }
+
+// She faces east, toward a hill of 600 feet that hides one of 901.
+fn setting_out(y: Int = 2000) -> Walker {
+  Walker(Day(Frozen.of(cones([(1500, 600), (3800, 900)])), Spot { x: 700, y }), 90.0)
+}
+
+fn Walker.until_halted(edit self, frame: F64 = 0.02) -> Halt? {
+  while @gait != :standing {
+    if @advance(frame, 0.0) is some(halt) { return halt }
+  }
+
+  none
+}
+
+test "passing near a top draws her onto it, at any frame rate, and she can walk off it again" {
+  frame = each(0.001, 0.016, 0.25)
+  var walker = setting_out(y: 2150)
+  walker.go(:forward)
+  expect walker.until_halted(frame: frame) == :on_top and walker.day.height() == 600
+  expect walker.gait == :standing
+
+  walker.go(:forward)
+  expect walker.until_halted(frame: frame) == :on_top and walker.day.height() == 901
+}
+
+test "she stops at the sea, and can walk away from it" {
+  var walker = setting_out()
+  walker.go(:backward)
+  expect walker.until_halted() == :at_the_sea and 300 < walker.day.spot().x < 310
+  walker.go(:forward)
+  expect walker.until_halted() == :on_top
+}
+
+test "standing and turning take no daylight" {
+  var walker = setting_out()
+  expect walker.advance(2.0, -1.0) is none
+  expect walker.bearing == 300.0 and walker.day.minutes == 0.0
+}
