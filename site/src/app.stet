@@ -1,5 +1,12 @@
 import site
-import ./stage { Stage }
+import widgets/toasts
+import ./game
+import ./island/geology { Generated, Geology }
+import ./steering
+import ./views/instruments { Instruments }
+import ./views/stage { Stage }
+
+with Geology = Generated {}
 
 const config = site.Config {
   base: "./",
@@ -7,5 +14,13 @@ const config = site.Config {
 }
 
 view Page() {
-  <main><Stage/></main>
+  <main class="dark" on.keydown={steering.press_key(event)} on.keyup={steering.release_key(event)}>
+    if game.hiker is some(walker) {
+      <Stage/>
+      <Instruments walker={walker}/>
+    } else {
+      <p class="loading" role="status">"Raising the mountains…"</p>
+    }
+    <toasts.ToastList/>
+  </main>
 }

@@ -1,18 +1,47 @@
 // The state of the page: which island this is, and how the day is going.
 import router
-import worker
-import ./island/island { Island, Seed, generate }
+import widgets/toasts
+import ./gaze { Gaze }
+import ./island/geology { Geology }
+import ./island/island { Island, Seed }
+import ./paint/camera { Camera }
+import ./rules/day { Day }
+import ./rules/walker { Gait, Walker }
 
 // Without a number in the address, everyone gets the same island on the same day.
 var todays_seed: Seed = (Clock.now().ms() / 24h.ms()).floor_mod(999_999) + 1
 pub live seed: Seed = Seed.of(router.query("island")?.to_int() else 0) else @todays_seed
 
-pub var island: Island? = none
+// These are none while the island is being made.
+pub var hiker: Walker? = none
+var head: Gaze? = none
 
 task raise_island {
   restart on @seed
 
-  @island = none
-  chosen = @seed
-  @island = await worker.run(() => generate(chosen)) else generate(chosen)
+  @hiker = none
+  :ok(plan) = await Geology.raise(@seed) else panic("the island couldn't be made")
+  set_out(Island.of(plan))
+}
+
+fn set_out(isle: Island) {
+  her = Walker(Day(Frozen.of(isle.range), isle.start), isle.bearing)
+  @head = Gaze(her)
+  @hiker = her
+}
+
+pub fn view_from_her_eyes(width: F64, height: F64) -> Camera? {
+  @head?.camera(try @hiker, width, height)
+}
+
+pub fn advance(seconds: F64, steering: F64) {
+  if @hiker?.advance(seconds, steering) == :at_the_sea { toasts.show("There's water in the way.") }
+  @head?.follow(@hiker else return, seconds)
+}
+
+pub fn go(gait: Gait) { @hiker?.go(gait) }
+
+pub fn look(degrees_right: F64, slope_up: F64) {
+  @hiker?.turn(degrees_right)
+  @head?.look_up(slope_up)
 }

@@ -19,15 +19,17 @@ pub type Seed = Int where 1 <= it <= 999_999
 
 pub data Island { range: Range, start: Spot, bearing: F64 }
 
-pub fn generate(seed: Seed) -> Island {
-  plan = raise_land(seed)
+// An island that hasn't been surveyed yet.
+pub data Plan { land: Land, start: Spot, bearing: F64 }
+
+pub fn generate(seed: Seed) -> Island { Island.of(raise_land(seed)) }
+
+pub fn Island.of(plan: Plan) -> Island {
   var land = plan.land
   separate_twins(edit land)
   range = Range.survey(land) else panic("every skeleton has peaks")
   Island { range, start: plan.start, bearing: plan.bearing }
 }
-
-pub data Plan { land: Land, start: Spot, bearing: F64 }
 
 export fn raise_land(seed: Seed) -> Plan {
   var rng = random.new(seed)

@@ -24,13 +24,13 @@ pub fn surveyed(take land: Land) -> Range { Range.survey(land) else panic("this 
 
 // Pointed hills in a row, whose sides fall a foot in two. Each is given as its x and its height,
 // and they all stand at y = 2000.
-pub fn cones(hills: [(Int, Int)]) -> Range {
-  side = 120
+pub fn cones(hills: [(Int, Int)]) -> Land {
+  side = 512
   heights = List.filled_by(side * side, post => {
     (x, y) = (post % side * spacing, post / side * spacing)
     slopes = hills.map(((at, height)) => height - ((x - at).abs() + (y - 2000).abs()) / 2)
     u16(max(slopes.max() else 0, 0))
   })
 
-  surveyed(Land { side, heights })
+  Land { side, heights }
 }

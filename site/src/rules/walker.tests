@@ -1,8 +1,8 @@
-import ./samples { cones }
+import ./samples { cones, surveyed }
 
 // She faces east, toward a hill of 600 feet that hides one of 901.
 fn setting_out(y: Int = 2000) -> Walker {
-  Walker(Day(Frozen.of(cones([(1500, 600), (3800, 900)])), Spot { x: 700, y }), 90.0)
+  Walker(Day(Frozen.of(surveyed(cones([(1500, 600), (3800, 900)]))), Spot { x: 700, y }), 90.0)
 }
 
 fn Walker.until_halted(edit self, frame: F64 = 0.02) -> Halt? {

@@ -1,0 +1,54 @@
+import test_tabs { css, wait }
+import ./island/geology { Geology }
+import ./outing { FourHills, altimeter, set_out, watch }
+
+with test_tabs, Geology = FourHills {}
+
+test "holding a key walks her to the first top, and no further" {
+  tab = set_out()
+  expect watch(tab) == ["08:30", "Dark in 8 h 00 min"]
+  expect altimeter(tab) == ["200 ft", "Facing E"]
+  tab.key_down("up")
+  wait(15s)
+  tab.key_repeat("up")
+  wait(2s)
+
+  // That's 800 feet along at 130 a minute, and 400 up at 30 a minute.
+  expect watch(tab) == ["08:49", "Dark in 7 h 41 min"]
+  expect altimeter(tab) == ["600 ft", "Facing E"]
+}
+
+test "she stops when the key is let go, and so does the clock" {
+  tab = set_out()
+  tab.key_down("w")
+  wait(2s)
+  tab.key_up("w")
+  wait(5s)
+  expect watch(tab)[0] == "08:32"
+}
+
+test "a key that's held while the window loses the focus is let go" {
+  tab = set_out()
+  tab.key_down("up")
+  wait(2s)
+  tab.hide()
+  tab.show()
+  wait(5s)
+  expect watch(tab)[0] == "08:32"
+}
+
+test "the keys and a drag both turn her" {
+  tab = set_out()
+  tab.key_down("left")
+  wait(1250ms)
+  tab.key_up("left")
+  expect altimeter(tab)[1] == "Facing N"
+
+  // At this size, 415 pixels are 45 degrees.
+  tab.point_at(css(".stage"), 200.0, 250.0)
+  tab.pointer_down()
+  tab.point_at(css(".stage"), 615.0, 250.0)
+  tab.pointer_up()
+  tab.point_at(css(".stage"), 100.0, 250.0)
+  expect altimeter(tab)[1] == "Facing NW"
+}

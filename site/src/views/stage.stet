@@ -1,0 +1,71 @@
+// The two canvases, and the loop that draws each frame. The landscape is on one, and the lines and
+// labels are on another over it, which stays sharp however coarsely the landscape is painted.
+import browser
+import ../game
+import ../overlay/compass_strip { draw_compass }
+import ../overlay/ink { Pen }
+import ../paint/camera { Camera }
+import ../paint/easel { Easel }
+import ../paint/painter { Scene }
+import ../rules/day { daylight_minutes }
+import ../steering
+
+const most_landscape_pixels = 2_600_000.0
+
+pub view Stage() {
+  <div
+    class="stage"
+    role="img"
+    aria-label="The view"
+    on.pointerdown={steering.press_pointer(event)}
+    on.pointermove={steering.move_pointer(event)}
+    on.pointerup={steering.lift_pointer(event)}
+    on.pointercancel={steering.cancel_pointer(event)}
+    on.mount={await animate(element)}
+  >
+    <canvas id="landscape"></canvas>
+    <canvas id="overlay"></canvas>
+  </div>
+}
+
+fn animate(stage: HTMLElement) {
+  landscape = document.element("canvas#landscape").get_context("2d") else return
+  overlay = document.element("canvas#overlay").get_context("2d") else return
+  var easel = Easel(game.hiker?.day.range.land else return, landscape)
+  var last_frame = await Window.next_frame()
+  loop {
+    now = await Window.next_frame()
+
+    // A hidden tab gets no frames, and that mustn't cost her any daylight.
+    seconds = min(now - last_frame, 250.0) / 1000.0
+    game.advance(seconds, steering.turning(seconds))
+    (width, height) = (F64(max(stage.client_width, 1)), F64(max(stage.client_height, 1)))
+    camera = game.view_from_her_eyes(width, height) else return
+    walker = game.hiker else return
+
+    scale = min(window.device_pixel_ratio, (most_landscape_pixels / (width * height)).sqrt())
+    fit(landscape.canvas, camera.scaled(scale))
+    easel.show(
+      Scene { camera: camera.scaled(scale), day_gone: walker.day.minutes / daylight_minutes },
+      now - last_frame,
+    )
+    wipe(overlay, camera)
+    draw_compass(overlay, camera)
+    last_frame = now
+  }
+}
+
+// Clears a canvas, and sets its pen to draw in the page's pixels.
+fn wipe(pen: Pen, camera: Camera) {
+  ratio = window.device_pixel_ratio
+  fit(pen.canvas, camera.scaled(ratio))
+  pen.set_transform(ratio, 0, 0, ratio, 0, 0)
+  pen.clear_rect(0, 0, camera.width + 1.0, camera.height + 1.0)
+}
+
+// Setting a canvas's size erases it, so this only does that if the size has changed.
+fn fit(canvas: HTMLCanvasElement, camera: Camera) {
+  (width, height) = (camera.width.ceil().to_int_clamped(), camera.height.ceil().to_int_clamped())
+  if canvas.width != width { canvas.width = width }
+  if canvas.height != height { canvas.height = height }
+}

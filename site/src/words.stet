@@ -1,0 +1,28 @@
+// How the page words its figures.
+import ./rules/day { daylight_minutes }
+
+const first_light = 8 * 60 + 30
+
+pub fn feet(height: Int) -> Text { "{height.with_commas()} ft" }
+
+pub fn clock(minutes_gone: F64) -> Text {
+  minute = first_light + minutes_gone.floor().to_int_clamped(0, 24 * 60)
+  "{(minute / 60).zero_pad(2)}:{(minute % 60).zero_pad(2)}"
+}
+
+pub fn light_left(minutes_gone: F64) -> Text {
+  left = (daylight_minutes - minutes_gone.floor()).to_int_clamped(0, 24 * 60)
+  if left < 60 { "{left} min" } else { "{left / 60} h {(left % 60).zero_pad(2)} min" }
+}
+
+pub fn compass_point(bearing: F64) -> Text {
+  ["N", "NE", "E", "SE", "S", "SW", "W", "NW"][
+    (bearing / 45.0).round().to_int_clamped().floor_mod(8)
+  ]
+}
+
+expect feet(2686) == "2,686 ft"
+expect clock(0.0) == "08:30" and clock(95.9) == "10:05" and clock(480.0) == "16:30"
+expect light_left(0.0) == "8 h 00 min" and light_left(95.9) == "6 h 25 min"
+expect light_left(479.5) == "1 min"
+expect compass_point(350.0) == "N" and compass_point(130.0) == "SE"
