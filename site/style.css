@@ -24,3 +24,14 @@ h1, h2 { font-weight: 400; letter-spacing: 0 }
 
 .loading { position: absolute; inset: 0; display: grid; place-content: center; color: var(--faint) }
 .toasts { --toasts-inset: 7.5rem var(--margin) auto auto }
+
+.controls {
+  position: absolute;
+  inset: auto var(--margin) var(--margin);
+  display: grid;
+  justify-items: center;
+  gap: 0.5rem;
+  pointer-events: none;
+}
+
+.controls button { pointer-events: auto }

@@ -1,10 +1,13 @@
 import site
 import widgets/toasts
+import ./commands
 import ./game
 import ./island/geology { Generated, Geology }
 import ./steering
 import ./views/instruments { Instruments }
+import ./views/report { Report }
 import ./views/stage { Stage }
+import ./views/toolbar { Toolbar }
 
 with Geology = Generated {}
 
@@ -14,10 +17,14 @@ const config = site.Config {
 }
 
 view Page() {
-  <main class="dark" on.keydown={steering.press_key(event)} on.keyup={steering.release_key(event)}>
+  <main class="dark" on.keydown={commands.press_key(event)} on.keyup={steering.release_key(event)}>
     if game.hiker is some(walker) {
       <Stage/>
       <Instruments walker={walker}/>
+      <footer class="controls">
+        <Report walker={walker}/>
+        <Toolbar walker={walker}/>
+      </footer>
     } else {
       <p class="loading" role="status">"Raising the mountains…"</p>
     }

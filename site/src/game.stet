@@ -14,7 +14,7 @@ pub live seed: Seed = Seed.of(router.query("island")?.to_int() else 0) else @tod
 
 // These are none while the island is being made.
 pub var hiker: Walker? = none
-var head: Gaze? = none
+pub var head: Gaze? = none
 
 task raise_island {
   restart on @seed
@@ -40,6 +40,16 @@ pub fn advance(seconds: F64, steering: F64) {
 }
 
 pub fn go(gait: Gait) { @hiker?.go(gait) }
+
+pub fn walk_or_stop() {
+  go(if @hiker?.is_walking() == true { :standing } else { :forward })
+}
+
+pub fn raise_or_lower_level() {
+  go(if @hiker?.gait == :sighting { :standing } else { :sighting })
+}
+
+pub fn walk_to_reading() { go(:toward(@hiker?.reading?.spot else return)) }
 
 pub fn look(degrees_right: F64, slope_up: F64) {
   @hiker?.turn(degrees_right)

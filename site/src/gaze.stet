@@ -2,12 +2,15 @@
 // steer, and a drag can add to that.
 import vectors { vec2 }
 import ./paint/camera { Camera }
-import ./rules/compass { Point, direction, nearest_spot, point_of }
+import ./rules/compass { Point, direction, distance_to, nearest_spot, point_of }
 import ./rules/land { Land, parts_per_foot }
 import ./rules/sight { eye_height }
 import ./rules/walker { Walker }
 
-pub type Gaze { tilt: F64, nod: F64 = 0.0 }
+const magnification = 2.0
+
+// `level_raised` runs from 0, with the level in her pocket, to 1 with it at her eye.
+pub type Gaze { tilt: F64, nod: F64 = 0.0, pub readonly level_raised: F64 = 0.0 }
 
 pub fn Gaze.new(walker: Walker) -> Gaze { Gaze { tilt: natural_tilt(walker) } }
 
@@ -15,7 +18,11 @@ pub fn Gaze.look_up(edit self, slope: F64) { @nod = (@nod + slope).clamp(-0.6, 0
 
 pub fn Gaze.follow(edit self, walker: Walker, seconds: F64) {
   @tilt = ease(@tilt, natural_tilt(walker), 4.0 * seconds)
-  if walker.gait != :standing { @nod = ease(@nod, 0.0, seconds) }
+  @level_raised =
+    ease(@level_raised, if walker.gait == :sighting { 1.0 } else { 0.0 }, 12.0 * seconds)
+  if walker.gait != :standing {
+    @nod = ease(@nod, 0.0, (1.0 + 8.0 * @level_raised) * seconds)
+  }
 }
 
 pub fn Gaze.camera(self, walker: Walker, width: F64, height: F64) -> Camera {
@@ -24,7 +31,7 @@ pub fn Gaze.camera(self, walker: Walker, width: F64, height: F64) -> Camera {
     altitude: ground_under(walker.day.range.land, walker.day.position) + F64(eye_height),
     bearing: walker.bearing,
     tilt: @tilt + @nod,
-    focal: max(width * 0.66, height * 0.6),
+    focal: max(width * 0.66, height * 0.6) * (1.0 + (magnification - 1.0) * @level_raised),
     width,
     height,
   }
@@ -36,8 +43,15 @@ pub fn ease(from: F64, to: F64, rate: F64) -> F64 {
   if (to - from).abs() <= step { to } else { from + step.copysign(to - from) }
 }
 
-// This puts the skyline a little above the middle of the view.
+// This puts the skyline a little above the middle of the view. The level stays as near to the
+// horizontal as it can while showing what it's reading.
 fn natural_tilt(walker: Walker) -> F64 {
+  if walker.reading is some(reading) {
+    rise = walker.day.range.land.height(reading.spot) - walker.day.height() - eye_height
+    slope = F64(rise) / max(distance_to(walker.day.position, reading.spot), 1.0)
+    return slope - slope.clamp(-0.08, 0.08)
+  }
+
   var steepest = -1.0
   for n in 2..30 {
     distance = F64(20 * n * n)

@@ -33,3 +33,31 @@ pub fn set_out() -> BrowserTab {
 
 pub fn watch(tab: BrowserTab) -> List<Text> { tab.texts(css(".watch :is(strong, small)")) }
 pub fn altimeter(tab: BrowserTab) -> List<Text> { tab.texts(css(".altimeter :is(strong, small)")) }
+pub fn report(tab: BrowserTab) -> List<Text> { tab.texts(css(".report :is(h2, p)")) }
+
+// Walks straight ahead until something stops her, this many times.
+pub fn walk_on(tab: BrowserTab, times: Int = 1) {
+  for _ in 0..times {
+    tab.click("Walk")
+    wait_for_halt(tab)
+  }
+}
+
+pub fn wait_for_halt(tab: BrowserTab) {
+  while tab.is_visible("Stop") { wait(2s) }
+}
+
+// Drags the view, which at this size moves 415 pixels for 45 degrees.
+pub fn turn_about(tab: BrowserTab) {
+  for _ in 0..4 {
+    tab.point_at(css(".stage"), 200.0, 250.0)
+    tab.pointer_down()
+    tab.point_at(css(".stage"), 614.7, 250.0)
+    tab.pointer_up()
+  }
+}
+
+pub fn ink_at(tab: BrowserTab, x: F64, y: F64) -> Text {
+  color = tab.color_at(css("#overlay"), x, y)
+  if color.a == 0 { "none" } else { "#{color.r.hex(2)}{color.g.hex(2)}{color.b.hex(2)}" }
+}

@@ -5,6 +5,7 @@ import ./outing { FourHills, altimeter, set_out, watch }
 with test_tabs, Geology = FourHills {}
 
 test "holding a key walks her to the first top, and no further" {
+  set_time_limit(3m)
   tab = set_out()
   expect watch(tab) == ["08:30", "Dark in 8 h 00 min"]
   expect altimeter(tab) == ["200 ft", "Facing E"]
@@ -19,6 +20,7 @@ test "holding a key walks her to the first top, and no further" {
 }
 
 test "she stops when the key is let go, and so does the clock" {
+  set_time_limit(3m)
   tab = set_out()
   tab.key_down("w")
   wait(2s)
@@ -28,6 +30,7 @@ test "she stops when the key is let go, and so does the clock" {
 }
 
 test "a key that's held while the window loses the focus is let go" {
+  set_time_limit(3m)
   tab = set_out()
   tab.key_down("up")
   wait(2s)
@@ -38,6 +41,7 @@ test "a key that's held while the window loses the focus is let go" {
 }
 
 test "the keys and a drag both turn her" {
+  set_time_limit(3m)
   tab = set_out()
   tab.key_down("left")
   wait(1250ms)

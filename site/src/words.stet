@@ -1,5 +1,5 @@
 // How the page words its figures.
-import ./rules/day { daylight_minutes }
+import ./rules/day { Day, daylight_minutes }
 
 const first_light = 8 * 60 + 30
 
@@ -19,6 +19,10 @@ pub fn compass_point(bearing: F64) -> Text {
   ["N", "NE", "E", "SE", "S", "SW", "W", "NW"][
     (bearing / 45.0).round().to_int_clamped().floor_mod(8)
   ]
+}
+
+pub fn name_of(day: Day, top: Size) -> Text {
+  if day.notebook.notes.get(top) is some(note) { "Top {note.number}" } else { "Unsighted" }
 }
 
 expect feet(2686) == "2,686 ft"

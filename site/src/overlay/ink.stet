@@ -4,6 +4,8 @@ import browser
 pub type Pen = CanvasRenderingContext2D
 
 pub const chalk = "#fbf7ee"
+pub const amber = "#ffc55c"
+pub const ice = "#a5d8f3"
 pub const slate = "rgb(16 22 34 / 0.78)"
 
 pub fn line(pen: Pen, from: (F64, F64), to: (F64, F64), color: Str, width: F64 = 1.0) {

@@ -4,6 +4,7 @@ import browser
 import ../rules/land { Land }
 import ./painter { Painter, Scene, new_painter, paint }
 
+const wanted_frame_ms = 24.0
 const fewest_pixels = 90_000.0
 const most_pixels = 900_000.0
 
@@ -38,8 +39,9 @@ pub fn Easel.show(edit self, scene: Scene, frame_ms: F64) {
   }
 }
 
+// This settles on the size that takes `wanted_frame_ms`.
 fn Easel.keep_pace(edit self, frame_ms: F64) {
-  change = if frame_ms > 28.0 { 0.97 } else { 1.01 }
+  change = max(1.0 + 0.002 * (wanted_frame_ms - frame_ms), 0.8)
   @pixels_a_frame = (@pixels_a_frame * change).clamp(fewest_pixels, most_pixels)
 }
 

@@ -2,37 +2,64 @@
 import ./compass { Point, bearing_to, direction, distance_to, point_of, turn_between }
 import ./day { Day }
 import ./land { Spot }
+import ./level { Reading }
+import ./sight { is_in_sight }
 
 // The day only passes while she walks, and then this many minutes go by in each second.
 const minutes_a_second = 1.4
 
-const degrees_a_second = 75.0
+// These are in degrees a second.
+const turn_speed = 75.0
+const sweep_speed = 36.0
 
 // A top is a single point, so she's drawn onto any that's ahead of her and within this many feet.
 const pull_of_a_top = 220.0
 
-pub type Gait = standing | forward | backward
+// She has to stand still to use the level.
+pub type Gait = standing | sighting | forward | backward | toward(Spot)
 
 // Why she has stopped of her own accord.
-pub type Halt = on_top | at_the_sea
+pub type Halt = on_top | arrived | at_the_sea
 
-pub type Walker { pub day: Day, pub readonly bearing: F64, pub readonly gait: Gait = :standing }
+pub type Walker {
+  pub readonly day: Day,
+  pub readonly bearing: F64,
+  pub readonly gait: Gait = :standing,
+  pub readonly reading: Reading? = none,
+}
+  // A reading is never left over from somewhere else.
+  claim if @reading is some(reading) {
+    @gait == :sighting and is_in_sight(@day.range.land, @day.spot(), reading.spot)
+  }
 
 pub fn Walker.new(take day: Day, bearing: F64) -> Walker { Walker { day, bearing } }
 
-pub fn Walker.turn(edit self, degrees: F64) { @bearing = (@bearing + degrees).floor_mod(360.0) }
+pub fn Walker.is_walking(self) -> Bool { @gait is :forward | :backward | :toward(_) }
 
-pub fn Walker.go(edit self, gait: Gait) { @gait = gait }
+pub fn Walker.turn(edit self, degrees: F64) {
+  if degrees == 0.0 { return }
+  @bearing = (@bearing + degrees).floor_mod(360.0)
+  if @gait == :sighting { @reading = @day.sight(@bearing) }
+}
+
+pub fn Walker.go(edit self, gait: Gait) {
+  if @day.is_over { return }
+  if gait is :toward(spot) { @bearing = bearing_to(@day.position, spot) }
+  @gait = gait
+  @reading = if gait == :sighting { @day.sight(@bearing) } else { none }
+}
 
 // `steering` runs from -1, for a full turn to the left, to 1.
 pub fn Walker.advance(edit self, seconds: F64, steering: F64) -> Halt? {
-  @turn(steering * degrees_a_second * seconds)
+  @turn(steering * seconds * if @gait == :sighting { sweep_speed } else { turn_speed })
   goal = try @goal()
   (from, top_before) = (@day.position, @day.top_here())
   @day.walk(goal, seconds * minutes_a_second)
 
   halt: Halt? = if @day.top_here() is some(id) and id != top_before {
     :on_top
+  } else if @day.position == goal {
+    :arrived
   } else if @day.position == from and seconds > 0.0 and not @day.is_over {
     :at_the_sea
   } else {
@@ -45,7 +72,8 @@ pub fn Walker.advance(edit self, seconds: F64, steering: F64) -> Halt? {
 
 fn Walker.goal(self) -> Point? {
   match @gait {
-    :standing => none
+    :standing | :sighting => none
+    :toward(spot) => point_of(spot)
     :forward => @top_ahead().map(point_of) else (@day.position + direction(@bearing) * 1000.0)
     :backward => @day.position - direction(@bearing) * 1000.0
   }

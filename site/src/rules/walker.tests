@@ -37,3 +37,15 @@ test "standing and turning take no daylight" {
   expect walker.advance(2.0, -1.0) is none
   expect walker.bearing == 300.0 and walker.day.minutes == 0.0
 }
+
+test "the reading follows her aim, and goes when she walks to it" {
+  var walker = setting_out()
+  walker.go(:sighting)
+  expect walker.reading?.top == 0
+  walker.turn(30.0)
+  expect walker.reading?.top is none
+
+  walker.go(:toward(Spot { x: 700, y: 2100 }))
+  expect walker.reading is none and walker.bearing == 180.0
+  expect walker.until_halted() == :arrived and walker.day.height() == 150
+}

@@ -3,6 +3,7 @@
 import browser
 import ../game
 import ../overlay/compass_strip { draw_compass }
+import ../overlay/eyepiece { draw_eyepiece }
 import ../overlay/ink { Pen }
 import ../paint/camera { Camera }
 import ../paint/easel { Easel }
@@ -50,6 +51,7 @@ fn animate(stage: HTMLElement) {
       now - last_frame,
     )
     wipe(overlay, camera)
+    draw_eyepiece(overlay, camera, walker, game.head?.level_raised else 0.0)
     draw_compass(overlay, camera)
     last_frame = now
   }

@@ -1,0 +1,65 @@
+import test_tabs { wait }
+import ../island/geology { Geology }
+import ../outing {
+  FourHills, altimeter, ink_at, report, set_out, turn_about, wait_for_halt, walk_on,
+}
+import ../overlay/ink { amber }
+
+with test_tabs, Geology = FourHills {}
+
+test "the first top is a shoulder, and only from there does the level show the next" {
+  set_time_limit(3m)
+  tab = set_out()
+  tab.press("l")
+  expect report(tab) == ["Top 1 stands above you", "It could be the highest."]
+  tab.press("g")
+  expect report(tab) == []
+  wait_for_halt(tab)
+  expect altimeter(tab)[0] == "600 ft" and report(tab)[0] == "One more false summit"
+
+  tab.click("Level")
+  expect report(tab) == ["Top 2 stands above you", "It could be the highest."]
+  tab.click("Walk there")
+  wait_for_halt(tab)
+  expect altimeter(tab)[0] == "1,000 ft" and report(tab)[0] == "Top 2 is a true peak"
+}
+
+test "a sighting rules out the peak that she's on, or the top that she has left" {
+  set_time_limit(3m)
+  tab = set_out()
+  walk_on(tab, times: 2)
+  expect report(tab)[1] == "Is it the highest? Sweep the level all the way round."
+  tab.press("l")
+  tab.press("l")
+  expect report(tab)[1] == "But you know of higher ground."
+  turn_about(tab)
+  tab.press("l")
+  expect report(tab) == ["Top 1 is below you", "It can't be the highest."]
+}
+
+test "the ring is drawn round the top that's being read, and goes with the level" {
+  set_time_limit(3m)
+  tab = set_out()
+  tab.press("l")
+  wait(2s)
+
+  // The top is held at a slope of 0.08 above the middle, which is 84 pixels. The ring's radius
+  // is 14.
+  expect ink_at(tab, 414.0, 216.0) == amber and ink_at(tab, 386.0, 216.0) == amber
+  tab.press("l")
+  wait(2s)
+  expect ink_at(tab, 414.0, 216.0) == "none"
+}
+
+test "raising the level stops her, and letting go of the key then doesn't lower it" {
+  set_time_limit(3m)
+  tab = set_out()
+  tab.press("g")
+  tab.key_down("up")
+  wait(2s)
+  tab.press("l")
+  height = altimeter(tab)[0]
+  wait(2s)
+  tab.key_up("up")
+  expect altimeter(tab)[0] == height and report(tab)[0] == "Top 1 stands above you"
+}
