@@ -16,12 +16,13 @@
 
 body { overflow: hidden; background: #101622 }
 main { position: fixed; inset: 0; background: #101622; color: #fbf7ee }
-h1, h2 { font-weight: 400; letter-spacing: 0 }
+h1, h2 { font-family: var(--font-heading); font-weight: 400; letter-spacing: 0 }
 
 .stage { position: absolute; inset: 0; cursor: grab; touch-action: none; user-select: none }
 .stage:active { cursor: grabbing }
 .stage canvas { position: absolute; width: 100%; height: 100% }
 
+dialog h2 { font-size: 1.5rem }
 .loading { position: absolute; inset: 0; display: grid; place-content: center; color: var(--faint) }
 .toasts { --toasts-inset: 7.5rem var(--margin) auto auto }
 

@@ -5,6 +5,7 @@ import ./game
 import ./island/geology { Generated, Geology }
 import ./steering
 import ./views/instruments { Instruments }
+import ./views/naming { Naming }
 import ./views/report { Report }
 import ./views/stage { Stage }
 import ./views/toolbar { Toolbar }
@@ -25,6 +26,10 @@ view Page() {
         <Report walker={walker}/>
         <Toolbar walker={walker}/>
       </footer>
+      match game.panel {
+        some(:naming) => <Naming day={walker.day}/>
+        none => {}
+      }
     } else {
       <p class="loading" role="status">"Raising the mountains…"</p>
     }

@@ -3,9 +3,10 @@ import widgets/shortcuts
 import ./game
 import ./steering
 
-pub table Command | label: Str                     | key: Str {
-  level           | "Raise or lower the level"     | "l"
-  go              | "Walk to what the level shows" | "g"
+pub table Command | label: Str                       | key: Str {
+  level           | "Raise or lower the level"       | "l"
+  go              | "Walk to what the level shows"   | "g"
+  cairn           | "Build a cairn, and name a peak" | "c"
 }
 
 pub const listed: List<shortcuts.Command<Command>> = Command.all.map(command => shortcuts.Command {
@@ -27,5 +28,6 @@ pub fn run(command: Command) {
   match command {
     :level => game.raise_or_lower_level()
     :go => game.walk_to_reading()
+    :cairn => game.build_cairn()
   }
 }

@@ -5,6 +5,7 @@ import ./gaze { Gaze }
 import ./island/geology { Geology }
 import ./island/island { Island, Seed }
 import ./paint/camera { Camera }
+import ./rules/cairn { Name }
 import ./rules/day { Day }
 import ./rules/walker { Gait, Walker }
 
@@ -15,6 +16,10 @@ pub live seed: Seed = Seed.of(router.query("island")?.to_int() else 0) else @tod
 // These are none while the island is being made.
 pub var hiker: Walker? = none
 pub var head: Gaze? = none
+
+pub type Panel = naming
+
+pub var panel: Panel? = none
 
 task raise_island {
   restart on @seed
@@ -54,4 +59,29 @@ pub fn walk_to_reading() { go(:toward(@hiker?.reading?.spot else return)) }
 pub fn look(degrees_right: F64, slope_up: F64) {
   @hiker?.turn(degrees_right)
   @head?.look_up(slope_up)
+}
+
+// She waits while a dialog is open, so that no daylight is lost behind it.
+pub fn open_panel(which: Panel) {
+  if @hiker?.is_walking() == true { go(:standing) }
+  @panel = which
+}
+
+pub fn close_panel() { @panel = none }
+
+// On a peak this goes on to naming it, or to renaming it if the cairn is already there.
+pub fn build_cairn() {
+  refusal = @hiker?.day.cairn_refusal()
+  @hiker?.build_cairn()
+  if @hiker?.day.can_name() == true { return open_panel(:naming) }
+  toasts.show(match refusal {
+    none => "You build a cairn to mark the way."
+    some(:already_built) => "There's a cairn here already."
+    some(:too_late) => "There isn't enough light left to build a cairn."
+  })
+}
+
+pub fn name_peak(name: Name) {
+  @hiker?.name_peak(name)
+  close_panel()
 }

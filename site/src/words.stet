@@ -22,6 +22,7 @@ pub fn compass_point(bearing: F64) -> Text {
 }
 
 pub fn name_of(day: Day, top: Size) -> Text {
+  if day.cairn_at(day.range.tops[top].spot)?.name is some(name) { return name }
   if day.notebook.notes.get(top) is some(note) { "Top {note.number}" } else { "Unsighted" }
 }
 

@@ -1,4 +1,5 @@
 // One day on the hill, from setting out until the walker finishes or it gets dark.
+import ./cairn { Cairn, Name, Refusal, minutes_to_build }
 import ./compass { Point, nearest_spot, point_of }
 import ./land { Spot }
 import ./level { Reading }
@@ -20,11 +21,15 @@ pub type Day {
   pub readonly feet_climbed: Int = 0,
   pub readonly trail: List<Point>,
   pub readonly notebook: Notebook = Notebook(),
+  pub readonly cairns: List<Cairn> = [],
   pub readonly is_over: Bool = false,
 }
   claim @notebook.is_true_of(@range.value)
   // Whoever trusts the notebook is never steered away from the highest peak.
   claim not @notebook.rules_out(@range.summit)
+  claim every cairn in @cairns {
+    cairn.name is none or any top in @range.tops { top.spot == cairn.spot and top.is_peak() }
+  }
 
 pub fn Day.new(take range: Frozen<Range>, start: Spot) -> Day {
   Day { range, position: point_of(start), trail: [point_of(start)] }
@@ -85,4 +90,37 @@ pub fn Day.sight(edit self, bearing: F64) -> Reading? {
   reading = try level.read(@range.value, @spot(), bearing)
   if reading.top is some(id) { @notebook.record_sighting(id, reading.verdict, @height()) }
   reading
+}
+
+pub fn Day.cairn_at(self, spot: Spot) -> read Cairn? {
+  @cairns.first_where(cairn => cairn.spot == spot)
+}
+
+pub fn Day.cairn_refusal(self) -> Refusal? {
+  if @cairn_at(@spot()) is not none { return :already_built }
+  if @is_over or not (@minutes + F64(minutes_to_build) < daylight_minutes) { return :too_late }
+  none
+}
+
+pub fn Day.build_cairn(edit self, facing: F64) {
+  // Stopping to build on the summit can never cost her the day.
+  claim if @is_dark() { old @is_dark() }
+
+  if @cairn_refusal() is not none { return }
+  @cairns.push(Cairn { spot: @spot(), facing })
+  @minutes += F64(minutes_to_build)
+}
+
+// She can name a peak while she stands by its cairn.
+pub fn Day.can_name(self) -> Bool {
+  not @is_over
+    and @cairn_at(@spot()) is not none
+    and @top_here() is some(id)
+    and @range.tops[id].is_peak()
+}
+
+pub fn Day.name_peak(edit self, name: Name) {
+  if not @can_name() { return }
+  here = @spot()
+  if @cairns.find_where(cairn => cairn.spot == here) is some(at) { @cairns[at].name = name }
 }

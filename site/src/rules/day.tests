@@ -59,3 +59,27 @@ test "sightings and climbs go in the notebook" {
     == Note { number: 2, at_least: 899, at_most: 899, is_climbed: true }
   expect day.notebook.notes.get(2) == Note { number: 3, at_least: 900 }
 }
+
+test "a cairn takes ten minutes, and a second on the same spot is refused" {
+  var day = morning()
+  day.build_cairn(0.0)
+  expect day.cairn_refusal() == :already_built
+  day.build_cairn(0.0)
+  expect day.cairns.size == 1 and day.minutes == 10.0
+}
+
+test "only a peak with a cairn on it takes a name" {
+  (place, has_cairn) = (each(1, 2, 3), each(false, true))
+  var day = morning()
+  day.walk_to(place)
+  if has_cairn { day.build_cairn(0.0) }
+  day.name_peak("Ben Test")
+  expect day.cairns.any(cairn => cairn.name == "Ben Test") == (place == 3 and has_cairn)
+}
+
+test "a cairn that would run into the dark isn't begun" {
+  var day = Day { ..morning(), minutes: 470.0 }
+  expect day.cairn_refusal() == :too_late
+  day.minutes = 469.9
+  expect day.cairn_refusal() is none
+}

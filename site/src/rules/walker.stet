@@ -1,4 +1,5 @@
 // The walker as the player steers her: which way she faces, and whether she's on the move.
+import ./cairn { Name }
 import ./compass { Point, bearing_to, direction, distance_to, point_of, turn_between }
 import ./day { Day }
 import ./land { Spot }
@@ -48,6 +49,13 @@ pub fn Walker.go(edit self, gait: Gait) {
   @gait = gait
   @reading = if gait == :sighting { @day.sight(@bearing) } else { none }
 }
+
+pub fn Walker.build_cairn(edit self) {
+  (@gait, @reading) = (:standing, none)
+  @day.build_cairn(@bearing)
+}
+
+pub fn Walker.name_peak(edit self, name: Name) { @day.name_peak(name) }
 
 // `steering` runs from -1, for a full turn to the left, to 1.
 pub fn Walker.advance(edit self, seconds: F64, steering: F64) -> Halt? {

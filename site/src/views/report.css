@@ -2,7 +2,8 @@
   display: flex;
   align-items: center;
   justify-content: space-between;
-  gap: 1rem;
+  flex-wrap: wrap;
+  gap: 0.5rem 1.5rem;
   min-width: min(31rem, 100%);
   padding: 0.6rem 1rem;
   border-radius: var(--radius);

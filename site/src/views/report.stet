@@ -1,4 +1,5 @@
 // The card that says what the level shows, or what she's standing on.
+import ../rules/cairn { minutes_to_build }
 import ../rules/day { Day }
 import ../rules/level { Reading, Verdict }
 import ../rules/range { peak_threshold }
@@ -65,4 +66,9 @@ view Arrival(day: Day, id: Size) {
       </p>
     }
   </hgroup>
+  if day.can_name() {
+    <CommandButton command={:cairn}>"Rename"</CommandButton>
+  } else if top.is_peak() and day.cairn_refusal() is none {
+    <CommandButton command={:cairn}>"Build a cairn, {minutes_to_build} min"</CommandButton>
+  }
 }

@@ -13,6 +13,9 @@ pub view Toolbar(walker: Walker) {
     <CommandButton command={:level} class="ghost" aria-pressed={walker.gait == :sighting}>
       <Icon name={icons.telescope}/>"Level"
     </CommandButton>
+    <CommandButton command={:cairn} class="ghost">
+      <Icon name={icons.pyramid}/>"Cairn"
+    </CommandButton>
   </div>
 }
 

@@ -1,0 +1,48 @@
+// The dialog in which she names the peak that she's on.
+import browser
+import widgets/dialog { Dialog }
+import ../game
+import ../rules/cairn { longest_name, tidy_name }
+import ../rules/day { Day }
+import ../words
+
+const suggestions: List<Text> = [
+  "Ben Nearly",
+  "Surely This One",
+  "Raven's Stair",
+  "Cold Tea Pike",
+  "Second Thoughts",
+  "Old Deceiver",
+  "Last Sandwich Fell",
+  "The Wishful Thought",
+  "Wet Sock Crag",
+  "Ptarmigan's Seat",
+]
+
+pub view Naming(day: Day) {
+  var typed = day.cairn_at(day.spot())?.name else suggestion(day)
+
+  <Dialog aria-label="Name this peak" on.close={game.close_panel()}>
+    <form on.submit={game.name_peak(tidy_name(@typed) else return)}>
+      <h2>"Your cairn stands at {words.feet(day.height())}"</h2>
+      <label>
+        "What's this peak called?"
+        <input
+          autofocus
+          autocomplete="off"
+          maxlength={longest_name}
+          value={edit @typed}
+          on.mount={element.select()}
+        />
+      </label>
+      <footer>
+        <button type="button" on.click={game.close_panel()}>"Cancel"</button>
+        <button class="primary" disabled={tidy_name(@typed) is none}>"Name it"</button>
+      </footer>
+    </form>
+  </Dialog>
+}
+
+fn suggestion(day: Day) -> Text {
+  suggestions.first_where(name => day.cairns.all(cairn => cairn.name != name)) else ""
+}
