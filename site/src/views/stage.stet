@@ -5,6 +5,7 @@ import ../game
 import ../overlay/compass_strip { draw_compass }
 import ../overlay/eyepiece { draw_eyepiece }
 import ../overlay/ink { Pen }
+import ../overlay/landmarks { draw_landmarks }
 import ../paint/camera { Camera }
 import ../paint/easel { Easel }
 import ../paint/painter { Scene }
@@ -51,6 +52,7 @@ fn animate(stage: HTMLElement) {
       now - last_frame,
     )
     wipe(overlay, camera)
+    draw_landmarks(overlay, camera, walker.day)
     draw_eyepiece(overlay, camera, walker, game.head?.level_raised else 0.0)
     draw_compass(overlay, camera)
     last_frame = now

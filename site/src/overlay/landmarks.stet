@@ -1,0 +1,91 @@
+// The tops that she has noted and the cairns that she has built, wherever they're in sight.
+import browser
+import math { tau }
+import shading
+import ../paint/camera { Camera, Projected }
+import ../rules/cairn { Cairn }
+import ../rules/compass { direction, distance_to, nearest_spot, point_of }
+import ../rules/day { Day }
+import ../rules/land { Spot }
+import ../rules/sight { can_see }
+import ../words
+import ./ink { Pen, amber, chalk, ice, line, slate }
+import ./tags { Tag, draw_tags }
+
+const cairn_feet = 6.5
+const courses = 7
+
+pub fn draw_landmarks(pen: Pen, camera: Camera, day: Day) {
+  var tags = List<Tag>()
+  for id, _ in day.notebook.notes {
+    spot = day.range.tops[id].spot
+    at = in_view(camera, day, spot) else continue
+    is_ruled_out = day.notebook.rules_out(id)
+    if is_ruled_out and day.cairn_at(spot) is none {
+      draw_cross(pen, at.x, at.y - 9.0)
+    } else {
+      color = if is_ruled_out { ice } else { amber }
+      tags.push(Tag { x: at.x, y: at.y, lines: [words.name_of(day, id)], color })
+    }
+  }
+
+  for cairn in day.cairns {
+    draw_cairn(pen, camera, day, cairn)
+    if day.range.top_at(cairn.spot) is none and in_view(camera, day, cairn.spot) is some(at) {
+      height = words.feet(day.range.land.height(cairn.spot))
+      tags.push(Tag { x: at.x, y: at.y, lines: ["Cairn, {height}"], color: chalk })
+    }
+  }
+
+  draw_tags(pen, tags, camera.width)
+}
+
+fn in_view(camera: Camera, day: Day, spot: Spot) -> Projected? {
+  at = camera.project(point_of(spot), F64(day.range.land.height(spot)))
+  if spot == day.spot() or not 0.0 <= at.x <= camera.width { return none }
+  if can_see(day.range.land, day.spot(), spot) { at } else { none }
+}
+
+fn draw_cross(pen: Pen, x: F64, y: F64) {
+  for (color, width) in [(slate, 4.5), (ice, 2.0)] {
+    line(pen, (x - 4.0, y - 4.0), (x + 4.0, y + 4.0), color, width: width)
+    line(pen, (x - 4.0, y + 4.0), (x + 4.0, y - 4.0), color, width: width)
+  }
+}
+
+fn draw_cairn(pen: Pen, camera: Camera, day: Day, cairn: Cairn) {
+  // Close up, the stones are a few paces from where she stood, or she'd be inside them.
+  paces = if distance_to(camera.position, cairn.spot) < 300.0 { 20.0 } else { 0.0 }
+  foot = nearest_spot(point_of(cairn.spot) + direction(cairn.facing + 19.0) * paces)
+  at = in_view(camera, day, foot) else return
+  stone = max(cairn_feet * camera.focal / max(at.distance, 6.0), 8.0) / F64(courses)
+  for course in 0..courses {
+    count = courses - course
+    for n in 0..count {
+      across = F64(n) - F64(count - 1) / 2.0
+      draw_stone(
+        pen,
+        at.x + across * stone * 0.8,
+        at.y - F64(course) * stone * 0.85,
+        stone,
+        course * courses + n,
+      )
+    }
+  }
+}
+
+// Each number gives a stone its own outline and shade.
+fn draw_stone(pen: Pen, x: F64, y: F64, size: F64, number: Int) {
+  shade = pen.create_linear_gradient(x, y - size * 0.6, x + size * 0.3, y + size * 0.6)
+  shade.add_color_stop(0, "hsl(35 8% {44.0 + 20.0 * F64(shading.random(number))}%)")
+  shade.add_color_stop(1, "hsl(225 10% 19%)")
+  pen.fill_style = shade
+  pen.begin_path()
+  for corner in 0..7 {
+    angle = F64(number) + tau * F64(corner) / 7.0
+    reach = size * (0.52 + 0.2 * F64(shading.random(number * 7 + corner)))
+    pen.line_to(x + angle.cos() * reach * 1.05, y + angle.sin() * reach * 0.9)
+  }
+
+  pen.fill()
+}

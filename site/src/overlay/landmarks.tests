@@ -1,0 +1,48 @@
+import test_tabs { BrowserTab, css, wait }
+import ../island/geology { Geology }
+import ../outing { FourHills, set_out, turn_about, walk_on }
+
+with test_tabs, Geology = FourHills {}
+
+// How many pixels are inked, to the nearest three, down a line just beside the middle of the view.
+fn ink_ahead(tab: BrowserTab) -> Int {
+  wait(3s)
+  var inked = 0
+  for y in 150..420 by 3 {
+    if tab.color_at(css("#overlay"), 412.0, F64(y)).a > 0 { inked += 3 }
+  }
+
+  inked
+}
+
+test "a top is labeled only once it's sighted, and only while it's in sight" {
+  set_time_limit(3m)
+  tab = set_out()
+  walk_on(tab)
+  expect ink_ahead(tab) == 0
+  tab.press("l")
+  tab.press("l")
+
+  // A label is 23 pixels high.
+  expect ink_ahead(tab) == 24
+
+  // Back down the slope, the first top hides the second, and has itself been crossed off.
+  tab.key_down("down")
+  wait(1s)
+  tab.key_up("down")
+  expect ink_ahead(tab) == 0
+}
+
+test "a cairn on a slope is labeled when she looks back at it" {
+  set_time_limit(3m)
+  tab = set_out()
+  tab.key_down("up")
+  wait(5s)
+  tab.key_up("up")
+  tab.press("c")
+  turn_about(tab)
+  walk_on(tab)
+  expect tab.is_visible("There's water in the way.") and ink_ahead(tab) == 0
+  turn_about(tab)
+  expect ink_ahead(tab) == 24
+}
