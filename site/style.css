@@ -5,6 +5,7 @@
 :root {
   --radius: 10px;
   --font-heading: "Iowan Old Style", "Palatino Linotype", Palatino, "Liberation Serif", serif;
+  --ending-width: min(27rem, 48vw);
   --margin: clamp(0.5rem, 2vw, 1.25rem);
 
   /* The canvas has these colors too, in overlay/ink.stet. */
@@ -21,6 +22,11 @@ h1, h2 { font-family: var(--font-heading); font-weight: 400; letter-spacing: 0 }
 .stage { position: absolute; inset: 0; cursor: grab; touch-action: none; user-select: none }
 .stage:active { cursor: grabbing }
 .stage canvas { position: absolute; width: 100%; height: 100% }
+.ended .stage { right: var(--ending-width) }
+
+@media (orientation: portrait) {
+  .ended .stage { inset: 0 0 55% }
+}
 
 dialog h2 { font-size: 1.5rem }
 .loading { position: absolute; inset: 0; display: grid; place-content: center; color: var(--faint) }

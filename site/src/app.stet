@@ -1,11 +1,15 @@
 import site
+import widgets/dialog
 import widgets/toasts
 import ./commands
 import ./game
 import ./island/geology { Generated, Geology }
+import ./rules/walker { Walker }
 import ./steering
+import ./views/ending { Ending }
 import ./views/instruments { Instruments }
 import ./views/naming { Naming }
+import ./views/notes { Notes }
 import ./views/report { Report }
 import ./views/stage { Stage }
 import ./views/toolbar { Toolbar }
@@ -18,21 +22,32 @@ const config = site.Config {
 }
 
 view Page() {
-  <main class="dark" on.keydown={commands.press_key(event)} on.keyup={steering.release_key(event)}>
+  <main
+    class="dark"
+    class.ended={game.panorama is not none}
+    on.keydown={commands.press_key(event)}
+    on.keyup={steering.release_key(event)}
+  >
     if game.hiker is some(walker) {
       <Stage/>
-      <Instruments walker={walker}/>
-      <footer class="controls">
-        <Report walker={walker}/>
-        <Toolbar walker={walker}/>
-      </footer>
-      match game.panel {
-        some(:naming) => <Naming day={walker.day}/>
-        none => {}
-      }
+      if game.panorama is none { <OnTheHill walker={walker}/> } else { <Ending day={walker.day}/> }
     } else {
       <p class="loading" role="status">"Raising the mountains…"</p>
     }
+    <dialog.ConfirmDialog/>
     <toasts.ToastList/>
   </main>
+}
+
+view OnTheHill(walker: Walker) {
+  <Instruments walker={walker}/>
+  <footer class="controls">
+    <Report walker={walker}/>
+    <Toolbar walker={walker}/>
+  </footer>
+  match game.panel {
+    some(:naming) => <Naming day={walker.day}/>
+    some(:notebook) => <Notes day={walker.day}/>
+    none => {}
+  }
 }

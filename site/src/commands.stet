@@ -7,6 +7,8 @@ pub table Command | label: Str                       | key: Str {
   level           | "Raise or lower the level"       | "l"
   go              | "Walk to what the level shows"   | "g"
   cairn           | "Build a cairn, and name a peak" | "c"
+  notebook        | "Open the notebook"              | "n"
+  finish          | "Finish here"                    | "f"
 }
 
 pub const listed: List<shortcuts.Command<Command>> = Command.all.map(command => shortcuts.Command {
@@ -25,9 +27,12 @@ pub fn press_key(event: KeyEvent) {
 }
 
 pub fn run(command: Command) {
+  if game.hiker?.day.is_over != false { return }
   match command {
     :level => game.raise_or_lower_level()
     :go => game.walk_to_reading()
     :cairn => game.build_cairn()
+    :notebook => game.open_panel(:notebook)
+    :finish => game.finish()
   }
 }

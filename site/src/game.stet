@@ -1,12 +1,14 @@
 // The state of the page: which island this is, and how the day is going.
 import router
+import widgets/dialog
 import widgets/toasts
+import ./flight { Flight }
 import ./gaze { Gaze }
 import ./island/geology { Geology }
 import ./island/island { Island, Seed }
-import ./paint/camera { Camera }
+import ./paint/painter { Scene }
 import ./rules/cairn { Name }
-import ./rules/day { Day }
+import ./rules/day { Day, daylight_minutes }
 import ./rules/walker { Gait, Walker }
 
 // Without a number in the address, everyone gets the same island on the same day.
@@ -14,34 +16,84 @@ var todays_seed: Seed = (Clock.now().ms() / 24h.ms()).floor_mod(999_999) + 1
 pub live seed: Seed = Seed.of(router.query("island")?.to_int() else 0) else @todays_seed
 
 // These are none while the island is being made.
+var isle: Island? = none
 pub var hiker: Walker? = none
 pub var head: Gaze? = none
 
-pub type Panel = naming
+// This is none until the day is over.
+pub var panorama: Flight? = none
+
+pub type Panel = naming | notebook
 
 pub var panel: Panel? = none
 
 task raise_island {
   restart on @seed
 
-  @hiker = none
+  (@isle, @hiker, @head, @panorama, @panel) = (none, none, none, none, none)
   :ok(plan) = await Geology.raise(@seed) else panic("the island couldn't be made")
-  set_out(Island.of(plan))
+  @isle = Island.of(plan)
+  set_out()
 }
 
-fn set_out(isle: Island) {
-  her = Walker(Day(Frozen.of(isle.range), isle.start), isle.bearing)
-  @head = Gaze(her)
+pub fn set_out() {
+  Island { range, start, bearing } = @isle else return
+  her = Walker(Day(Frozen.of(range), start), bearing)
+  (@head, @panorama) = (Gaze(her), none)
   @hiker = her
 }
 
-pub fn view_from_her_eyes(width: F64, height: F64) -> Camera? {
-  @head?.camera(try @hiker, width, height)
+// The next island is never this one, and its number is short enough to tell to a friend.
+pub fn sail_on() {
+  router.push("?island={(@seed + Random.below(9998)) % 9999 + 1}")
+}
+
+pub fn scene(width: F64, height: F64) -> Scene? {
+  her = try @hiker
+  seen = Scene {
+    camera: try @head?.camera(her, width, height),
+    day_gone: her.day.minutes / daylight_minutes,
+  }
+
+  @panorama?.scene(seen) else seen
 }
 
 pub fn advance(seconds: F64, steering: F64) {
+  if @panorama is not none {
+    @panorama?.advance(seconds)
+    @panorama?.circle(-steering * seconds * 50.0)
+    return
+  }
+
   if @hiker?.advance(seconds, steering) == :at_the_sea { toasts.show("There's water in the way.") }
-  @head?.follow(@hiker else return, seconds)
+  her = @hiker else return
+  @head?.follow(her, seconds)
+  if her.day.is_over { take_off() }
+}
+
+fn take_off() {
+  @panorama = Flight(Window.matches_media("(prefers-reduced-motion: reduce)"))
+}
+
+pub action finish() {
+  skip if running
+
+  pause()
+  detail = if @hiker?.day.top_here() is none {
+    "You aren't on a top, so this can't be the summit."
+  } else {
+    "That ends the day, and you'll see whether this is the highest peak."
+  }
+
+  if await dialog.confirm(
+    "Finish here?",
+    detail: detail,
+    accept: "Finish here",
+    decline: "Keep going",
+  ) {
+    @hiker?.finish()
+    take_off()
+  }
 }
 
 pub fn go(gait: Gait) { @hiker?.go(gait) }
@@ -57,13 +109,18 @@ pub fn raise_or_lower_level() {
 pub fn walk_to_reading() { go(:toward(@hiker?.reading?.spot else return)) }
 
 pub fn look(degrees_right: F64, slope_up: F64) {
+  if edit @panorama is some(flying) { return flying.circle(-4.0 * degrees_right) }
   @hiker?.turn(degrees_right)
   @head?.look_up(slope_up)
 }
 
 // She waits while a dialog is open, so that no daylight is lost behind it.
-pub fn open_panel(which: Panel) {
+fn pause() {
   if @hiker?.is_walking() == true { go(:standing) }
+}
+
+pub fn open_panel(which: Panel) {
+  pause()
   @panel = which
 }
 

@@ -61,3 +61,8 @@ pub fn ink_at(tab: BrowserTab, x: F64, y: F64) -> Text {
   color = tab.color_at(css("#overlay"), x, y)
   if color.a == 0 { "none" } else { "#{color.r.hex(2)}{color.g.hex(2)}{color.b.hex(2)}" }
 }
+
+pub fn finish(tab: BrowserTab) {
+  tab.click("Finish")
+  tab.click("Finish here")
+}

@@ -64,7 +64,7 @@ pub fn cancel_pointer(event: PointerEvent) { @pointers.cancel(event) }
 // The landscape stays under the pointer that drags it.
 pub fn move_pointer(event: PointerEvent) {
   motion = @pointers.move(event) else return
-  camera = game.view_from_her_eyes(event.width, event.height) else return
+  camera = game.scene(event.width, event.height)?.camera else return
   game.look(-(motion.dx / camera.focal).to_degrees(), motion.dy / camera.focal)
 }
 

@@ -26,6 +26,12 @@ pub fn name_of(day: Day, top: Size) -> Text {
   if day.notebook.notes.get(top) is some(note) { "Top {note.number}" } else { "Unsighted" }
 }
 
+pub fn ordinal(number: Int) -> Text {
+  if number % 100 is 11..=13 or number % 10 is not 1..=3 { return "{number}th" }
+  "{number}{["st", "nd", "rd"][number % 10 - 1]}"
+}
+
+expect [1, 2, 3, 4, 10, 12, 21].map(ordinal) == ["1st", "2nd", "3rd", "4th", "10th", "12th", "21st"]
 expect feet(2686) == "2,686 ft"
 expect clock(0.0) == "08:30" and clock(95.9) == "10:05" and clock(480.0) == "16:30"
 expect light_left(0.0) == "8 h 00 min" and light_left(95.9) == "6 h 25 min"

@@ -6,7 +6,7 @@ import ./level { Reading }
 import ./notebook { Notebook }
 import ./range { Range }
 import ./sight { is_in_sight }
-import ./stride { stride }
+import ./stride { ascent, stride }
 
 pub const daylight_minutes = 480.0
 
@@ -20,7 +20,7 @@ pub type Day {
   pub readonly feet_walked: F64 = 0.0,
   pub readonly feet_climbed: Int = 0,
   pub readonly trail: List<Point>,
-  pub readonly notebook: Notebook = Notebook(),
+  pub readonly notebook: Notebook,
   pub readonly cairns: List<Cairn> = [],
   pub readonly is_over: Bool = false,
 }
@@ -32,7 +32,9 @@ pub type Day {
   }
 
 pub fn Day.new(take range: Frozen<Range>, start: Spot) -> Day {
-  Day { range, position: point_of(start), trail: [point_of(start)] }
+  var notebook = Notebook()
+  notebook.record_height(range.land.height(start))
+  Day { range, position: point_of(start), trail: [point_of(start)], notebook }
 }
 
 pub fn Day.spot(self) -> Spot { nearest_spot(@position) }
@@ -66,10 +68,9 @@ pub fn Day.walk(edit self, goal: Point, minutes: F64) {
 }
 
 fn Day.step_to(edit self, to: Point) {
-  height_before = @height()
+  @feet_climbed += ascent(@range.land, @spot(), nearest_spot(to))
   @feet_walked += (to - @position).length()
   @position = to
-  @feet_climbed += max(@height() - height_before, 0)
   if @trail.last() is some(last) and (to - last).length() >= trail_spacing { @trail.push(to) }
   @notebook.record_height(@height())
   if @top_here() is some(id) { @notebook.record_climb(id, @height()) }

@@ -1,6 +1,7 @@
 // How fast the walker goes, after Naismith's rule: so long for distance, and more for ascent.
 import ./compass { Point, nearest_spot }
-import ./land { Land, parts_per_foot }
+import ./land { Land, Spot, parts_per_foot }
+import ./sight { spot_along, step_count }
 
 const level_feet_a_minute = 130.0
 const ascent_feet_a_minute = 30.0
@@ -23,6 +24,18 @@ pub fn stride(land: Land, from: Point, goal: Point, minutes: F64) -> Stride? {
   to = if length == distance { goal } else { from + ahead * length }
   if land.exact_height(nearest_spot(to)) == 0 { return none }
   Stride { to, minutes: length * pace }
+}
+
+// The feet climbed from one spot to another. It goes foot by foot, since a stride may span a dip.
+pub fn ascent(land: Land, from: Spot, to: Spot) -> Int {
+  var climbed = 0, last = land.height(from)
+  for step in 1..step_count(from, to) {
+    height = land.height(spot_along(from, to, step))
+    climbed += max(height - last, 0)
+    last = height
+  }
+
+  climbed + max(land.height(to) - last, 0)
 }
 
 fn slope(land: Land, from: Point, ahead: Point) -> F64 {

@@ -57,6 +57,11 @@ pub fn Walker.build_cairn(edit self) {
 
 pub fn Walker.name_peak(edit self, name: Name) { @day.name_peak(name) }
 
+pub fn Walker.finish(edit self) {
+  (@gait, @reading) = (:standing, none)
+  @day.finish()
+}
+
 // `steering` runs from -1, for a full turn to the left, to 1.
 pub fn Walker.advance(edit self, seconds: F64, steering: F64) -> Halt? {
   @turn(steering * seconds * if @gait == :sighting { sweep_speed } else { turn_speed })

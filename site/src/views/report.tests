@@ -46,9 +46,12 @@ test "the ring is drawn round the top that's being read, and goes with the level
   // The top is held at a slope of 0.08 above the middle, which is 84 pixels. The ring's radius
   // is 14.
   expect ink_at(tab, 414.0, 216.0) == amber and ink_at(tab, 386.0, 216.0) == amber
+
+  // This part of the ring is clear of the top's label, which stays.
+  expect ink_at(tab, 404.0, 202.0) == amber
   tab.press("l")
   wait(2s)
-  expect ink_at(tab, 414.0, 216.0) == "none"
+  expect ink_at(tab, 404.0, 202.0) == "none"
 }
 
 test "raising the level stops her, and letting go of the key then doesn't lower it" {

@@ -9,7 +9,6 @@ import ../overlay/landmarks { draw_landmarks }
 import ../paint/camera { Camera }
 import ../paint/easel { Easel }
 import ../paint/painter { Scene }
-import ../rules/day { daylight_minutes }
 import ../steering
 
 const most_landscape_pixels = 2_600_000.0
@@ -42,21 +41,23 @@ fn animate(stage: HTMLElement) {
     seconds = min(now - last_frame, 250.0) / 1000.0
     game.advance(seconds, steering.turning(seconds))
     (width, height) = (F64(max(stage.client_width, 1)), F64(max(stage.client_height, 1)))
-    camera = game.view_from_her_eyes(width, height) else return
-    walker = game.hiker else return
+    scene = game.scene(width, height) else return
 
     scale = min(window.device_pixel_ratio, (most_landscape_pixels / (width * height)).sqrt())
-    fit(landscape.canvas, camera.scaled(scale))
-    easel.show(
-      Scene { camera: camera.scaled(scale), day_gone: walker.day.minutes / daylight_minutes },
-      now - last_frame,
-    )
-    wipe(overlay, camera)
-    draw_landmarks(overlay, camera, walker.day)
-    draw_eyepiece(overlay, camera, walker, game.head?.level_raised else 0.0)
-    draw_compass(overlay, camera)
+    fit(landscape.canvas, scene.camera.scaled(scale))
+    easel.show(Scene { ..scene, camera: scene.camera.scaled(scale) }, now - last_frame)
+    draw_overlay(overlay, scene.camera)
     last_frame = now
   }
+}
+
+fn draw_overlay(pen: Pen, camera: Camera) {
+  wipe(pen, camera)
+  walker = game.hiker else return
+  if game.panorama is not none { return }
+  draw_landmarks(pen, camera, walker.day)
+  draw_eyepiece(pen, camera, walker, game.head?.level_raised else 0.0)
+  draw_compass(pen, camera)
 }
 
 // Clears a canvas, and sets its pen to draw in the page's pixels.

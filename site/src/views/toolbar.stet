@@ -16,6 +16,10 @@ pub view Toolbar(walker: Walker) {
     <CommandButton command={:cairn} class="ghost">
       <Icon name={icons.pyramid}/>"Cairn"
     </CommandButton>
+    <CommandButton command={:notebook} class="ghost">
+      <Icon name={icons.notebook_pen}/>"Notes"
+    </CommandButton>
+    <CommandButton command={:finish} class="ghost"><Icon name={icons.flag}/>"Finish"</CommandButton>
   </div>
 }
 

@@ -1,0 +1,48 @@
+// How the day turned out, beside the closing panorama.
+import ../game
+import ../rules/day { Day }
+import ../words { feet }
+
+const feet_in_a_mile = 5280.0
+
+pub view Ending(day: Day) {
+  named = day.cairns.count(cairn => cairn.name is not none)
+
+  <aside class="stack" aria-label="The end of the day">
+    <hgroup>
+      <h1 class.won={day.is_won()} tabindex="-1" autofocus>{headline(day)}</h1>
+      <p>{outcome(day)}</p>
+    </hgroup>
+    <dl>
+      <div><dt>"Finished"</dt><dd>{words.clock(day.minutes)}</dd></div>
+      <div><dt>"Miles"</dt><dd>{(day.feet_walked / feet_in_a_mile).to_fixed(1)}</dd></div>
+      <div><dt>"Ascent"</dt><dd>{feet(day.feet_climbed)}</dd></div>
+      <div><dt>"Peaks named"</dt><dd>"{named} of {day.range.peaks().size}"</dd></div>
+    </dl>
+    <div class="row">
+      <button class="primary" on.click={game.sail_on()}>"Another island"</button>
+      <button on.click={game.set_out()}>"This one again"</button>
+    </div>
+  </aside>
+}
+
+fn headline(day: Day) -> Str {
+  if day.is_won() { return "The true summit" }
+  if day.is_dark() { return "Caught by the dark" }
+  if day.top_here() is none { "Short of the top" } else { "One more false summit" }
+}
+
+fn outcome(day: Day) -> Text {
+  highest = day.range.highest().height
+  if day.is_won() {
+    return "At {feet(highest)}, nothing on the island stood above you."
+  }
+
+  place = match day.top_here() {
+    none => "the open hill"
+    some(id) => day.range.peaks().find(id).map(rank => "the {words.ordinal(rank + 1)} highest peak")
+      else "a shoulder"
+  }
+
+  "You ended on {place}, at {feet(day.height())}. The summit is {feet(highest - day.height())} higher."
+}
