@@ -42,3 +42,6 @@ dialog h2 { font-size: 1.5rem }
 }
 
 .controls button { pointer-events: auto }
+
+.ended { --background: #101622; --card: #101622 }
+.ended td { height: auto; padding-block: 0.4rem }

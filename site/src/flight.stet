@@ -1,51 +1,113 @@
 // At the end of the day the view lifts off from her eyes, and flies out to take in the whole
 // island.
-import ./gaze { ease }
-import ./island/island { middle }
+import vectors { vec2 }
 import ./paint/camera { Camera }
 import ./paint/painter { Scene }
-import ./rules/compass { direction, turn_between }
+import ./rules/compass { Point, direction, distance_to, point_of, turn_between }
+import ./rules/range { Range }
 
 const flight_seconds = 4.0
 
-// These are in feet. The view is centered on `aim_altitude`, and is `span` across at the island.
-const distance = 24_000.0
-const altitude = 9500.0
-const aim_altitude = 1900.0
-const span = 19_000.0
-
 // The island is shown in the last of the sun.
-const golden_hour = 0.8
+const golden_hour = 0.79
 
-pub type Flight { progress: F64, bearing: F64 = 5.0 }
+// The view circles a point, `aim` feet above the sea, and takes in this radius round it. `dip` is
+// how steeply it looks down.
+data Orbit { x: F64, y: F64, aim: F64, radius: F64, dip: F64, sea_level: F64 }
+Orbit is vector
 
-pub fn Flight.new(is_instant: Bool) -> Flight {
-  Flight { progress: if is_instant { 1.0 } else { 0.0 } }
+fn Orbit.of_island(range: Range) -> Orbit {
+  spots = range.peaks().map(id => range.tops[id].spot)
+  var center = point_of(spots[0])
+
+  // Stepping less and less toward the farthest peak closes in on the middle of them all.
+  for step in 2..50 {
+    farthest = spots.max_by(spot => distance_to(center, spot)) else break
+    center = center.mix(point_of(farthest), 1.0 / F64(step))
+  }
+
+  radius = 1000.0 + 1.06 * (spots.map(spot => distance_to(center, spot)).max() else 0.0)
+  Orbit {
+    x: center.x,
+    y: center.y,
+    aim: F64(range.highest().height),
+    radius,
+    dip: 0.2,
+    sea_level: 0.0,
+  }
+}
+
+fn Orbit.of_peak(range: Range, id: Size) -> Orbit {
+  top = range.tops[id]
+  Orbit {
+    x: F64(top.spot.x),
+    y: F64(top.spot.y),
+    aim: F64(top.height),
+    radius: 4200.0,
+    dip: 0.36,
+    sea_level: F64(top.col()),
+  }
+}
+
+// While a peak is `flooded`, the view closes in on it, and the sea rises to its col. `progress` is
+// that of the flight out, and `shift` that of the move from one orbit to the next, both from 0
+// to 1.
+pub type Flight {
+  progress: F64 = 0.0,
+  bearing: F64 = 340.0,
+  last_orbit: Orbit,
+  next_orbit: Orbit,
+  shift: F64 = 1.0,
+  is_instant: Bool,
+  pub readonly flooded: Size? = none,
+}
+
+pub fn Flight.new(range: Range, is_instant: Bool) -> Flight {
+  orbit = Orbit.of_island(range)
+  Flight { last_orbit: orbit, next_orbit: orbit, is_instant }
 }
 
 pub fn Flight.has_arrived(self) -> Bool { @progress == 1.0 }
 
-pub fn Flight.circle(edit self, degrees: F64) { @bearing += degrees }
-
-pub fn Flight.advance(edit self, seconds: F64) {
-  @progress = min(@progress + seconds / flight_seconds, 1.0)
+pub fn Flight.circle(edit self, degrees: F64) {
+  if @has_arrived() { @bearing += degrees }
 }
 
+pub fn Flight.toggle_flood(edit self, range: Range, peak: Size) {
+  @flooded = if @flooded == peak { none } else { peak }
+  (@last_orbit, @shift) = (@orbit(), 0.0)
+  @next_orbit = if @flooded is none { Orbit.of_island(range) } else { Orbit.of_peak(range, peak) }
+}
+
+pub fn Flight.advance(edit self, seconds: F64) {
+  step = if @is_instant { 1.0 } else { seconds / flight_seconds }
+  (@progress, @shift) = (min(@progress + step, 1.0), min(@shift + 2.0 * step, 1.0))
+}
+
+fn Flight.orbit(self) -> Orbit { @last_orbit + (@next_orbit - @last_orbit) * smooth(@shift) }
+
 pub fn Flight.scene(self, start: Scene) -> Scene {
-  from = start.camera
-  share = @progress * @progress * (3.0 - 2.0 * @progress)
+  (from, orbit, share) = (start.camera, @orbit(), smooth(@progress))
+  distance = 3.0 * orbit.radius
+  offshore = vec2(orbit.x, orbit.y) - direction(@bearing) * distance
 
   // It climbs before it travels, so that it doesn't pass through a mountain.
   camera = Camera {
     ..from,
-    position: from.position.mix(middle - direction(@bearing) * distance, share * share),
-    altitude: mix(from.altitude, altitude, share),
+    position: from.position.mix(offshore, share.powi(3)),
+    altitude: mix(from.altitude, orbit.aim + orbit.dip * distance, share),
     bearing: from.bearing + turn_between(from.bearing, @bearing) * share,
-    tilt: mix(from.tilt, (aim_altitude - altitude) / distance, share),
-    focal: mix(from.focal, min(from.width, from.height * 1.6) * distance / span, share),
+    tilt: mix(from.tilt, -orbit.dip, share),
+    focal: mix(from.focal, 1.5 * min(from.width, from.height * 1.7), share),
   }
 
-  Scene { camera, day_gone: mix(start.day_gone, golden_hour, share) }
+  Scene {
+    camera,
+    day_gone: mix(start.day_gone, golden_hour, share),
+    sea_level: orbit.sea_level * share,
+  }
 }
+
+fn smooth(share: F64) -> F64 { share * share * (3.0 - 2.0 * share) }
 
 fn mix(from: F64, to: F64, share: F64) -> F64 { from + (to - from) * share }

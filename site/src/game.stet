@@ -72,8 +72,11 @@ pub fn advance(seconds: F64, steering: F64) {
 }
 
 fn take_off() {
-  @panorama = Flight(Window.matches_media("(prefers-reduced-motion: reduce)"))
+  @panorama =
+    Flight(@isle?.range else return, Window.matches_media("(prefers-reduced-motion: reduce)"))
 }
+
+pub fn toggle_flood(peak: Size) { @panorama?.toggle_flood(@isle?.range else return, peak) }
 
 pub action finish() {
   skip if running

@@ -38,7 +38,7 @@ pub fn Gaze.camera(self, walker: Walker, width: F64, height: F64) -> Camera {
 }
 
 // Closes part of the gap, and all of it once it's small, so that the picture comes to rest.
-pub fn ease(from: F64, to: F64, rate: F64) -> F64 {
+fn ease(from: F64, to: F64, rate: F64) -> F64 {
   step = ((to - from).abs() + 0.02) * rate
   if (to - from).abs() <= step { to } else { from + step.copysign(to - from) }
 }

@@ -10,7 +10,7 @@ import ./ridges { Crest, Skeleton, skeleton }
 
 const side = 512
 const radius = F64(side * spacing / 2)
-pub const middle = vec2(radius, radius)
+const middle = vec2(radius, radius)
 
 // A mountain's flanks level out toward this depth under the sea.
 const sea_bed = 1500.0

@@ -6,7 +6,7 @@ import ../paint/camera { Camera }
 import ../rules/compass { point_of }
 import ../rules/level { Verdict }
 import ../rules/walker { Walker }
-import ./ink { Pen, amber, chalk, ice, line, slate }
+import ./ink { Pen, amber, chalk, ice, line, ring, slate }
 
 const hair = "rgb(200 30 20 / 0.9)"
 
@@ -44,12 +44,4 @@ pub fn draw_eyepiece(pen: Pen, camera: Camera, walker: Walker, raised: F64) {
   }
 
   pen.restore()
-}
-
-fn ring(pen: Pen, x: F64, y: F64, radius: F64, color: Str, width: F64) {
-  pen.stroke_style = color
-  pen.line_width = width
-  pen.begin_path()
-  pen.arc(x, y, radius, 0, tau)
-  pen.stroke()
 }

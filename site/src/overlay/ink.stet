@@ -1,5 +1,6 @@
 // The colors and strokes of all that's drawn over the landscape.
 import browser
+import math { tau }
 
 pub type Pen = CanvasRenderingContext2D
 
@@ -31,4 +32,12 @@ pub fn write(pen: Pen, words: Str, x: F64, y: F64, color: Str) {
 pub fn width_of(pen: Pen, words: Str) -> F64 {
   pen.font = font
   pen.measure_text(words).width
+}
+
+pub fn ring(pen: Pen, x: F64, y: F64, radius: F64, color: Str, width: F64) {
+  pen.stroke_style = color
+  pen.line_width = width
+  pen.begin_path()
+  pen.arc(x, y, radius, 0, tau)
+  pen.stroke()
 }

@@ -7,20 +7,20 @@ const shortest_stalk = 20.0
 const padding = 7.0
 
 // The stalk stands at x and y.
-pub data Tag { x: F64, y: F64, lines: List<Text>, color: Text, background: Text = slate }
+pub data Tag { x: F64, y: F64, lines: List<Text>, color: Text }
 
 data Frame { left: F64, top: F64, width: F64, height: F64 }
 
-// The earlier tags get the shorter stalks.
-pub fn draw_tags(pen: Pen, tags: [Tag], view_width: F64) {
-  frames = arrange(tags.map(tag => frame_for(pen, tag, view_width)))
+// The earlier tags get the shorter stalks, and no label comes lower than `floor`.
+pub fn draw_tags(pen: Pen, tags: [Tag], view_width: F64, floor: F64 = F64.infinity()) {
+  frames = arrange(tags.map(tag => frame_for(pen, tag, view_width, floor)))
   for i, tag in tags {
     line(pen, (tag.x, tag.y - 3.0), (tag.x, frames[i].top + frames[i].height), tag.color)
   }
 
   for i, tag in tags {
     frame = frames[i]
-    pen.fill_style = tag.background
+    pen.fill_style = slate
     pen.begin_path()
     pen.round_rect(frame.left, frame.top, frame.width, frame.height, 5)
     pen.fill()
@@ -31,11 +31,11 @@ pub fn draw_tags(pen: Pen, tags: [Tag], view_width: F64) {
   }
 }
 
-fn frame_for(pen: Pen, tag: Tag, view_width: F64) -> Frame {
+fn frame_for(pen: Pen, tag: Tag, view_width: F64, floor: F64) -> Frame {
   width = (tag.lines.map(words => width_of(pen, words)).max() else 0.0) + 2.0 * padding
   height = line_height * F64(tag.lines.size) + padding
   left = max(min(tag.x - width / 2.0, view_width - width), 0.0)
-  Frame { left, top: tag.y - shortest_stalk - height, width, height }
+  Frame { left, top: min(tag.y - shortest_stalk, floor) - height, width, height }
 }
 
 fn arrange(wanted: [Frame]) -> List<Frame> {

@@ -9,23 +9,25 @@ import ./sky { Air }
 import ./surface { land_color, sea_color }
 import ./texture { Grain, Texel, Texture, low_bits }
 
-// Ground that's lower than this is painted as water.
+// Ground that's less than this far above the sea is painted as water.
 const tide_line: F32 = 0.5
 
 // `rises` and `cloud_distances` have the slope of each row's sight line, and how far off it meets
 // the clouds.
 pub type Column {
   camera: Camera,
+  sea_level: F32,
   profile: Profile,
   rises: List<F32>,
   cloud_distances: List<F32>,
   pub readonly pixels: List<u32>,
 }
 
-pub fn Column.new(camera: Camera, rows: Size) -> Column {
+pub fn Column.new(camera: Camera, sea_level: F32, rows: Size) -> Column {
   rises = List.filled_by(rows, row => F32((camera.horizon() - F64(row)) / camera.focal))
   Column {
     camera,
+    sea_level,
     profile: Profile(camera, rows),
     cloud_distances: rises.map(rise => 120.0 / (max(rise, 0.0) + 0.12)),
     rises,
@@ -34,14 +36,15 @@ pub fn Column.new(camera: Camera, rows: Size) -> Column {
 }
 
 pub fn Column.paint(edit self, heights: [F32], relief: Texture, grain: Texture, air: Air) {
-  @profile.trace(heights, @camera, air.ahead)
+  @profile.trace(heights, @sea_level, @camera, air.ahead)
   var row = @profile.skyline
   paint_sky(grain, air, @rises[..row], @cloud_distances[..row], edit @pixels[..row])
 
   (distances, altitudes) = (@profile.row_distances[..], @profile.row_altitudes[..])
+  shore = @sea_level + tide_line
   while row < @pixels.size {
-    is_sea = altitudes[row] < tide_line
-    run = altitudes[row..].find_where(altitude => (altitude < tide_line) != is_sea)
+    is_sea = altitudes[row] < shore
+    run = altitudes[row..].find_where(altitude => (altitude < shore) != is_sea)
     end = row + (run else @pixels.size - row)
     if is_sea {
       paint_sea(grain, air, @camera, distances[row..end], edit @pixels[row..end])

@@ -8,8 +8,8 @@ import ./relief { cast_shadows, relief }
 import ./sky { Air }
 import ./texture { Texture, grain }
 
-// `day_gone` runs from 0 at sunrise to 1 at dark.
-pub data Scene { camera: Camera, day_gone: F64 }
+// `day_gone` runs from 0 in the morning to 1 at dark.
+pub data Scene { camera: Camera, day_gone: F64, sea_level: F64 = 0.0 }
 
 pub unique type Painter {
   heights: List<F32>,
@@ -38,7 +38,7 @@ export fn paint(
   }
 
   var bytes = List.filled(Int(width) * height * 4, u8(0))
-  var column = Column(scene.camera, height)
+  var column = Column(scene.camera, F32(scene.sea_level), height)
   for x in 0..Int(width) {
     air = Air(light, direction(scene.camera.bearing_at(F64(left + x) + 0.5)).to_f32())
     column.paint(painter.heights, painter.relief, painter.grain, air)

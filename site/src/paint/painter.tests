@@ -58,7 +58,7 @@ test "the painted ground is the ground that the rules use, and is what they say 
     for bearing in 0..360 by 45 {
       camera = camera_at(range.land, from, F64(bearing))
       var profile = Profile(camera, 200)
-      profile.trace(painter.heights, camera, direction(camera.bearing).to_f32())
+      profile.trace(painter.heights, 0.0, camera, direction(camera.bearing).to_f32())
       for row in profile.skyline..200 by 4 {
         if profile.row_altitudes[row] < 1.0 { continue }
         spot = nearest_spot(

@@ -46,8 +46,12 @@ fn sample_distances(camera: Camera) -> List<F32> {
   distances + [edge_of_the_world]
 }
 
-pub fn Profile.trace(edit self, heights: [F32], camera: Camera, ahead: Vec2) {
+pub fn Profile.trace(edit self, heights: [F32], sea_level: F32, camera: Camera, ahead: Vec2) {
   sample_altitudes(heights, camera.position.to_f32(), ahead, @distances, edit @altitudes)
+  for edit altitude in @altitudes {
+    altitude = if altitude < sea_level { sea_level } else { altitude }
+  }
+
   (eye, horizon, per_row) = (F32(camera.altitude), F32(camera.horizon()), F32(1.0 / camera.focal))
   @edges.clear()
   var row = @row_distances.size, steepest = -F32.infinity(), last_seen = 0

@@ -34,7 +34,7 @@ pub inline fn Air.sky(self, puff: Grain, slope: F32) -> Rgb {
 
 // The haze lies thickest in the glens, and turns from blue to the color of the horizon.
 pub inline fn Air.through_haze(self, color: Rgb, distance: F32, altitude: F32) -> Rgb {
-  depth = distance / (17_000.0 + 9.0 * altitude)
+  depth = distance / (20_000.0 + 0.004 * altitude * altitude)
   haze = 1.0 - 1.0 / (1.0 + depth * (0.7 + 0.6 * depth))
   color.mix(@horizon.mix(@light.zenith, 0.6 * (1.0 - haze)), haze)
 }

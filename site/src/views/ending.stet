@@ -2,6 +2,7 @@
 import ../game
 import ../rules/day { Day }
 import ../words { feet }
+import ./peak_table { PeakTable }
 
 const feet_in_a_mile = 5280.0
 
@@ -23,6 +24,7 @@ pub view Ending(day: Day) {
       <button class="primary" on.click={game.sail_on()}>"Another island"</button>
       <button on.click={game.set_out()}>"This one again"</button>
     </div>
+    <PeakTable day={day}/>
   </aside>
 }
 

@@ -6,6 +6,7 @@ import ../overlay/compass_strip { draw_compass }
 import ../overlay/eyepiece { draw_eyepiece }
 import ../overlay/ink { Pen }
 import ../overlay/landmarks { draw_landmarks }
+import ../overlay/panorama { draw_panorama }
 import ../paint/camera { Camera }
 import ../paint/easel { Easel }
 import ../paint/painter { Scene }
@@ -54,7 +55,11 @@ fn animate(stage: HTMLElement) {
 fn draw_overlay(pen: Pen, camera: Camera) {
   wipe(pen, camera)
   walker = game.hiker else return
-  if game.panorama is not none { return }
+  if game.panorama is some(flight) {
+    if flight.has_arrived() { draw_panorama(pen, camera, walker.day, flight.flooded) }
+    return
+  }
+
   draw_landmarks(pen, camera, walker.day)
   draw_eyepiece(pen, camera, walker, game.head?.level_raised else 0.0)
   draw_compass(pen, camera)

@@ -1,0 +1,71 @@
+// What's drawn over the closing view: her route, and a bar that drops from each peak to its col.
+import browser
+import ../paint/camera { Camera, Projected }
+import ../rules/compass { Point, nearest_spot, point_of }
+import ../rules/day { Day }
+import ../rules/range { Top }
+import ../words
+import ./ink { Pen, amber, chalk, line, ring, slate }
+import ./tags { Tag, draw_tags }
+
+const route_red = "#ff4f42"
+
+// A view that's narrower than this has room only for short labels.
+const roomy_width = 700.0
+
+// If a peak is chosen, that's the only one that's marked.
+pub fn draw_panorama(pen: Pen, camera: Camera, day: Day, chosen: Size?) {
+  if chosen is none { draw_route(pen, camera, day) }
+  var tags = List<Tag>()
+  for rank, id in day.range.peaks() {
+    if id != (chosen else id) { continue }
+    top = day.range.tops[id]
+    color = if id == (chosen else day.range.summit) { amber } else { chalk }
+    tip = draw_bar(pen, camera, top, color)
+    (place, drop) = (words.ordinal(rank + 1), "↓ {words.feet(top.prominence)}")
+    lines: List<Text> = if camera.width < roomy_width {
+      [drop]
+    } else if day.cairn_at(top.spot)?.name is some(name) {
+      [name, "{place}  {drop}"]
+    } else {
+      ["{place}  {drop}"]
+    }
+
+    tags.push(Tag { x: tip.x, y: tip.y, lines, color })
+  }
+
+  // The labels all go above the skyline, where they hide no mountain.
+  skyline = tags.map(tag => tag.y).min() else return
+  draw_tags(pen, tags, camera.width, floor: skyline - 24.0)
+}
+
+// Returns where the peak is.
+fn draw_bar(pen: Pen, camera: Camera, top: Top, color: Str) -> Projected {
+  tip = camera.project(point_of(top.spot), F64(top.height))
+  col = camera.project(point_of(top.spot), F64(top.col()))
+  for (shade, extra) in [(slate, 2.5), (color, 0.0)] {
+    line(pen, (tip.x, tip.y), (col.x, col.y), shade, width: 3.0 + extra)
+    line(pen, (col.x - 6.0, col.y), (col.x + 6.0, col.y), shade, width: 1.5 + extra)
+  }
+
+  tip
+}
+
+fn draw_route(pen: Pen, camera: Camera, day: Day) {
+  pen.stroke_style = route_red
+  pen.line_width = 2
+  pen.line_join = :round
+  pen.begin_path()
+  for point in day.trail + [day.position] {
+    at = on_ground(camera, day, point)
+    pen.line_to(at.x, at.y)
+  }
+
+  pen.stroke()
+  end = on_ground(camera, day, day.position)
+  ring(pen, end.x, end.y, 7.0, route_red, 3.0)
+}
+
+fn on_ground(camera: Camera, day: Day, point: Point) -> Projected {
+  camera.project(point, F64(day.range.land.height(nearest_spot(point))))
+}

@@ -1,0 +1,37 @@
+import test_tabs { css, wait }
+import ../island/geology { Geology }
+import ../outing { FourHills, finish, ink_at, set_out }
+import ./ink { amber, chalk }
+
+with test_tabs, Geology = FourHills {}
+
+test "each peak's bar runs from its top down to its col" {
+  set_time_limit(3m)
+  tab = set_out()
+  finish(tab)
+  wait(5s)
+
+  // The view is 416 pixels wide, from 10,632 feet off the point that's midway between the end
+  // peaks.
+  for (x, col, color) in [(86.0, 323.0, chalk), (186.0, 373.0, amber), (348.0, 362.0, chalk)] {
+    expect ink_at(tab, x, col - 5.0) == color
+    expect ink_at(tab, x + 4.0, col) != "none" and ink_at(tab, x, col + 4.0) == "none"
+  }
+}
+
+test "choosing a peak raises the sea to the foot of its bar" {
+  set_time_limit(3m)
+  tab = set_out()
+  tab.set_reduced_motion(true)
+  finish(tab)
+  tab.click(css("td button", text: "3rd Unsighted"))
+  wait(3s)
+
+  // The peak is in the middle, 12,600 feet away, where its 500 feet of prominence take 25 pixels.
+  expect ink_at(tab, 208.0, 321.0) == amber and ink_at(tab, 208.0, 328.0) == "none"
+
+  // Its new shore is 780 feet nearer, at row 341. The old one was at row 378.
+  (dry, drowned) =
+    (tab.color_at(css("#landscape"), 208.0, 337.0), tab.color_at(css("#landscape"), 208.0, 345.0))
+  expect dry.r > dry.b and drowned.b > drowned.r
+}

@@ -1,0 +1,72 @@
+// Every peak's height and prominence, which she's only told at the end.
+import fields
+import icons { Icon }
+import extra/data_table { column }
+import ../game
+import ../rules/day { Day }
+import ../rules/range { peak_threshold }
+import ../words { feet }
+
+pub data Peak { id: Size, rank: Int, name: Text, is_climbed: Bool, height: Int, prominence: Int }
+pub Peak is fields.Fields
+
+pub view PeakTable(day: Day) {
+  live flooded = game.panorama?.flooded
+  live columns = [
+    column("rank", "Peak"),
+    column("height", "Height", numeric: true),
+    column("prominence", "Prominence", numeric: true),
+  ]
+  live table = data_table.table(peaks_of(day), peak => "{peak.id}", @columns, is_paged: false)
+
+  <p role="status">{caption(day, @flooded)}</p>
+  <data_table.Table table={@table} label="Peaks" cards={false}>
+    view cell(peak, field) {
+      match field {
+        "height" => "{feet(peak.height)}"
+        "prominence" => "{feet(peak.prominence)}"
+        else => <PeakButton peak={peak} is_chosen={@flooded == peak.id}/>
+      }
+    }
+  </data_table.Table>
+}
+
+view PeakButton(peak: Peak, is_chosen: Bool) {
+  <button class="plain row-link" aria-pressed={is_chosen} on.click={game.toggle_flood(peak.id)}>
+    <small>"{words.ordinal(peak.rank)} "</small>
+    {peak.name}
+    if peak.is_climbed {
+      <span role="img" aria-label="climbed"><Icon name={icons.check}/></span>
+    }
+  </button>
+}
+
+fn peaks_of(day: Day) -> List<Peak> {
+  var peaks = List<Peak>()
+  for i, id in day.range.peaks() {
+    top = day.range.tops[id]
+    peaks.push(Peak {
+      id,
+      rank: i + 1,
+      name: words.name_of(day, id),
+      is_climbed: day.notebook.notes.get(id)?.is_climbed == true,
+      height: top.height,
+      prominence: top.prominence,
+    })
+  }
+
+  peaks
+}
+
+fn caption(day: Day, flooded: Size?) -> Text {
+  id = flooded
+    else return "Prominence ↓ is how far you must descend before climbing anything taller. "
+      + "A peak needs more than {feet(peak_threshold)}. Choose one to raise the sea to its col."
+  top = day.range.tops[id]
+  if id == day.range.summit {
+    return "Nothing is taller than the summit, so its prominence is its whole height above the sea."
+  }
+
+  "With the sea at {feet(top.col())}, the last dry way from this peak to taller ground is just awash. "
+    + "That's {feet(top.prominence)} below its top."
+}
