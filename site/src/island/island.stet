@@ -77,14 +77,30 @@ fn noise(place: Point, seed: u64, feet: F64, octaves: perlin.Octaves) -> F64 {
 }
 
 // Of the low ground near the foot of the first spur, the spot with the most open view of its peak.
+// The way there has to be dry, or she might be landed on an islet.
 fn landing(land: Land, foot: Point, peak: Point) -> Spot {
   var spots = List<Spot>()
   for y in -2425..2500 by 200 {
     for x in -2425..2500 by 200 { spots.push(nearest_spot(foot + vec2(F64(x), F64(y)))) }
   }
 
-  spots.min_by(spot => (not 60 <= land.height(spot) <= 500, steepest_ahead(land, spot, peak)))
-    else panic("there are spots to choose from")
+  best = spots.max_by(spot => {
+    (
+      is_dry_walk(land, spot, peak),
+      60 <= land.height(spot) <= 500,
+      -steepest_ahead(land, spot, peak),
+    )
+  })
+
+  best else panic("there are spots to choose from")
+}
+
+fn is_dry_walk(land: Land, from: Spot, goal: Point) -> Bool {
+  for step in 0..200 {
+    if land.height(nearest_spot(point_of(from).mix(goal, F64(step) / 200.0))) < 20 { return false }
+  }
+
+  true
 }
 
 // The steepest that the nearby ground rises on the way to a goal, in feet for each thousand.

@@ -45,12 +45,18 @@ pub fn ground_toward(land: Land, from: Spot, to: Spot) -> Spot {
   claim if land.height(to) > land.height(from) { land.height(result) > land.height(from) }
 
   var seen = to
-  while first_obstacle(land, from, seen) is some(obstacle) { seen = obstacle }
+  while first_obstacle(land, from, seen) is some(obstacle) {
+    decreases step_count(from, seen)
+
+    seen = obstacle
+  }
+
   seen
 }
 
 fn first_obstacle(land: Land, from: Spot, to: Spot) -> Spot? {
   claim (result is none) == is_in_sight(land, from, to)
+  claim if result is some(obstacle) { step_count(from, obstacle) < step_count(from, to) }
   claim if result is some(obstacle) and land.height(to) > land.height(from) {
     land.height(obstacle) > land.height(from)
   }
