@@ -41,6 +41,7 @@ dialog h2 { font-size: 1.5rem }
   pointer-events: none;
 }
 
+main:has(.welcome) :is(.controls, .dial) { opacity: 0 }
 .controls button { pointer-events: auto }
 
 .ended { --background: #101622; --card: #101622 }

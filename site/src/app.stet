@@ -13,6 +13,7 @@ import ./views/notes { Notes }
 import ./views/report { Report }
 import ./views/stage { Stage }
 import ./views/toolbar { Toolbar }
+import ./views/welcome { Welcome }
 
 with Geology = Generated {}
 
@@ -46,6 +47,7 @@ view OnTheHill(walker: Walker) {
     <Toolbar walker={walker}/>
   </footer>
   match game.panel {
+    some(:help) => <Welcome has_begun={walker.day.minutes > 0.0}/>
     some(:naming) => <Naming day={walker.day}/>
     some(:notebook) => <Notes day={walker.day}/>
     none => {}

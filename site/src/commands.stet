@@ -9,6 +9,7 @@ pub table Command | label: Str                       | key: Str {
   cairn           | "Build a cairn, and name a peak" | "c"
   notebook        | "Open the notebook"              | "n"
   finish          | "Finish here"                    | "f"
+  help            | "Show this help"                 | "?"
 }
 
 pub const listed: List<shortcuts.Command<Command>> = Command.all.map(command => shortcuts.Command {
@@ -34,5 +35,6 @@ pub fn run(command: Command) {
     :cairn => game.build_cairn()
     :notebook => game.open_panel(:notebook)
     :finish => game.finish()
+    :help => game.open_panel(:help)
   }
 }

@@ -23,14 +23,15 @@ pub var head: Gaze? = none
 // This is none until the day is over.
 pub var panorama: Flight? = none
 
-pub type Panel = naming | notebook
+pub type Panel = help | naming | notebook
 
-pub var panel: Panel? = none
+pub var panel: Panel? = :help
 
 task raise_island {
   restart on @seed
 
-  (@isle, @hiker, @head, @panorama, @panel) = (none, none, none, none, none)
+  (@isle, @hiker, @head, @panorama) = (none, none, none, none)
+  if @panel != :help { close_panel() }
   :ok(plan) = await Geology.raise(@seed) else panic("the island couldn't be made")
   @isle = Island.of(plan)
   set_out()

@@ -28,6 +28,7 @@ pub fn set_out() -> BrowserTab {
   tab.set_frame_rate(4)
   tab.visit("/?island=5")
   wait(1s)
+  tab.click("Set out")
   tab
 }
 

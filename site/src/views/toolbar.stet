@@ -20,6 +20,7 @@ pub view Toolbar(walker: Walker) {
       <Icon name={icons.notebook_pen}/>"Notes"
     </CommandButton>
     <CommandButton command={:finish} class="ghost"><Icon name={icons.flag}/>"Finish"</CommandButton>
+    <CommandButton command={:help} class="ghost"><Icon name={icons.signpost}/>"Help"</CommandButton>
   </div>
 }
 

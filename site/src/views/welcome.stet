@@ -1,0 +1,44 @@
+// The page's first words, which the Help button brings back.
+import widgets/dialog { Dialog }
+import widgets/shortcuts
+import ../commands
+import ../game
+import ../rules/cairn { minutes_to_build }
+import ../rules/day { daylight_minutes }
+import ../rules/range { peak_threshold }
+import ../words
+
+pub view Welcome(has_begun: Bool) {
+  <Dialog class="welcome" aria-label="How to play" on.close={game.close_panel()}>
+    <hgroup>
+      <p><a href="?island={game.seed}">"Island {game.seed}"</a></p>
+      <h1>"One More False Summit"</h1>
+    </hgroup>
+    <p class="aim">
+      "One peak here is higher than all the rest. You have no map. Finish on it before dark, at {words.clock(daylight_minutes)}."
+    </p>
+    <ul>
+      <li>
+        <b>"Raise your level"</b>
+        " to learn whether a top stands above you. It can only read what you can see."
+      </li>
+      <li>
+        <b>"Choose your climbs."</b>
+        " Looking is free, but walking spends daylight, and uphill spends most."
+      </li>
+      <li>
+        <b>"Build cairns,"</b>
+        " at {minutes_to_build} minutes each, to name the peaks. A top is a peak only if you "
+        "must drop more than {words.feet(peak_threshold)} to reach anything taller."
+      </li>
+    </ul>
+    <details>
+      <summary>"Drag to look, or use the keys"</summary>
+      <p>"The arrows, or W, A, S and D, walk and turn."</p>
+      <shortcuts.Sheet commands={commands.listed}/>
+    </details>
+    <button class="primary" autofocus on.click={game.close_panel()}>
+      if has_begun { "Carry on" } else { "Set out" }
+    </button>
+  </Dialog>
+}

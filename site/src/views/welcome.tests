@@ -1,0 +1,40 @@
+import test_tabs { css, wait }
+import ../island/geology { Geology }
+import ../outing { FourHills, finish, set_out, watch }
+
+with test_tabs, Geology = FourHills {}
+
+test "the help states the rules, and its link to this island doesn't restart the day" {
+  set_time_limit(3m)
+  tab = set_out()
+  tab.visit(each("/", "/?island=ben", "/?island=0", "/?island=1000000"))
+  wait(1s)
+  tab.click("Set out")
+  tab.press("c")
+  tab.press("?")
+  expect tab.has_text(css("dialog"), "before dark, at 16:30")
+  expect tab.has_text(css("dialog"), "must drop more than 300 ft")
+  number = tab.texts(css("dialog a"))[0].replace("Island ", "")
+  tab.click(css("dialog a"))
+  wait(1s)
+  tab.click("Carry on")
+  expect tab.address() == "/?island={number}" and watch(tab)[0] == "08:40"
+}
+
+test "the controls and the ending fit a phone" {
+  set_time_limit(3m)
+  tab = set_out()
+  tab.resize(360, 700)
+  tab.click("Level")
+  for box in tab.bounding_boxes(css(".controls button")) {
+    expect 0.0 <= box.x <= 360.0 - box.width
+  }
+
+  finish(tab)
+  expect not tab.overflows_horizontally(css("aside"))
+}
+
+test "pressing things at random breaks nothing" {
+  set_time_limit(3m)
+  set_out().run_random_steps(60)
+}
