@@ -44,5 +44,9 @@ dialog h2 { font-size: 1.5rem }
 main:has(.welcome) :is(.controls, .dial) { opacity: 0 }
 .controls button { pointer-events: auto }
 
-.ended { --background: #101622; --card: #101622 }
+.ended :is(tr, th) { --row-background: #101622; background: #101622 }
 .ended td { height: auto; padding-block: 0.4rem }
+
+/* The table sets its own least width inline, and that's too wide for a phone. */
+.ended table { min-width: 0 !important; table-layout: auto }
+.ended :is(td, th) { padding-inline: 0 }

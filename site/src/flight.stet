@@ -54,7 +54,7 @@ fn Orbit.of_peak(range: Range, id: Size) -> Orbit {
 // to 1.
 pub type Flight {
   progress: F64 = 0.0,
-  bearing: F64 = 340.0,
+  bearing: F64 = 10.0,
   last_orbit: Orbit,
   next_orbit: Orbit,
   shift: F64 = 1.0,

@@ -3,7 +3,7 @@
 import vectors { vec2 }
 import ./paint/camera { Camera }
 import ./rules/compass { Point, direction, distance_to, nearest_spot, point_of }
-import ./rules/land { Land, parts_per_foot }
+import ./rules/land { Land, Spot, parts_per_foot }
 import ./rules/sight { eye_height }
 import ./rules/walker { Walker }
 
@@ -47,8 +47,7 @@ fn ease(from: F64, to: F64, rate: F64) -> F64 {
 // horizontal as it can while showing what it's reading.
 fn natural_tilt(walker: Walker) -> F64 {
   if walker.reading is some(reading) {
-    rise = walker.day.range.land.height(reading.spot) - walker.day.height() - eye_height
-    slope = F64(rise) / max(distance_to(walker.day.position, reading.spot), 1.0)
+    slope = slope_to(walker, reading.spot)
     return slope - slope.clamp(-0.08, 0.08)
   }
 
@@ -60,7 +59,16 @@ fn natural_tilt(walker: Walker) -> F64 {
       max(steepest, F64(walker.day.range.land.height(spot) - walker.day.height()) / distance)
   }
 
-  (steepest - 0.1).clamp(-0.14, 0.9)
+  tilt = (steepest - 0.1).clamp(-0.14, 0.9)
+
+  // While she stands by a cairn, she looks down far enough to see it, if the skyline allows.
+  cairn = walker.day.cairn_at(walker.day.spot()) else return tilt
+  (slope_to(walker, cairn.stones()) + 0.42).clamp(tilt - 0.12, tilt)
+}
+
+fn slope_to(walker: Walker, spot: Spot) -> F64 {
+  rise = walker.day.range.land.height(spot) - walker.day.height() - eye_height
+  F64(rise) / max(distance_to(walker.day.position, spot), 1.0)
 }
 
 // The rules know the height at each whole foot. Carrying on down the slope from there stops the

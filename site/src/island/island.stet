@@ -2,7 +2,7 @@
 import random
 import vectors { vec2 }
 import extra/perlin { Noise }
-import ../rules/compass { Point, bearing_to, nearest_spot, point_of }
+import ../rules/compass { Point, bearing_to, direction, nearest_spot, point_of }
 import ../rules/land { Land, Spot, spacing }
 import ../rules/range { Range, stands_out }
 import ./erosion { erode, soften }
@@ -76,8 +76,8 @@ fn noise(place: Point, seed: u64, feet: F64, octaves: perlin.Octaves) -> F64 {
   Noise { grid_spacing: feet, seed, octaves }.sample(place.x, place.y)
 }
 
-// Of the low ground near the foot of the first spur, the spot with the most open view of its peak.
-// The way there has to be dry, or she might be landed on an islet.
+// Of the low ground near the foot of the first spur, the spot with the grandest view toward its
+// peak. The way there has to be dry, or she might be landed on an islet.
 fn landing(land: Land, foot: Point, peak: Point) -> Spot {
   var spots = List<Spot>()
   for y in -2425..2500 by 200 {
@@ -85,11 +85,7 @@ fn landing(land: Land, foot: Point, peak: Point) -> Spot {
   }
 
   best = spots.max_by(spot => {
-    (
-      is_dry_walk(land, spot, peak),
-      60 <= land.height(spot) <= 500,
-      -steepest_ahead(land, spot, peak),
-    )
+    (is_dry_walk(land, spot, peak), 60 <= land.height(spot) <= 500, grandeur(land, spot, peak))
   })
 
   best else panic("there are spots to choose from")
@@ -103,16 +99,22 @@ fn is_dry_walk(land: Land, from: Spot, goal: Point) -> Bool {
   true
 }
 
-// The steepest that the nearby ground rises on the way to a goal, in feet for each thousand.
-fn steepest_ahead(land: Land, from: Spot, goal: Point) -> Int {
-  ahead = (goal - point_of(from)).normalize_or_zero()
-  var steepest = Int.min_value()
-  for distance in 50..1500 by 50 {
+// The total height of the skyline across a view, which is low if a bank blocks the mountains.
+fn grandeur(land: Land, from: Spot, goal: Point) -> Int {
+  bearing = bearing_to(point_of(from), nearest_spot(goal))
+  [-20.0, -10.0, 0.0, 10.0, 20.0, 30.0].sum(turn => skyline_height(land, from, bearing + turn))
+}
+
+fn skyline_height(land: Land, from: Spot, bearing: F64) -> Int {
+  (ahead, here) = (direction(bearing), land.height(from))
+  var skyline = 0, steepest = 0.0
+  for distance in 50..12_000 by 100 {
     height = land.height(nearest_spot(point_of(from) + ahead * F64(distance)))
-    steepest = max(steepest, (height - land.height(from)) * 1000 / distance)
+    slope = F64(height - here) / F64(distance)
+    if slope > steepest { (skyline, steepest) = (height, slope) }
   }
 
-  steepest
+  skyline
 }
 
 // Two tops of one height on the same hill would each count as a peak, since neither is taller than

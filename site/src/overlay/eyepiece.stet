@@ -20,7 +20,7 @@ table color_of(verdict: Verdict) -> Str {
 pub fn draw_eyepiece(pen: Pen, camera: Camera, walker: Walker, raised: F64) {
   if raised == 0.0 { return }
   (x, y) = (camera.width / 2.0, camera.height / 2.0)
-  radius = min(camera.width * 0.48, camera.height * 0.42) * (2.0 - raised)
+  radius = min(camera.width * 0.48, camera.height * 0.39) * (2.0 - raised)
   pen.save()
   pen.global_alpha = raised
   pen.fill_style = "rgb(8 12 20 / 0.66)"

@@ -4,7 +4,7 @@ import math { tau }
 import shading
 import ../paint/camera { Camera, Projected }
 import ../rules/cairn { Cairn }
-import ../rules/compass { direction, distance_to, nearest_spot, point_of }
+import ../rules/compass { point_of }
 import ../rules/day { Day }
 import ../rules/land { Spot }
 import ../rules/sight { can_see }
@@ -12,7 +12,7 @@ import ../words
 import ./ink { Pen, amber, chalk, ice, line, slate }
 import ./tags { Tag, draw_tags }
 
-const cairn_feet = 6.5
+const cairn_feet = 8.0
 const courses = 7
 
 pub fn draw_landmarks(pen: Pen, camera: Camera, day: Day) {
@@ -54,15 +54,19 @@ fn draw_cross(pen: Pen, x: F64, y: F64) {
 }
 
 fn draw_cairn(pen: Pen, camera: Camera, day: Day, cairn: Cairn) {
-  // Close up, the stones are a few paces from where she stood, or she'd be inside them.
-  paces = if distance_to(camera.position, cairn.spot) < 300.0 { 20.0 } else { 0.0 }
-  foot = nearest_spot(point_of(cairn.spot) + direction(cairn.facing + 19.0) * paces)
-  at = in_view(camera, day, foot) else return
+  at = camera.project(point_of(cairn.stones()), F64(day.range.land.height(cairn.stones())))
+  if not -200.0 < at.x < camera.width + 200.0 { return }
+  if not can_see(day.range.land, day.spot(), cairn.spot) { return }
+
   stone = max(cairn_feet * camera.focal / max(at.distance, 6.0), 8.0) / F64(courses)
+  pen.fill_style = "rgb(16 22 34 / 0.3)"
+  pen.begin_path()
+  pen.ellipse(at.x, at.y + stone * 0.2, stone * 3.5, stone * 0.7, 0, 0, tau)
+  pen.fill()
   for course in 0..courses {
     count = courses - course
     for n in 0..count {
-      across = F64(n) - F64(count - 1) / 2.0
+      across = F64(n) - F64(count - 1) / 2.0 + 0.4 * F64(shading.random(course + 9 * n)) - 0.2
       draw_stone(
         pen,
         at.x + across * stone * 0.8,

@@ -13,7 +13,7 @@ test "each peak's bar runs from its top down to its col" {
 
   // The view is 416 pixels wide, from 10,632 feet off the point that's midway between the end
   // peaks.
-  for (x, col, color) in [(86.0, 323.0, chalk), (186.0, 373.0, amber), (348.0, 362.0, chalk)] {
+  for (x, col, color) in [(66.0, 340.0, chalk), (184.0, 377.0, amber), (339.0, 342.0, chalk)] {
     expect ink_at(tab, x, col - 5.0) == color
     expect ink_at(tab, x + 4.0, col) != "none" and ink_at(tab, x, col + 4.0) == "none"
   }
@@ -30,8 +30,8 @@ test "choosing a peak raises the sea to the foot of its bar" {
   // The peak is in the middle, 12,600 feet away, where its 500 feet of prominence take 25 pixels.
   expect ink_at(tab, 208.0, 321.0) == amber and ink_at(tab, 208.0, 328.0) == "none"
 
-  // Its new shore is 780 feet nearer, at row 341. The old one was at row 378.
+  // Its new shore is 863 feet nearer, at row 343. The old one was at row 382.
   (dry, drowned) =
-    (tab.color_at(css("#landscape"), 208.0, 337.0), tab.color_at(css("#landscape"), 208.0, 345.0))
+    (tab.color_at(css("#landscape"), 208.0, 339.0), tab.color_at(css("#landscape"), 208.0, 347.0))
   expect dry.r > dry.b and drowned.b > drowned.r
 }

@@ -12,7 +12,7 @@ pub data Light {
 }
 
 table Hour  | at: F32 | sunlight: u32 | skylight: u32 | zenith: u32 | horizon: u32 | glow: u32 {
-  sunrise   | 0.0     | 0xffdcb4      | 0x8496c0      | 0x4a78b8    | 0xdcd2d2     | 0xffc890
+  sunrise   | 0.0     | 0xffdcb4      | 0x8496c0      | 0x3c78bc    | 0xdcd2d2     | 0xffc890
   morning   | 0.2     | 0xffeed2      | 0x8aa0c8      | 0x3872c4    | 0xc2d8ec     | 0xfff0d0
   afternoon | 0.6     | 0xffe8c4      | 0x8aa0c8      | 0x3a70bc    | 0xc6d8e8     | 0xffe8c0
   golden    | 0.82    | 0xffbc78      | 0x808cb8      | 0x40629f    | 0xdcc0b4     | 0xffb060

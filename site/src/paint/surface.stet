@@ -4,9 +4,9 @@ import ./relief { Shape }
 import ./sky { Air }
 import ./texture { Grain }
 
-const grass = srgb(0x566636)
+const grass = srgb(0x5c6e3a)
 const moor = srgb(0x8a7a4e)
-const heather = srgb(0x54402f)
+const heather = srgb(0x604836)
 const rock = srgb(0x5f5b58)
 const snow = srgb(0xb9bec6)
 const sand = srgb(0xb5a888)
@@ -20,7 +20,8 @@ pub inline fn land_color(air: Air, shape: Shape, grain: Grain, altitude: F32) ->
   // Snow slides off steep ground, and blows off crests into gullies.
   snow_line =
     1600.0 + 520.0 * (steepness + grain.bump) + 260.0 * shape.exposure - 300.0 * grain.patch
-  snowy = smoothstep(-40.0, 40.0, altitude - snow_line)
+  snowy =
+    smoothstep(-40.0, 40.0, altitude - snow_line - 500.0 * smoothstep(1400.0, 700.0, altitude))
 
   plants = grass
     .mix(moor, saturate(0.15 + 0.0007 * altitude + 0.5 * shape.exposure + 0.35 * grain.bump))
@@ -35,7 +36,7 @@ pub inline fn land_color(air: Air, shape: Shape, grain: Grain, altitude: F32) ->
 inline fn light_on(air: Air, shape: Shape, slope: Vec2) -> Rgb {
   normal = vec3(-slope.x, -slope.y, 1.0) * (1.0 / sqrt(1.0 + slope.length_squared()))
   sun = saturate(normal.dot(air.light.sun) * 0.9 + 0.1) * smoothstep(-14.0, 8.0, shape.above_shade)
-  open_sky = 0.4 + 0.7 * normal.z + 0.22 * shape.exposure - 0.15 * normal.x
+  open_sky = 0.55 + 0.7 * normal.z + 0.22 * shape.exposure - 0.15 * normal.x
   air.light.sunlight * sun + air.light.skylight * open_sky
 }
 

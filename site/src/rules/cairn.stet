@@ -1,4 +1,5 @@
 import unicode
+import ./compass { direction, nearest_spot, point_of }
 import ./land { Spot }
 
 pub const minutes_to_build = 10
@@ -6,6 +7,11 @@ pub const longest_name = 24
 
 // `facing` is the way that she faced as she built it. Only a cairn on a peak can have a name.
 pub data Cairn { spot: Spot, facing: F64, name: Text? = none }
+
+// The stones are a few paces from where she stood, or she'd be inside them.
+pub fn Cairn.stones(self) -> Spot {
+  nearest_spot(point_of(@spot) + direction(@facing + 25.0) * 22.0)
+}
 
 pub type Refusal = already_built | too_late
 

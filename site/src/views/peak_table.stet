@@ -13,7 +13,7 @@ pub Peak is fields.Fields
 pub view PeakTable(day: Day) {
   live flooded = game.panorama?.flooded
   live columns = [
-    column("rank", "Peak"),
+    column("name", "Peak", sortable: false),
     column("height", "Height", numeric: true),
     column("prominence", "Prominence", numeric: true),
   ]

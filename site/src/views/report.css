@@ -7,7 +7,7 @@
   min-width: min(31rem, 100%);
   padding: 0.6rem 1rem;
   border-radius: var(--radius);
-  background: var(--slate);
+  background: rgb(16 22 34 / 0.9);
 }
 
 .report:not(:has(*)) { padding: 0 }

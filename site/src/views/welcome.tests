@@ -32,6 +32,7 @@ test "the controls and the ending fit a phone" {
 
   finish(tab)
   expect not tab.overflows_horizontally(css("aside"))
+  for box in tab.bounding_boxes(css("td")) { expect box.x + box.width <= 360.0 }
 }
 
 test "pressing things at random breaks nothing" {
