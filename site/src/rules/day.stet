@@ -90,6 +90,7 @@ pub fn Day.sight(edit self, bearing: F64) -> Reading? {
   if @is_over { return none }
   reading = try level.read(@range.value, @spot(), bearing)
   if reading.top is some(id) { @notebook.record_sighting(id, reading.verdict, @height()) }
+  if reading.verdict == :above { @notebook.record_height(@height() + 1) }
   reading
 }
 

@@ -83,3 +83,11 @@ test "a cairn that would run into the dark isn't begun" {
   day.minutes = 469.9
   expect day.cairn_refusal() is none
 }
+
+test "a skyline above her rules out the top that she's on, though no higher top is in sight" {
+  var day = Day(Frozen.of(surveyed(ridge([50, 200, 10, 600, 650]))), along_ridge(0))
+  day.walk_to(1)
+  expect not day.notebook.rules_out(0)
+  expect day.sight(90.0)?.top is none
+  expect day.notebook.rules_out(0)
+}

@@ -39,8 +39,16 @@ pub fn Walker.is_walking(self) -> Bool { @gait is :forward | :backward | :toward
 
 pub fn Walker.turn(edit self, degrees: F64) {
   if degrees == 0.0 { return }
-  @bearing = (@bearing + degrees).floor_mod(360.0)
-  if @gait == :sighting { @reading = @day.sight(@bearing) }
+  start = @bearing
+  @bearing = (start + degrees).floor_mod(360.0)
+  if @gait != :sighting { return }
+
+  // However fast she sweeps, she notes the tops that the level passes over.
+  for n in 1..=degrees.abs().to_int_clamped(0, 360) {
+    _ = @day.sight(start + F64(n).copysign(degrees))
+  }
+
+  @reading = @day.sight(@bearing)
 }
 
 pub fn Walker.go(edit self, gait: Gait) {

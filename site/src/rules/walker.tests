@@ -49,3 +49,12 @@ test "the reading follows her aim, and goes when she walks to it" {
   expect walker.reading is none and walker.bearing == 180.0
   expect walker.until_halted() == :arrived and walker.day.height() == 150
 }
+
+test "a quick sweep notes the top that it passes" {
+  var walker = setting_out()
+  walker.turn(20.0)
+  walker.go(:sighting)
+  expect walker.day.notebook.notes.size == 0
+  walker.turn(-40.0)
+  expect walker.day.notebook.notes.keys() == [0]
+}
