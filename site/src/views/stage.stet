@@ -1,6 +1,7 @@
 // The two canvases, and the loop that draws each frame. The landscape is on one, and the lines and
 // labels are on another over it, which stays sharp however coarsely the landscape is painted.
 import browser
+import ../flight { Flight }
 import ../game
 import ../overlay/compass_strip { draw_compass }
 import ../overlay/eyepiece { draw_eyepiece }
@@ -10,6 +11,8 @@ import ../overlay/panorama { draw_panorama }
 import ../paint/camera { Camera }
 import ../paint/easel { Easel }
 import ../paint/painter { Scene }
+import ../rules/cairn { Cairn }
+import ../rules/notebook { Notebook }
 import ../steering
 
 const most_landscape_pixels = 2_600_000.0
@@ -34,6 +37,7 @@ fn animate(stage: HTMLElement) {
   landscape = document.element("canvas#landscape").get_context("2d") else return
   overlay = document.element("canvas#overlay").get_context("2d") else return
   var easel = Easel(game.hiker?.day.range.land else return, landscape)
+  var last_marks: Marks? = none
   var last_frame = await Window.next_frame()
   loop {
     now = await Window.next_frame()
@@ -47,8 +51,31 @@ fn animate(stage: HTMLElement) {
     scale = min(window.device_pixel_ratio, (most_landscape_pixels / (width * height)).sqrt())
     fit(landscape.canvas, scene.camera.scaled(scale))
     easel.show(Scene { ..scene, camera: scene.camera.scaled(scale) }, now - last_frame)
-    draw_overlay(overlay, scene.camera)
+    marks = Marks.now(scene)
+    if marks != last_marks { draw_overlay(overlay, scene.camera) }
+    last_marks = marks
     last_frame = now
+  }
+}
+
+// Each label needs a sight line traced, so the overlay is only drawn again when one of these
+// changes.
+data Marks {
+  scene: Scene,
+  pixel_ratio: F64,
+  notebook: Notebook,
+  cairns: List<Cairn>,
+  flight: Flight?,
+}
+
+fn Marks.now(scene: Scene) -> Marks? {
+  day = try game.hiker?.day
+  Marks {
+    scene,
+    pixel_ratio: window.device_pixel_ratio,
+    notebook: day.notebook,
+    cairns: day.cairns,
+    flight: game.panorama,
   }
 }
 
