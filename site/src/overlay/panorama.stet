@@ -22,21 +22,19 @@ pub fn draw_panorama(pen: Pen, camera: Camera, day: Day, chosen: Size?) {
     top = day.range.tops[id]
     color = if id == (chosen else day.range.summit) { amber } else { chalk }
     tip = draw_bar(pen, camera, top, color)
-    (place, drop) = (words.ordinal(rank + 1), "↓ {words.feet(top.prominence)}")
-    lines: List<Text> = if camera.width < roomy_width {
-      [drop]
-    } else if day.cairn_at(top.spot)?.name is some(name) {
-      [name, "{place}  {drop}"]
-    } else {
-      ["{place}  {drop}"]
-    }
-
-    tags.push(Tag { x: tip.x, y: tip.y, lines, color })
+    tags.push(Tag { x: tip.x, y: tip.y, lines: label(day, top, rank + 1, camera.width), color })
   }
 
   // The labels all go above the skyline, where they hide no mountain.
   skyline = tags.map(tag => tag.y).min() else return
   draw_tags(pen, tags, camera.width, floor: skyline - 24.0)
+}
+
+fn label(day: Day, top: Top, rank: Int, view_width: F64) -> List<Text> {
+  drop = "↓ {words.feet(top.prominence)}"
+  if view_width < roomy_width { return [drop] }
+  figures = "{words.ordinal(rank)}  {drop}"
+  if day.cairn_at(top.spot)?.name is some(name) { [name, figures] } else { [figures] }
 }
 
 // Returns where the peak is.

@@ -1,6 +1,7 @@
 import test_tabs { css, wait }
 import ../island/geology { Geology }
-import ../outing { FourHills, finish, ink_at, set_out }
+import ../outing { FourHills, finish, ink_at, set_out, walk_on }
+import ../rules/samples { along_ridge, ridge, surveyed }
 import ./ink { amber, chalk }
 
 with test_tabs, Geology = FourHills {}
@@ -34,4 +35,24 @@ test "choosing a peak raises the sea to the foot of its bar" {
   (dry, drowned) =
     (tab.color_at(css("#landscape"), 208.0, 339.0), tab.color_at(css("#landscape"), 208.0, 347.0))
   expect dry.r > dry.b and drowned.b > drowned.r
+}
+
+test "a label gives the peak's prominence, and its rank and name where there's room" {
+  var day = Day(Frozen.of(surveyed(ridge([900, 400, 2000]))), along_ridge(0))
+  day.build_cairn(0.0)
+  day.name_peak("Ben Nearly")
+  expect label(day, day.range.tops[0], 2, 1000.0) == ["Ben Nearly", "2nd  ↓ 500 ft"]
+  expect label(day, day.range.tops[1], 1, 1000.0) == ["1st  ↓ 2,001 ft"]
+  expect label(day, day.range.tops[0], 2, 390.0) == ["↓ 500 ft"]
+}
+
+test "her route is drawn as far as she went" {
+  set_time_limit(3m)
+  tab = set_out()
+  walk_on(tab, times: 2)
+  finish(tab)
+  wait(5s)
+
+  // These are on the ridge, 400 feet before the peak where she finished and 400 feet after it.
+  expect ink_at(tab, 42.0, 331.0) == route_red and ink_at(tab, 89.0, 331.0) == "none"
 }

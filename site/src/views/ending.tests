@@ -67,6 +67,9 @@ test "another island has its own address, and Back returns to the last" {
   tab.click("Another island")
   wait(1s)
   expect tab.address().starts_with("/?island=") and tab.address() != "/?island=5"
+  tab.click("Walk")
+  wait(2s)
+  expect watch(tab)[0] == "08:32"
   tab.press("c")
   tab.press("f")
   tab.back()
