@@ -5,7 +5,7 @@ import shading
 import ../paint/camera { Camera, Projected }
 import ../rules/cairn { Cairn }
 import ../rules/compass { point_of }
-import ../rules/day { Day }
+import ../rules/day { Day, daylight_minutes }
 import ../rules/land { Spot }
 import ../rules/sight { can_see }
 import ../words
@@ -63,6 +63,9 @@ fn draw_cairn(pen: Pen, camera: Camera, day: Day, cairn: Cairn) {
   pen.begin_path()
   pen.ellipse(at.x, at.y + stone * 0.2, stone * 3.5, stone * 0.7, 0, 0, tau)
   pen.fill()
+
+  // The stones dim through the last two hours, as the hills do.
+  light = min(0.35 + 0.65 * (daylight_minutes - day.minutes) / 120.0, 1.0)
   for course in 0..courses {
     count = courses - course
     for n in 0..count {
@@ -73,16 +76,17 @@ fn draw_cairn(pen: Pen, camera: Camera, day: Day, cairn: Cairn) {
         at.y - F64(course) * stone * 0.85,
         stone,
         course * courses + n,
+        light,
       )
     }
   }
 }
 
 // Each number gives a stone its own outline and shade.
-fn draw_stone(pen: Pen, x: F64, y: F64, size: F64, number: Int) {
+fn draw_stone(pen: Pen, x: F64, y: F64, size: F64, number: Int, light: F64) {
   shade = pen.create_linear_gradient(x, y - size * 0.6, x + size * 0.3, y + size * 0.6)
-  shade.add_color_stop(0, "hsl(35 8% {44.0 + 20.0 * F64(shading.random(number))}%)")
-  shade.add_color_stop(1, "hsl(225 10% 19%)")
+  shade.add_color_stop(0, "hsl(35 8% {light * (44.0 + 20.0 * F64(shading.random(number)))}%)")
+  shade.add_color_stop(1, "hsl(225 10% {light * 19.0}%)")
   pen.fill_style = shade
   pen.begin_path()
   for corner in 0..7 {
