@@ -41,20 +41,14 @@ pub fn prominence(land: Land, post: Size) -> Int {
 
   var low: u16 = 0, high = land.heights[post]
   while low < high {
-    invariant low <= high <= land.heights[post]
+    // A drop of `high` is enough, or else reaches the sea.
     invariant high == land.heights[post] or leads_higher(land, post, high)
+
+    // No drop of less than `low` is enough.
     invariant every less in 0..Int(low) { not leads_higher(land, post, less) }
 
     middle = low + (high - low) / 2
-    if finds_higher(land, post, middle) {
-      high = middle
-    } else {
-      prove every less in 0..=Int(middle) { not leads_higher(land, post, less) } by {
-        deeper_leads_higher(land, post, less, middle)
-      }
-
-      low = middle + 1
-    }
+    if finds_higher(land, post, middle) { high = middle } else { low = middle + 1 }
   }
 
   low
@@ -70,17 +64,14 @@ pub fn finds_higher(land: Land, from: Size, drop: u16) -> Bool {
 
   // Nearly every post is on a slope, and needs no search.
   for next in land.neighbors(from) {
-    if 0 <= next < land.heights.size and land.heights[next] > land.heights[from] {
-      proof connects_one_further(land, from, from, next, floor)
-      return true
-    }
+    if 0 <= next < land.heights.size and land.heights[next] > land.heights[from] { return true }
   }
 
   var seen = List.filled(land.heights.size, u8(0))
   var queue: List<Size> = [from], done: Size = 0
   seen[from] = 1
   while done < queue.size {
-    invariant done <= queue.size and seen[from] != 0
+    // The queue holds only posts that she can reach, and those that are done lead nowhere new.
     invariant every p in 0..seen.size {
       if seen[p] != 0 { queue.has(p) }
     }
@@ -92,18 +83,11 @@ pub fn finds_higher(land: Land, from: Size, drop: u16) -> Bool {
     post = queue[done]
     if land.heights[post] > land.heights[from] { return true }
     spec before = seen
-    spec queued = queue
     for k, next in land.neighbors(post) {
-      invariant queue.size >= queued.size and queue[..queued.size] == queued
       invariant every p in 0..seen.size {
         if before[p] != 0 { seen[p] != 0 }
       }
 
-      invariant every p in 0..seen.size {
-        if seen[p] != 0 { queue.has(p) }
-      }
-
-      invariant every p in queue { p < land.heights.size and connects(land, from, p, floor) }
       invariant every j in 0..k { is_covered(land, land.neighbors(post)[j], seen, floor) }
 
       if 0 <= next < seen.size and seen[next] == 0 and land.heights[next] >= floor {

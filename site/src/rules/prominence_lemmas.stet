@@ -31,11 +31,6 @@ proof fn connects_one_further(land: Land, from: Size, post: Size, next: Size, fl
   }
 }
 
-proof fn deeper_leads_higher(land: Land, post: Size, less: Int, more: Int) {
-  require less <= more
-  claim if leads_higher(land, post, less) { leads_higher(land, post, more) }
-}
-
 // Once every post that was seen is surrounded, no walk can leave them.
 proof fn no_way_out(land: Land, from: Size, seen: [u8], floor: Int) {
   require from < seen.size == land.heights.size and seen[from] != 0

@@ -66,7 +66,12 @@ fn first_obstacle(land: Land, from: Spot, to: Spot) -> Spot? {
   steps = step_count(from, to)
   for step in 1..steps {
     spot = spot_along(from, to, step)
-    if Int(land.exact_height(spot)) * steps > eye * (steps - step) + target * step { return spot }
+    if Int(land.exact_height(spot)) * steps > eye * (steps - step) + target * step {
+      // The line is never lower than both of its ends.
+      prove eye * (steps - step) + target * step >= min(eye, target) * steps
+      prove land.exact_height(spot) > min(eye, target)
+      return spot
+    }
   }
 
   none
