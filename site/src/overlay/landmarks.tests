@@ -23,8 +23,10 @@ test "a top is labeled only once it's sighted, and only while it's in sight" {
   tab.press("l")
   tab.press("l")
 
-  // A label is 23 pixels high.
+  // A label is 23 pixels high, and this one's stalk is amber, since the top could be the highest.
   expect ink_ahead(tab) == 24
+  stalk = tab.color_at(css("#overlay"), 400.0, 228.0)
+  expect stalk.r > stalk.b + 100
 
   // Back down the slope, the first top hides the second, and has itself been crossed off.
   tab.key_down("down")

@@ -50,11 +50,6 @@ pub fn Land.exact_height(self, spot: Spot) -> u32 {
 // The height of the ground in whole feet, rounded down.
 pub fn Land.height(self, spot: Spot) -> Int { Int(@exact_height(spot)) / parts_per_foot }
 
-pub proof fn ground_meets_post(land: Land, post: Size) {
-  require post < land.heights.size
-  claim land.height(land.spot_of(post)) == land.heights[post]
-}
-
 pub proof fn ground_is_below_posts(land: Land, spot: Spot, limit: Int) {
   require every height in land.heights { height <= limit }
   claim land.height(spot) <= limit

@@ -1,5 +1,5 @@
 // A mountain range is some land, and a survey of the tops on it.
-import ./land { Land, Spot, ground_is_below_posts, ground_meets_post }
+import ./land { Land, Spot, ground_is_below_posts }
 import ./prominence { finds_higher, is_prominence, leads_higher, prominence }
 
 // A top counts as a separate peak if its prominence is more than this many feet.

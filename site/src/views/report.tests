@@ -1,4 +1,4 @@
-import test_tabs { wait }
+import test_tabs { css, wait }
 import ../island/geology { Geology }
 import ../outing {
   FourHills, altimeter, ink_at, report, set_out, turn_about, wait_for_halt, walk_on,
@@ -19,6 +19,12 @@ test "the first top is a shoulder, and only from there does the level show the n
 
   tab.click("Level")
   expect report(tab) == ["Top 2 stands above you", "It could be the highest."]
+
+  // The level is tilted up by a slope of 0.201, which puts the red hair 212 pixels below the
+  // middle.
+  wait(2s)
+  hair = tab.color_at(css("#overlay"), 430.0, 512.0)
+  expect hair.r > 150 and hair.g < 60
   tab.click("Walk there")
   wait_for_halt(tab)
   expect altimeter(tab)[0] == "1,000 ft" and report(tab)[0] == "Top 2 is a true peak"
