@@ -4,7 +4,7 @@ import vectors { vec2 }
 import extra/perlin { Noise }
 import ../rules/compass { Point, bearing_to, direction, nearest_spot, point_of }
 import ../rules/land { Land, Spot, spacing }
-import ../rules/range { Range, stands_out }
+import ../rules/range { Range }
 import ./erosion { erode, soften }
 import ./ridges { Crest, Skeleton, skeleton }
 
@@ -25,9 +25,7 @@ pub data Plan { land: Land, start: Spot, bearing: F64 }
 pub fn generate(seed: Seed) -> Island { Island.of(raise_land(seed)) }
 
 pub fn Island.of(plan: Plan) -> Island {
-  var land = plan.land
-  separate_twins(edit land)
-  range = Range.survey(land) else panic("every skeleton has peaks")
+  range = Range.survey(plan.land) else panic("every skeleton has peaks")
   Island { range, start: plan.start, bearing: plan.bearing }
 }
 
@@ -115,19 +113,4 @@ fn skyline_height(land: Land, from: Spot, bearing: F64) -> Int {
   }
 
   skyline
-}
-
-// Two tops of one height on the same hill would each count as a peak, since neither is taller than
-// the other. So this gives every top a height of its own.
-fn separate_twins(edit land: Land) {
-  var tops = List<Size>()
-  for post in 0..land.heights.size {
-    if stands_out(land, post) { tops.push(post) }
-  }
-
-  var used = Set<u16>()
-  for post in tops {
-    while used.has(land.heights[post]) { land.heights[post] += 1 }
-    used.add(land.heights[post])
-  }
 }

@@ -5,8 +5,8 @@ const west = 270.0
 
 test "the level tells a foot's difference either way" {
   (other, verdict) = each((501, Verdict.above), (500, Verdict.level), (499, Verdict.below))
-  range = surveyed(ridge([900, 0, 500, 0, u16(other)]))
-  expect read(range, along_ridge(2), east) == Reading { spot: along_ridge(4), top: 2, verdict }
+  range = surveyed(ridge([900, 700, 500, 0, u16(other)]))
+  expect read(range, along_ridge(2), east) == Reading { spot: along_ridge(4), top: 1, verdict }
 }
 
 test "a hidden top isn't reported until she has climbed the one in its way" {

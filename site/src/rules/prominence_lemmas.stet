@@ -52,3 +52,24 @@ proof fn no_way_out(land: Land, from: Size, seen: [u8], floor: Int) {
     }
   }
 }
+
+// Raising some posts closes no way to taller ground from any of the others.
+pub proof fn raising_keeps_walks(before: Land, after: Land, drop: Int) {
+  require after.side == before.side
+  require every post, height in before.heights { after.heights[post] >= height }
+  claim every post, height in before.heights {
+    if after.heights[post] == height and leads_higher(before, post, drop) {
+      leads_higher(after, post, drop)
+    }
+  }
+
+  prove every from, height in before.heights {
+    every to in 0..before.heights.size {
+      every walk: Walk {
+        if is_walk(before, walk, from, to, height - drop) {
+          is_walk(after, walk, from, to, height - drop)
+        }
+      }
+    }
+  }
+}

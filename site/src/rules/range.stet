@@ -1,6 +1,9 @@
 // A mountain range is some land, and a survey of the tops on it.
 import ./land { Land, Spot, ground_is_below_posts }
-import ./prominence { finds_higher, is_prominence, leads_higher, prominence }
+import ./prominence {
+  connects, finds_higher, is_prominence, leads_higher, prominence, raising_keeps_walks,
+}
+import ./twins { only_tops_grew, separate_twins }
 
 // A top counts as a separate peak if its prominence is more than this many feet.
 pub const peak_threshold = 300
@@ -24,12 +27,18 @@ pub spec fn is_measured(land: Land, top: Top) -> Bool {
     and top.height == land.height(top.spot)
 }
 
+pub spec fn is_top(land: Land, post: Size) -> Bool {
+  post < land.heights.size
+    and land.heights[post] > top_threshold
+    and not leads_higher(land, post, top_threshold)
+}
+
 // Every post that stands out enough to be a top, up to `end`, is in the list.
 pub spec fn lists_all(land: Land, tops: [Top], end: Int) -> Bool {
   every post in 0..min(end, land.heights.size) {
-    land.heights[post] <= top_threshold
-      or leads_higher(land, post, top_threshold)
-      or any top in tops { top.post == post }
+    if is_top(land, post) {
+      any top in tops { top.post == post }
+    }
   }
 }
 
@@ -37,6 +46,10 @@ pub spec fn lists_all(land: Land, tops: [Top], end: Int) -> Bool {
 pub type Range { pub readonly land: Land, pub readonly tops: List<Top>, pub readonly summit: Size }
   claim every top in @tops { is_measured(@land, top) }
   claim lists_all(@land, @tops, @land.heights.size)
+  // No two tops are of one height.
+  claim every later, top in @tops {
+    every earlier in 0..later { @tops[earlier].height != top.height }
+  }
   // The summit is a peak, and every other top and post is at least a foot lower.
   claim @summit < @tops.size and @tops[@summit].is_peak()
   claim every id, top in @tops { id == @summit or top.height < @tops[@summit].height }
@@ -48,13 +61,18 @@ pub type Range { pub readonly land: Land, pub readonly tops: List<Top>, pub read
 // Returns none if the land is too low to have a peak.
 pub fn Range.survey(take land: Land) -> Range? {
   claim (result is not none) == any height in land.heights { height > peak_threshold }
+  claim if result is some(range) { only_tops_grew(land, range.land) }
 
+  spec before = land
   var ground = land
-  highest = try highest_post(ground.heights)
-  if ground.heights[highest] <= peak_threshold { return none }
+  first_highest = try highest_post(ground.heights)
+  if ground.heights[first_highest] <= peak_threshold { return none }
 
   // One more foot settles any tie for the highest.
-  ground.heights[highest] += 1
+  ground.heights[first_highest] += 1
+  proof raising_keeps_walks(before, ground, top_threshold)
+  separate_twins(edit ground)
+  highest = try highest_post(ground.heights)
   tops = find_tops(ground)
   summit = try tops.find_where(top => top.post == highest)
   prove every spot: Spot { ground.height(spot) <= ground.heights[highest] } by {
@@ -83,6 +101,18 @@ pub fn Range.peaks(self) -> List<Size> {
 
   peaks.sort_by(id => -@tops[id].height)
   peaks
+}
+
+// No hill is counted twice: any walk from one peak to another goes over 300 feet below them both.
+pub proof fn peaks_are_separate(range: Range, lower: Size, higher: Size) {
+  require lower < range.tops.size and higher < range.tops.size and lower != higher
+  require range.tops[lower].is_peak() and range.tops[lower].height <= range.tops[higher].height
+  claim not connects(
+    range.land,
+    range.tops[lower].post,
+    range.tops[higher].post,
+    range.tops[lower].height - 300,
+  )
 }
 
 fn highest_post(heights: [u16]) -> Size? {
@@ -114,8 +144,7 @@ fn find_tops(land: Land) -> List<Top> {
 // Whether a post is prominent enough to be a top.
 pub fn stands_out(land: Land, post: Size) -> Bool {
   require post < land.heights.size
-  claim result
-    == (land.heights[post] > top_threshold and not leads_higher(land, post, top_threshold))
+  claim result == is_top(land, post)
 
   land.heights[post] > top_threshold and not finds_higher(land, post, top_threshold)
 }

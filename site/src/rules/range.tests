@@ -14,6 +14,28 @@ test "a tie for the highest is settled by a foot" {
   expect range.tops.map(top => (top.height, top.prominence)) == [(901, 901), (900, 800)]
 }
 
+test "twins with a dip of a foot between them are one peak" {
+  range = surveyed(ridge([900, 899, 900, 100, 2000]))
+  expect range.tops.map(top => (top.height, top.prominence)) == [(901, 801), (2001, 2001)]
+}
+
+test "of twins with a shallow col between them, one is the other's shoulder" {
+  range = surveyed(ridge([900, 600, 900, 100, 2000]))
+  expect range.tops.map(top => (top.height, top.prominence))
+    == [(900, 300), (901, 801), (2001, 2001)]
+  expect range.peaks() == [2, 1]
+}
+
+test "a twin that's raised doesn't tie with the summit" {
+  range = surveyed(ridge([900, 100, 900, 100, 900]))
+  expect range.tops.map(top => top.height) == [901, 900, 902] and range.summit == 2
+}
+
+test "a lower plateau is one top, and gains just a foot" {
+  range = surveyed(island([[500, 500, 500, 10, 2000], [500, 500, 500], [500, 500, 500]]))
+  expect range.tops.map(top => top.height) == [501, 2001]
+}
+
 test "a level plateau has just one summit" {
   expect surveyed(island([[500, 500], [500, 500]])).tops.size == 1
 }
