@@ -27,14 +27,21 @@ pub type Day {
   claim @notebook.is_true_of(@range.value)
   // Whoever trusts the notebook is never steered away from the highest peak.
   claim not @notebook.rules_out(@range.summit)
+  claim every method { @notebook.remembers(old @notebook) }
+  claim @notebook.best_height >= @range.land.height(nearest_spot(@position))
+  // The top that she's on is noted as climbed, at its exact height.
+  claim if @range.top_at(nearest_spot(@position)) is some(id) {
+    @notebook.notes.get(id) is some(note) and note.is_climbed and note.at_most == note.at_least
+  }
   claim every cairn in @cairns {
     cairn.name is none or any top in @range.tops { top.spot == cairn.spot and top.is_peak() }
   }
 
 pub fn Day.new(take range: Frozen<Range>, start: Spot) -> Day {
+  position = point_of(start)
   var notebook = Notebook()
-  notebook.record_height(range.land.height(start))
-  Day { range, position: point_of(start), trail: [point_of(start)], notebook }
+  notebook.record_visit(range.value, nearest_spot(position))
+  Day { range, position, trail: [position], notebook }
 }
 
 pub fn Day.spot(self) -> Spot { nearest_spot(@position) }
@@ -72,8 +79,7 @@ fn Day.step_to(edit self, to: Point) {
   @feet_walked += (to - @position).length()
   @position = to
   if @trail.last() is some(last) and (to - last).length() >= trail_spacing { @trail.push(to) }
-  @notebook.record_height(@height())
-  if @top_here() is some(id) { @notebook.record_climb(id, @height()) }
+  @notebook.record_visit(@range.value, nearest_spot(to))
 }
 
 // Reads the level, and notes down any top that it shows. That takes no time.
@@ -82,6 +88,10 @@ pub fn Day.sight(edit self, bearing: F64) -> Reading? {
   claim every id, top in @range.tops {
     @notebook.notes.get(id) == old @notebook.notes.get(id)
       or is_in_sight(@range.land, @spot(), top.spot)
+  }
+
+  claim @notebook.best_height == old @notebook.best_height or any spot: Spot {
+    is_in_sight(@range.land, @spot(), spot) and @range.land.height(spot) >= @notebook.best_height
   }
 
   claim identical(self, Day { ..old self, notebook: @notebook })

@@ -91,3 +91,9 @@ test "a skyline above her rules out the top that she's on, though no higher top 
   expect day.sight(90.0)?.top is none
   expect day.notebook.rules_out(0)
 }
+
+test "a top that she sets out from counts as climbed" {
+  day = Day(Frozen.of(surveyed(ridge([500, 100, 900]))), along_ridge(0))
+  expect day.notebook.notes.get(0)
+    == Note { number: 1, at_least: 500, at_most: 500, is_climbed: true }
+}

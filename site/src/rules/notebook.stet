@@ -1,4 +1,5 @@
 // What the walker has learned about the tops, from her altimeter and her level.
+import ./land { Spot }
 import ./level { Verdict }
 import ./range { Range }
 
@@ -16,6 +17,17 @@ pub spec fn Notebook.is_true_of(self, range: Range) -> Bool {
     id < range.tops.size
       and note.at_least <= range.tops[id].height
       and (if note.at_most is some(most) { range.tops[id].height <= most })
+  }
+}
+
+// Nothing has been forgotten since then: no note is lost or renumbered, and no limit is looser.
+pub spec fn Notebook.remembers(self, earlier: Notebook) -> Bool {
+  @best_height >= earlier.best_height and every id, was in earlier.notes {
+    @notes.get(id) is some(now)
+      and now.number == was.number
+      and now.at_least >= was.at_least
+      and (if was.at_most is some(most) { now.at_most is some(less) and less <= most })
+      and (if was.is_climbed { now.is_climbed })
   }
 }
 
@@ -45,4 +57,10 @@ pub fn Notebook.record_sighting(edit self, id: Size, verdict: Verdict, height: I
 pub fn Notebook.record_climb(edit self, id: Size, height: Int) {
   @record_sighting(id, :level, height)
   @notes[id].is_climbed = true
+}
+
+pub fn Notebook.record_visit(edit self, range: Range, spot: Spot) {
+  height = range.land.height(spot)
+  @record_height(height)
+  if range.top_at(spot) is some(id) { @record_climb(id, height) }
 }
