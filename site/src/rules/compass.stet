@@ -5,6 +5,8 @@ import ./land { Spot, max_side, spacing }
 // A place in feet, like a Spot, but with fractions, so that a walk is smooth.
 pub type Point = Vec2<F64>
 
+pub type Bearing = F64 where 0.0 <= it < 360.0
+
 pub fn point_of(spot: Spot) -> Point { vec2(F64(spot.x), F64(spot.y)) }
 
 pub fn nearest_spot(point: Point) -> Spot {

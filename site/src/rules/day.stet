@@ -1,8 +1,9 @@
 // One day on the hill, from setting out until the walker finishes or it gets dark.
+import ./arc { Arc }
 import ./cairn { Cairn, Name, Refusal, minutes_to_build }
-import ./compass { Point, nearest_spot, point_of }
+import ./compass { Point, bearing_to, nearest_spot, point_of }
 import ./land { Spot }
-import ./level { Reading }
+import ./level { Reading, is_true_reading }
 import ./notebook { Notebook }
 import ./range { Range }
 import ./sight { is_in_sight }
@@ -82,26 +83,62 @@ fn Day.step_to(edit self, to: Point) {
   @notebook.record_visit(@range.value, nearest_spot(to))
 }
 
-// Reads the level, and notes down any top that it shows. That takes no time.
+// Only the notebook has changed since then, and only by what the ground in sight could tell her.
+pub spec fn Day.has_only_looked(self, earlier: Day) -> Bool {
+  (now, was) = (@notebook, earlier.notebook)
+  identical(self, Day { ..earlier, notebook: now })
+    and (every id, top in @range.tops {
+      now.notes.get(id) == was.notes.get(id) or is_in_sight(@range.land, @spot(), top.spot)
+    })
+    and (now.best_height == was.best_height or any spot: Spot {
+      is_in_sight(@range.land, @spot(), spot) and @range.land.height(spot) >= now.best_height
+    })
+}
+
+// Of each top in sight on this arc, the notebook says how it compares with her.
+pub spec fn Day.has_swept(self, arc: Arc) -> Bool {
+  every id, top in @range.tops {
+    if arc.passes(bearing_to(point_of(@spot()), top.spot)) {
+      if is_in_sight(@range.land, @spot(), top.spot) { @notebook.places(id, @height()) }
+    }
+  }
+}
+
+// Reads the level, and notes down any top that it shows.
 pub fn Day.sight(edit self, bearing: F64) -> Reading? {
-  claim if result is some(reading) { is_in_sight(@range.land, @spot(), reading.spot) }
-  claim every id, top in @range.tops {
-    @notebook.notes.get(id) == old @notebook.notes.get(id)
-      or is_in_sight(@range.land, @spot(), top.spot)
-  }
-
-  claim @notebook.best_height == old @notebook.best_height or any spot: Spot {
-    is_in_sight(@range.land, @spot(), spot) and @range.land.height(spot) >= @notebook.best_height
-  }
-
-  claim identical(self, Day { ..old self, notebook: @notebook })
+  claim if result is some(reading) { is_true_reading(@range.value, @spot(), reading) }
+  claim @has_only_looked(old self)
   claim if old @is_over { identical(self, old self) }
 
   if @is_over { return none }
   reading = try level.read(@range.value, @spot(), bearing)
+  @note(reading)
+  reading
+}
+
+pub fn Day.sweep(edit self, arc: Arc) {
+  claim @has_only_looked(old self)
+  claim if old @is_over { identical(self, old self) } else { @has_swept(arc) }
+
+  if @is_over { return }
+  readings = level.sweep(@range.value, @spot(), arc)
+  for done, reading in readings {
+    invariant @has_only_looked(old self) and @notebook.remembers(old @notebook)
+    invariant every i in 0..done {
+      if readings[i].top is some(id) { @notebook.places(id, @height()) }
+    }
+
+    @note(reading)
+  }
+}
+
+fn Day.note(edit self, reading: Reading) {
+  proved require is_true_reading(@range.value, @spot(), reading)
+  claim @has_only_looked(old self)
+  claim if reading.top is some(id) { @notebook.places(id, @height()) }
+
   if reading.top is some(id) { @notebook.record_sighting(id, reading.verdict, @height()) }
   if reading.verdict == :above { @notebook.record_height(@height() + 1) }
-  reading
 }
 
 pub fn Day.cairn_at(self, spot: Spot) -> read Cairn? {

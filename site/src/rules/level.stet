@@ -1,4 +1,5 @@
 // The sighting level, which says whether the ground that it's aimed at stands above the walker.
+import ./arc { Arc }
 import ./compass { bearing_to, direction, nearest_spot, point_of, turn_between }
 import ./land { Land, Spot, spacing }
 import ./range { Range }
@@ -12,22 +13,47 @@ pub type Verdict = above | level | below
 // `top` is none if no top is in the sights, and then the reading is of the skyline.
 pub data Reading { spot: Spot, top: Size?, verdict: Verdict }
 
-// Returns none if there's only sea that way. The verdict compares the ground there with the ground
-// under her boots, and not with her eyes.
-pub fn read(range: Range, from: Spot, bearing: F64) -> Reading? {
-  claim if result is some(reading) { is_in_sight(range.land, from, reading.spot) }
-  claim if result is some(reading) {
-    rise = range.land.height(reading.spot) - range.land.height(from)
-    (reading.verdict == :above) == (rise > 0) and (reading.verdict == :below) == (rise < 0)
-  }
+// The ground that's read is in sight, and the verdict compares it with the ground under her boots,
+// and not with her eyes.
+pub spec fn is_true_reading(range: Range, from: Spot, reading: Reading) -> Bool {
+  rise = range.land.height(reading.spot) - range.land.height(from)
+  is_in_sight(range.land, from, reading.spot)
+    and (reading.verdict == :above) == (rise > 0)
+    and (reading.verdict == :below) == (rise < 0)
+    and if reading.top is some(id) { id < range.tops.size and range.tops[id].spot == reading.spot }
+}
 
-  claim if result is some(reading) and reading.top is some(id) {
-    id < range.tops.size and range.tops[id].spot == reading.spot
-  }
+// Returns none if there's only sea that way.
+pub fn read(range: Range, from: Spot, bearing: F64) -> Reading? {
+  claim if result is some(reading) { is_true_reading(range, from, reading) }
 
   top = top_in_sights(range, from, bearing)
   spot = if top is some(id) { range.tops[id].spot } else { try skyline(range.land, from, bearing) }
-  rise = range.land.height(spot) - range.land.height(from)
+  reading_of(range.land, from, spot, top)
+}
+
+// Reads each top in sight that the level passes over, however close together they look.
+pub fn sweep(range: Range, from: Spot, arc: Arc) -> List<Reading> {
+  claim every reading in result { is_true_reading(range, from, reading) }
+  claim every id, top in range.tops {
+    if arc.passes(bearing_to(point_of(from), top.spot))
+        and is_in_sight(range.land, from, top.spot) {
+      any reading in result { reading.top == id }
+    }
+  }
+
+  var readings = List<Reading>()
+  for id, top in range.tops {
+    if arc.passes(bearing_to(point_of(from), top.spot)) and can_see(range.land, from, top.spot) {
+      readings.push(reading_of(range.land, from, top.spot, id))
+    }
+  }
+
+  readings
+}
+
+fn reading_of(land: Land, from: Spot, spot: Spot, top: Size?) -> Reading {
+  rise = land.height(spot) - land.height(from)
   Reading { spot, top, verdict: if rise > 0 { :above } else if rise < 0 { :below } else { :level } }
 }
 

@@ -1,10 +1,12 @@
 // The walker as the player steers her: which way she faces, and whether she's on the move.
+import ./arc { Arc }
 import ./cairn { Name }
-import ./compass { Point, bearing_to, direction, distance_to, point_of, turn_between }
+import ./compass { Bearing, Point, bearing_to, direction, distance_to, point_of, turn_between }
 import ./day { Day }
 import ./land { Spot }
-import ./level { Reading }
-import ./sight { is_in_sight }
+import ./level { Reading, is_true_reading }
+
+part full_sweep
 
 // The day only passes while she walks, and then this many minutes go by in each second.
 const minutes_a_second = 1.4
@@ -24,30 +26,41 @@ pub type Halt = on_top | arrived | at_the_sea
 
 pub type Walker {
   pub readonly day: Day,
-  pub readonly bearing: F64,
+  pub readonly bearing: Bearing,
   pub readonly gait: Gait = :standing,
   pub readonly reading: Reading? = none,
 }
   // A reading is never left over from somewhere else.
   claim if @reading is some(reading) {
-    @gait == :sighting and is_in_sight(@day.range.land, @day.spot(), reading.spot)
+    @gait == :sighting and is_true_reading(@day.range.value, @day.spot(), reading)
   }
 
-pub fn Walker.new(take day: Day, bearing: F64) -> Walker { Walker { day, bearing } }
+pub fn Walker.new(take day: Day, bearing: Bearing) -> Walker { Walker { day, bearing } }
 
 pub fn Walker.is_walking(self) -> Bool { @gait is :forward | :backward | :toward(_) }
 
+pub spec fn Walker.can_sweep(self) -> Bool { @gait == :sighting and not @day.is_over }
+
 pub fn Walker.turn(edit self, degrees: F64) {
+  claim @gait == old @gait and @day.has_only_looked(old @day)
+  claim @day.notebook.remembers(old @day.notebook)
+  claim if @can_sweep() and degrees != 0.0 {
+    @day.has_swept(Arc.of_turn(old @bearing, degrees, @bearing))
+  }
+
   if degrees == 0.0 { return }
   start = @bearing
   @bearing = (start + degrees).floor_mod(360.0)
   if @gait != :sighting { return }
 
-  // However fast she sweeps, she notes the tops that the level passes over.
+  // However fast she sweeps, she reads the skyline at each degree, and every top that she passes.
   for n in 1..=degrees.abs().to_int_clamped(0, 360) {
+    invariant @day.has_only_looked(old @day) and @day.notebook.remembers(old @day.notebook)
+
     _ = @day.sight(start + F64(n).copysign(degrees))
   }
 
+  @day.sweep(Arc.of_turn(start, degrees, @bearing))
   @reading = @day.sight(@bearing)
 }
 

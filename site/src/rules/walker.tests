@@ -1,4 +1,4 @@
-import ./samples { cones, surveyed }
+import ./samples { along_ridge, cones, ridge, surveyed }
 
 // She faces east, toward a hill of 600 feet that hides one of 901.
 fn setting_out(y: Int = 2000) -> Walker {
@@ -57,4 +57,20 @@ test "a quick sweep notes the top that it passes" {
   expect walker.day.notebook.notes.size == 0
   walker.turn(-40.0)
   expect walker.day.notebook.notes.keys() == [0]
+}
+
+test "a sweep notes both of two tops in line, but none that's hidden or that it hasn't passed" {
+  range = surveyed(ridge([300, 0, 0, 0, 0, 200, 0, 900, 0, 400]))
+  var walker = Walker(Day(Frozen.of(range), Spot { x: 90, y: 50 }), 80.0)
+  walker.go(:sighting)
+  walker.turn(5.0)
+  expect walker.day.notebook.notes.size == 0
+  walker.turn(10.0)
+  expect walker.day.notebook.notes.keys().sorted() == [1, 2]
+}
+
+test "turning with the level lowered notes nothing" {
+  var walker = setting_out()
+  walker.turn(360.0)
+  expect walker.day.notebook.notes.size == 0
 }
