@@ -27,7 +27,17 @@ pub spec fn is_true_reading(range: Range, from: Spot, reading: Reading) -> Bool 
 pub fn read(range: Range, from: Spot, bearing: F64) -> Reading? {
   claim if result is some(reading) { is_true_reading(range, from, reading) }
 
-  top = top_in_sights(range, from, bearing)
+  // If a top in sight is within the tolerance, it reads that top, or one that's as near to her aim.
+  claim every top in range.tops {
+    if is_aimed_at(from, bearing, top.spot) and is_in_sight(range.land, from, top.spot) {
+      result is some(reading)
+        and reading.top is not none
+        and turn_to(from, bearing, reading.spot).abs() <= turn_to(from, bearing, top.spot).abs()
+    }
+  }
+
+  near = tops_near_aim(range, from, bearing)
+  top = near.first_where(id => can_see(range.land, from, range.tops[id].spot))
   spot = if top is some(id) { range.tops[id].spot } else { try skyline(range.land, from, bearing) }
   reading_of(range.land, from, spot, top)
 }
@@ -57,21 +67,38 @@ fn reading_of(land: Land, from: Spot, spot: Spot, top: Size?) -> Reading {
   Reading { spot, top, verdict: if rise > 0 { :above } else if rise < 0 { :below } else { :level } }
 }
 
-// Of the tops that she can see, the one that's nearest to her aim.
-fn top_in_sights(range: Range, from: Spot, bearing: F64) -> Size? {
-  claim if result is some(id) {
-    id < range.tops.size and is_in_sight(range.land, from, range.tops[id].spot)
-  }
-
-  var nearest: Size? = none, least_miss = aim_tolerance
-  for id, top in range.tops {
-    miss = turn_between(bearing, bearing_to(point_of(from), top.spot)).abs()
-    if top.spot != from and miss < least_miss and can_see(range.land, from, top.spot) {
-      (nearest, least_miss) = (id, miss)
+// The tops within the tolerance, hidden or not, with the nearest to her aim first. Of tops that are
+// dead in line, an aim to their left takes the lowest first, and any other aim the highest.
+fn tops_near_aim(range: Range, from: Spot, bearing: F64) -> List<Size> {
+  claim every id in result { id < range.tops.size }
+  claim every id, top in range.tops { result.has(id) == is_aimed_at(from, bearing, top.spot) }
+  claim every later in 0..result.size {
+    every earlier in 0..later {
+      turn_to(from, bearing, range.tops[result[earlier]].spot).abs()
+        <= turn_to(from, bearing, range.tops[result[later]].spot).abs()
     }
   }
 
-  nearest
+  var near = List<Size>()
+  for id, top in range.tops {
+    if is_aimed_at(from, bearing, top.spot) { near.push(id) }
+  }
+
+  near.sort_by(id => {
+    top = range.tops[id]
+    turn = turn_to(from, bearing, top.spot)
+    (turn.abs(), if turn > 0.0 { top.height } else { -top.height })
+  })
+
+  near
+}
+
+fn is_aimed_at(from: Spot, bearing: F64, spot: Spot) -> Bool {
+  spot != from and turn_to(from, bearing, spot).abs() < aim_tolerance
+}
+
+fn turn_to(from: Spot, bearing: F64, spot: Spot) -> F64 {
+  turn_between(bearing, bearing_to(point_of(from), spot))
 }
 
 // The land that looks highest along a bearing. A coarse search proposes it, and `ground_toward`

@@ -32,3 +32,9 @@ test "the level settles on a top only if it's aimed within two degrees" {
 test "open sea gives no reading" {
   expect read(surveyed(ridge([500])), Spot { x: 99, y: 50 }, east) is none
 }
+
+test "each of two tops that are dead in line can be read, from its own side" {
+  range = surveyed(ridge([300, 0, 0, 0, 0, 200, 0, 900]))
+  expect [-1.0, -0.01, 0.0, 1.0].map(miss => read(range, along_ridge(0), east + miss)?.top)
+    == [1, 1, 2, 2]
+}

@@ -33,7 +33,9 @@ pub spec fn Notebook.remembers(self, earlier: Notebook) -> Bool {
 
 // The top has a note, which tells whether it's above this height, below it or level with it.
 pub spec fn Notebook.places(self, id: Size, height: Int) -> Bool {
-  @notes.get(id) is some(note) and (note.at_least > height or (note.at_most is some(most) and (most < height or most == note.at_least)))
+  @notes.get(id) is some(note)
+    and (note.at_least > height
+      or (note.at_most is some(most) and (most < height or most == note.at_least)))
 }
 
 // Whether she knows of ground that's higher than this top.

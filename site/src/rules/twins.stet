@@ -29,7 +29,10 @@ pub fn separate_twins(edit land: Land) {
   for post in 0..land.heights.size {
     invariant only_tops_grew(old land, land)
     invariant every p in post..land.heights.size { land.heights[p] == (old land).heights[p] }
-    invariant every p in 0..post { if is_top(land, p) { taken.has(land.heights[p]) } }
+    invariant every p in 0..post {
+      if is_top(land, p) { taken.has(land.heights[p]) }
+    }
+
     invariant every later in 0..post {
       every earlier in 0..later {
         if is_top(land, earlier) and is_top(land, later) {
