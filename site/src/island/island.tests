@@ -18,3 +18,13 @@ test "a number always makes the same island, and another number a different one"
   expect raise_land(7) == raise_land(7)
   expect raise_land(7).land != raise_land(8).land
 }
+
+// Players pass these numbers to each other. On both islands, two peaks tie before the survey.
+test "a number makes the island that it always has, with the same summit" {
+  set_time_limit(120s)
+  (seed, total, summit) =
+    each((43, 141_981_312, (74_056, 2833)), (147, 120_461_688, (105_601, 2645)))
+  range = generate(seed).range
+  expect range.land.heights.sum(height => Int(height)) == total
+  expect range.highest().post == summit.0 and range.highest().height == summit.1
+}

@@ -59,20 +59,18 @@ pub type Range { pub readonly land: Land, pub readonly tops: List<Top>, pub read
   claim every spot: Spot { @land.height(spot) <= @tops[@summit].height }
 
 // Returns none if the land is too low to have a peak.
-pub fn Range.survey(take land: Land) -> Range? {
+pub fn Range.survey(land: Land) -> Range? {
   claim (result is not none) == any height in land.heights { height > peak_threshold }
   claim if result is some(range) { only_tops_grew(land, range.land) }
 
-  spec before = land
-  var ground = land
-  first_highest = try highest_post(ground.heights)
-  if ground.heights[first_highest] <= peak_threshold { return none }
-
-  // One more foot settles any tie for the highest.
-  ground.heights[first_highest] += 1
-  proof raising_keeps_walks(before, ground, top_threshold)
-  separate_twins(edit ground)
+  if (try land.heights.max()) <= peak_threshold { return none }
+  var ground = separate_twins(land)
   highest = try highest_post(ground.heights)
+
+  // The summit gets one more foot.
+  spec before = ground
+  ground.heights[highest] += 1
+  proof raising_keeps_walks(before, ground, top_threshold)
   tops = find_tops(ground)
   summit = try tops.find_where(top => top.post == highest)
   prove every spot: Spot { ground.height(spot) <= ground.heights[highest] } by {

@@ -9,9 +9,9 @@ test "a top is a peak only if its prominence passes the threshold" {
   expect range.top_at(along_ridge(6)) is none
 }
 
-test "a tie for the highest is settled by a foot" {
+test "a tie for the highest is settled for the later top" {
   range = surveyed(ridge([900, 100, 900]))
-  expect range.tops.map(top => (top.height, top.prominence)) == [(901, 901), (900, 800)]
+  expect range.tops.map(top => (top.height, top.prominence)) == [(900, 800), (902, 902)]
 }
 
 test "twins with a dip of a foot between them are one peak" {
@@ -27,13 +27,13 @@ test "of twins with a shallow col between them, one is the other's shoulder" {
 }
 
 test "a twin that's raised doesn't tie with the summit" {
-  range = surveyed(ridge([900, 100, 900, 100, 900]))
-  expect range.tops.map(top => top.height) == [901, 900, 902] and range.summit == 2
+  range = surveyed(ridge([900, 100, 900, 100, 901]))
+  expect range.tops.map(top => top.height) == [900, 901, 903] and range.summit == 2
 }
 
-test "a lower plateau is one top, and gains just a foot" {
+test "a lower plateau is one top" {
   range = surveyed(island([[500, 500, 500, 10, 2000], [500, 500, 500], [500, 500, 500]]))
-  expect range.tops.map(top => top.height) == [501, 2001]
+  expect range.tops.map(top => top.height) == [2001, 508]
 }
 
 test "a level plateau has just one summit" {

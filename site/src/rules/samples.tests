@@ -20,7 +20,7 @@ pub fn ridge(heights: [u16]) -> Land { island([heights.list()]) }
 pub fn along_ridge(n: Int) -> Spot { Spot { x: (n + 1) * spacing, y: spacing } }
 
 // The survey adds a foot to the highest post.
-pub fn surveyed(take land: Land) -> Range { Range.survey(land) else panic("this land has no peak") }
+pub fn surveyed(land: Land) -> Range { Range.survey(land) else panic("this land has no peak") }
 
 // Pointed hills in a row, whose sides fall a foot in two. Each is given as its x and its height,
 // and they all stand at y = 2000.

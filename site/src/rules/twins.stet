@@ -21,33 +21,32 @@ pub spec fn only_tops_grew(before: Land, after: Land) -> Bool {
   }
 }
 
-pub fn separate_twins(edit land: Land) {
-  claim has_no_twins(land)
-  claim only_tops_grew(old land, land)
+// From the north, each top is raised to the first height that no earlier one has.
+pub fn separate_twins(land: Land) -> Land {
+  claim has_no_twins(result)
+  claim only_tops_grew(land, result)
 
-  var taken = Set<u16>()
+  var ground = land, taken = Set<u16>()
   for post in 0..land.heights.size {
-    invariant only_tops_grew(old land, land)
-    invariant every p in post..land.heights.size { land.heights[p] == (old land).heights[p] }
-    invariant every p in 0..post {
-      if is_top(land, p) { taken.has(land.heights[p]) }
-    }
-
+    invariant only_tops_grew(land, ground)
+    invariant every p in post..land.heights.size { ground.heights[p] == land.heights[p] }
+    invariant every p in 0..post { if is_top(land, p) { taken.has(ground.heights[p]) } }
     invariant every later in 0..post {
       every earlier in 0..later {
         if is_top(land, earlier) and is_top(land, later) {
-          land.heights[earlier] != land.heights[later]
+          ground.heights[earlier] != ground.heights[later]
         }
       }
     }
 
     if not stands_out(land, post) { continue }
-    proof raising_keeps_walks(old land, land, range.top_threshold)
     var height = land.heights[post]
     while taken.has(height) { height += 1 }
-    spec before = land
-    land.heights[post] = height
+    ground.heights[post] = height
     taken.add(height)
-    proof raising_keeps_walks(before, land, range.top_threshold)
   }
+
+  // Raising the tops has made no new ones.
+  proof raising_keeps_walks(land, ground, range.top_threshold)
+  ground
 }
