@@ -1,9 +1,10 @@
 // Generated islands can be won with nothing but the level.
-import ../rules/compass { direction, distance_to, point_of }
+import ../rules/compass { bearing_to, direction, distance_to, point_of }
 import ../rules/day { Day }
 import ../rules/land { Spot }
 import ../rules/level { Reading }
 import ../rules/range { Range }
+import ../rules/walker { Walker }
 import ./island { Island, generate }
 
 // What the level shows to be above her, in a sweep with a reading at each degree.
@@ -38,6 +39,37 @@ test "from every top but the summit, a sweep of the level finds something higher
   for id, top in range.tops {
     expect sweep(range, top.spot).is_empty() == (id == range.summit)
   }
+}
+
+test "a walker who sweeps from a top is shown higher ground and rules it out, except on the summit" {
+  set_time_limit(3m)
+  range = Frozen.of(generate(149).range)
+  for id, top in range.tops {
+    var walker = Walker(Day(range, top.spot), 0.0), has_seen_higher = false
+    walker.go(:sighting)
+
+    // A held key takes ten seconds to bring her round.
+    for _ in 0..300 {
+      _ = walker.advance(1.0 / 30.0, 1.0)
+      if walker.reading?.verdict == :above {
+        has_seen_higher = true
+        break
+      }
+    }
+
+    expect has_seen_higher == (id != range.summit)
+    expect walker.day.notebook.rules_out(id) == (id != range.summit)
+  }
+}
+
+test "aimed straight at a hidden summit, the level doesn't stray to lower ground" {
+  set_time_limit(3m)
+  (seed, x, y) = each((43, 14_800, 15_950), (149, 9100, 11_400))
+  (range, here) = (generate(seed).range, Spot { x, y })
+  aim = bearing_to(point_of(here), range.highest().spot)
+  var walker = Walker(Day(Frozen.of(range), here), aim)
+  walker.go(:sighting)
+  expect walker.reading?.verdict == :above and walker.reading?.top is none
 }
 
 test "heading for whatever looks highest reaches the summit before dark" {

@@ -95,11 +95,13 @@ pub spec fn Day.has_only_looked(self, earlier: Day) -> Bool {
     })
 }
 
-// Of each top in sight on this arc, the notebook says how it compares with her.
+// The notebook says how each top in sight on this arc compares with her. If any top there is above
+// her, even a hidden one, then she knows of ground that's above her.
 pub spec fn Day.has_swept(self, arc: Arc) -> Bool {
   every id, top in @range.tops {
     if arc.passes(bearing_to(point_of(@spot()), top.spot)) {
-      if is_in_sight(@range.land, @spot(), top.spot) { @notebook.places(id, @height()) }
+      (if is_in_sight(@range.land, @spot(), top.spot) { @notebook.places(id, @height()) })
+        and if top.height > @height() { @notebook.best_height > @height() }
     }
   }
 }
@@ -108,7 +110,11 @@ pub spec fn Day.has_swept(self, arc: Arc) -> Bool {
 pub fn Day.sight(edit self, bearing: F64) -> Reading? {
   claim if result is some(reading) { is_true_reading(@range.value, @spot(), reading) }
   claim @has_only_looked(old self)
-  claim if old @is_over { identical(self, old self) }
+  claim if old @is_over {
+    identical(self, old self)
+  } else {
+    result == level.read(@range.value, @spot(), bearing)
+  }
 
   if @is_over { return none }
   reading = try level.read(@range.value, @spot(), bearing)
@@ -128,6 +134,10 @@ pub fn Day.sweep(edit self, arc: Arc) {
       if readings[i].top is some(id) { @notebook.places(id, @height()) }
     }
 
+    invariant every i in 0..done {
+      if readings[i].verdict == :above { @notebook.best_height > @height() }
+    }
+
     @note(reading)
   }
 }
@@ -136,6 +146,7 @@ fn Day.note(edit self, reading: Reading) {
   proved require is_true_reading(@range.value, @spot(), reading)
   claim @has_only_looked(old self)
   claim if reading.top is some(id) { @notebook.places(id, @height()) }
+  claim if reading.verdict == :above { @notebook.best_height > @height() }
 
   if reading.top is some(id) { @notebook.record_sighting(id, reading.verdict, @height()) }
   if reading.verdict == :above { @notebook.record_height(@height() + 1) }

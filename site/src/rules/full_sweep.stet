@@ -39,3 +39,10 @@ pub fn full_sweep_misses_nothing(
 
   proof_only(if has_come_round { walker.day.has_swept(:whole_circle) })
 }
+
+// No false summit can pass for the true one. After a full sweep, the notebook rules out the top
+// that she's on, unless it's the highest.
+pub proof fn full_sweep_tells_the_summit(day: Day, id: Size) {
+  require day.top_here() == id and day.has_swept(:whole_circle)
+  claim day.notebook.rules_out(id) == (id != day.range.summit)
+}

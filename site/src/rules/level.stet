@@ -27,39 +27,80 @@ pub spec fn is_true_reading(range: Range, from: Spot, reading: Reading) -> Bool 
 pub fn read(range: Range, from: Spot, bearing: F64) -> Reading? {
   claim if result is some(reading) { is_true_reading(range, from, reading) }
 
-  // If a top in sight is within the tolerance, it reads that top, or one that's as near to her aim.
+  // Aimed near a top that's in sight or above her, it reads that top, or one that's as near to her
+  // aim, or else some ground above her.
   claim every top in range.tops {
-    if is_aimed_at(from, bearing, top.spot) and is_in_sight(range.land, from, top.spot) {
-      result is some(reading)
-        and reading.top is not none
-        and turn_to(from, bearing, reading.spot).abs() <= turn_to(from, bearing, top.spot).abs()
+    is_wanted = is_in_sight(range.land, from, top.spot) or top.height > range.land.height(from)
+    if is_wanted and is_aimed_at(from, bearing, top.spot) {
+      settles_as_near(result, from, bearing, top.spot) or result?.verdict == :above
     }
   }
 
+  // Aimed straight at a higher top, it shows something above her, even if that top is hidden.
+  claim every top in range.tops {
+    if top.height > range.land.height(from) and turn_to(from, bearing, top.spot) == 0.0 {
+      result?.verdict == :above
+    }
+  }
+
+  land = range.land
+  tops = range.tops
   near = tops_near_aim(range, from, bearing)
-  top = near.first_where(id => can_see(range.land, from, range.tops[id].spot))
-  spot = if top is some(id) { range.tops[id].spot } else { try skyline(range.land, from, bearing) }
-  reading_of(range.land, from, spot, top)
+  seen = near.first_where(id => can_see(land, from, tops[id].spot))
+  usual = match seen {
+    some(id) => some(reading_of(land, from, tops[id].spot, id))
+    none => skyline(land, from, bearing).map(spot => reading_of(land, from, spot, none))
+  }
+
+  if usual?.verdict == :above { return usual }
+
+  // A low top mustn't draw the level away from higher ground that's nearer to her aim, and the
+  // coarse search for the skyline mustn't step over it.
+  nearest = near.first_where(id => id == seen or tops[id].height > land.height(from))
+  if nearest is some(id) and id != seen { read_toward(range, from, id) } else { usual }
 }
 
-// Reads each top in sight that the level passes over, however close together they look.
+// The reading is of a top that's at least as near to her aim as this spot is.
+spec fn settles_as_near(shown: Reading?, from: Spot, bearing: F64, spot: Spot) -> Bool {
+  shown is some(reading)
+    and reading.top is not none
+    and turn_to(from, bearing, reading.spot).abs() <= turn_to(from, bearing, spot).abs()
+}
+
+// Reads toward each top that the level passes over, however close together they look.
 pub fn sweep(range: Range, from: Spot, arc: Arc) -> List<Reading> {
   claim every reading in result { is_true_reading(range, from, reading) }
   claim every id, top in range.tops {
-    if arc.passes(bearing_to(point_of(from), top.spot))
-        and is_in_sight(range.land, from, top.spot) {
-      any reading in result { reading.top == id }
+    if arc.passes(bearing_to(point_of(from), top.spot)) {
+      (if is_in_sight(range.land, from, top.spot) {
+        any reading in result { reading.top == id }
+      })
+        and if top.height > range.land.height(from) {
+          any reading in result { reading.verdict == :above }
+        }
     }
   }
 
   var readings = List<Reading>()
   for id, top in range.tops {
-    if arc.passes(bearing_to(point_of(from), top.spot)) and can_see(range.land, from, top.spot) {
-      readings.push(reading_of(range.land, from, top.spot, id))
+    if arc.passes(bearing_to(point_of(from), top.spot)) {
+      readings.push(read_toward(range, from, id))
     }
   }
 
   readings
+}
+
+// Reads a top if it's in sight, and otherwise the ground that hides it.
+fn read_toward(range: Range, from: Spot, id: Size) -> Reading {
+  require id < range.tops.size
+  claim is_true_reading(range, from, result)
+  claim (result.top == id) == is_in_sight(range.land, from, range.tops[id].spot)
+  claim if range.tops[id].height > range.land.height(from) { result.verdict == :above }
+
+  target = range.tops[id].spot
+  spot = ground_toward(range.land, from, target)
+  reading_of(range.land, from, spot, if spot == target { id } else { none })
 }
 
 fn reading_of(land: Land, from: Spot, spot: Spot, top: Size?) -> Reading {
@@ -74,8 +115,10 @@ fn tops_near_aim(range: Range, from: Spot, bearing: F64) -> List<Size> {
   claim every id, top in range.tops { result.has(id) == is_aimed_at(from, bearing, top.spot) }
   claim every later in 0..result.size {
     every earlier in 0..later {
-      turn_to(from, bearing, range.tops[result[earlier]].spot).abs()
-        <= turn_to(from, bearing, range.tops[result[later]].spot).abs()
+      (first, second) = (range.tops[result[earlier]], range.tops[result[later]])
+      miss = turn_to(from, bearing, second.spot).abs()
+      turn_to(from, bearing, first.spot).abs() <= miss
+        and if miss == 0.0 { first.height >= second.height }
     }
   }
 

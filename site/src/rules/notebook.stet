@@ -31,6 +31,11 @@ pub spec fn Notebook.remembers(self, earlier: Notebook) -> Bool {
   }
 }
 
+proof fn remembering_carries_on(first: Notebook, second: Notebook, third: Notebook) {
+  about second.remembers(first), third.remembers(second)
+  claim if second.remembers(first) and third.remembers(second) { third.remembers(first) }
+}
+
 // The top has a note, which tells whether it's above this height, below it or level with it.
 pub spec fn Notebook.places(self, id: Size, height: Int) -> Bool {
   @notes.get(id) is some(note)

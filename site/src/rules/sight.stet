@@ -41,7 +41,7 @@ pub fn ground_toward(land: Land, from: Spot, to: Spot) -> Spot {
   claim is_in_sight(land, from, result)
   claim if is_in_sight(land, from, to) { result == to }
 
-  // Higher ground can only hide behind ground that's also above her, which makes the game fair.
+  // Higher ground can only hide behind ground that's also above her.
   claim if land.height(to) > land.height(from) { land.height(result) > land.height(from) }
 
   var seen = to

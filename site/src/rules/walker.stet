@@ -34,6 +34,10 @@ pub type Walker {
   claim if @reading is some(reading) {
     @gait == :sighting and is_true_reading(@day.range.value, @day.spot(), reading)
   }
+  // While the level is raised, it shows what it's aimed at.
+  claim if @gait == :sighting and not @day.is_over {
+    if level.read(@day.range.value, @day.spot(), @bearing) returns shown { @reading == shown }
+  }
 
 pub fn Walker.new(take day: Day, bearing: Bearing) -> Walker { Walker { day, bearing } }
 

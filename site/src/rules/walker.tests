@@ -1,4 +1,6 @@
-import ./samples { along_ridge, cones, ridge, surveyed }
+import ./level { Verdict }
+import ./samples { along_ridge, cones, island, ridge, surveyed }
+import ./sight { can_see }
 
 // She faces east, toward a hill of 600 feet that hides one of 901.
 fn setting_out(y: Int = 2000) -> Walker {
@@ -73,4 +75,51 @@ test "turning with the level lowered notes nothing" {
   var walker = setting_out()
   walker.turn(360.0)
   expect walker.day.notebook.notes.size == 0
+}
+
+// From a top of 500 feet, the summit is behind its own brow. That hill looks under two degrees
+// wide, and a lower top stands in front of it.
+fn behind_a_low_top() -> Walker {
+  var heights = List.filled(83, u16(0))
+  for (n, height) in [(0, 500), (40, 400), (80, 899), (81, 900)] { heights[n] = u16(height) }
+  Walker(Day(Frozen.of(surveyed(ridge(heights))), along_ridge(0)), 0.5)
+}
+
+test "a low top in front of the only higher hill doesn't stop a sweep from showing that hill" {
+  var walker = behind_a_low_top(), shown = Set<(Size?, Verdict)>()
+  walker.go(:sighting)
+  for _ in 0..360 {
+    walker.turn(1.0)
+    if walker.reading is some(reading) { shown.add((reading.top, reading.verdict)) }
+  }
+
+  expect shown.has((none, :above)) and shown.has((1, :below))
+  expect walker.day.notebook.rules_out(0) and walker.day.notebook.notes.keys() == [0, 1]
+}
+
+type Place = Int where 0 <= it <= 250
+type Tenths = Int where 50 <= it <= 4000
+
+test "on any land, a full sweep notes the tops in sight, and tells if any is higher" (
+  rows: [[u8; 4]; 4],
+  x: Place,
+  y: Place,
+  step: Tenths,
+  is_clockwise: Bool,
+) {
+  land = island(rows.map(row => row.map(height => 300 + u16(height))) + [[301]])
+  (range, here) = (Frozen.of(surveyed(land)), Spot { x, y })
+  var walker = Walker(Day(range, here), 17.0)
+  walker.go(:sighting)
+  for _ in 0..=3600 / step {
+    walker.turn(F64(if is_clockwise { step } else { -step }) / 10.0)
+  }
+
+  notebook = walker.day.notebook
+  for id, top in range.tops {
+    expect notebook.notes.has(id) == can_see(range.land, here, top.spot)
+  }
+
+  height = range.land.height(here)
+  expect (notebook.best_height > height) == (range.highest().height > height)
 }
