@@ -7,7 +7,7 @@ import ./level { Reading, is_true_reading }
 import ./notebook { Notebook }
 import ./range { Range }
 import ./sight { is_in_sight }
-import ./stride { ascent, stride }
+import ./stride { Stride, ascent, least_minutes, stride }
 
 pub const daylight_minutes = 480.0
 
@@ -25,6 +25,8 @@ pub type Day {
   pub readonly cairns: List<Cairn> = [],
   pub readonly is_over: Bool = false,
 }
+  claim 0.0 <= @minutes <= 480.0 and if @minutes == 480.0 { @is_over }
+  claim every method { @follows(old self) }
   claim @notebook.is_true_of(@range.value)
   // Whoever trusts the notebook is never steered away from the highest peak.
   claim not @notebook.rules_out(@range.summit)
@@ -37,6 +39,15 @@ pub type Day {
   claim every cairn in @cairns {
     cairn.name is none or any top in @range.tops { top.spot == cairn.spot and top.is_peak() }
   }
+
+// It's the same island, the clock hasn't run back, and she hasn't moved without spending daylight.
+// A day that was over is just as it was.
+pub spec fn Day.follows(self, earlier: Day) -> Bool {
+  identical(@range, earlier.range)
+    and @minutes >= earlier.minutes
+    and (identical(@position, earlier.position) or @minutes > earlier.minutes)
+    and if earlier.is_over { identical(self, earlier) }
+}
 
 pub fn Day.new(take range: Frozen<Range>, start: Spot) -> Day {
   position = point_of(start)
@@ -63,24 +74,25 @@ pub fn Day.finish(edit self) { @is_over = true }
 
 // Walks straight toward a goal until the minutes are up, or she gets there, or meets the sea.
 pub fn Day.walk(edit self, goal: Point, minutes: F64) {
-  claim if old @is_over { identical(self, old self) }
-
   var left = minutes
-  while not @is_over and left > 0.000_001 {
+  while not @is_over and left > least_minutes {
     taken = stride(@range.land, @position, goal, left) else return
     left -= taken.minutes
-    @step_to(taken.to)
-    @minutes = min(@minutes + taken.minutes, daylight_minutes)
-    @is_over = @is_dark()
+    @step(taken)
   }
 }
 
-fn Day.step_to(edit self, to: Point) {
+fn Day.step(edit self, taken: Stride) {
+  proved require not @is_over
+
+  to = taken.to
   @feet_climbed += ascent(@range.land, @spot(), nearest_spot(to))
   @feet_walked += (to - @position).length()
   @position = to
   if @trail.last() is some(last) and (to - last).length() >= trail_spacing { @trail.push(to) }
   @notebook.record_visit(@range.value, nearest_spot(to))
+  @minutes = min(@minutes + taken.minutes, daylight_minutes)
+  @is_over = @minutes == daylight_minutes
 }
 
 // Only the notebook has changed since then, and only by what the ground in sight could tell her.
@@ -143,7 +155,7 @@ pub fn Day.sweep(edit self, arc: Arc) {
 }
 
 fn Day.note(edit self, reading: Reading) {
-  proved require is_true_reading(@range.value, @spot(), reading)
+  proved require not @is_over and is_true_reading(@range.value, @spot(), reading)
   claim @has_only_looked(old self)
   claim if reading.top is some(id) { @notebook.places(id, @height()) }
   claim if reading.verdict == :above { @notebook.best_height > @height() }

@@ -97,3 +97,10 @@ test "a top that she sets out from counts as climbed" {
   expect day.notebook.notes.get(0)
     == Note { number: 1, at_least: 500, at_most: 500, is_climbed: true }
 }
+
+test "even a step that's too short for the clock's precision costs daylight" {
+  var day = Day { ..morning(), minutes: 400.0 }
+  goal = day.position + vec2(1e-14, 0.0)
+  day.walk(goal, 1.0)
+  expect day.position == goal and day.position != morning().position and day.minutes > 400.0
+}

@@ -10,12 +10,18 @@ const descent_feet_a_minute = 120.0
 // A stride is short enough that the slope hardly changes under it.
 const longest_stride = 10.0
 
-pub data Stride { to: Point, minutes: F64 }
+// No stride takes less time than this, so none is lost when the clock is rounded.
+pub const least_minutes = 0.000_001
+
+pub data Stride { to: Point, minutes: F64 } where minutes >= least_minutes
 
 // One stride toward a goal, which takes no more than `minutes`. It's none if she's there already,
 // or if it would take her into the sea.
 pub fn stride(land: Land, from: Point, goal: Point, minutes: F64) -> Stride? {
   claim if result is some(taken) { land.exact_height(nearest_spot(taken.to)) > 0 }
+
+  // No slope makes her faster than 130 feet a minute, give or take some rounding.
+  claim if result is some(taken) { (taken.to - from).length() <= 130.001 * taken.minutes }
 
   ahead = try (goal - from).normalize()
   pace = minutes_a_foot(slope(land, from, ahead))
@@ -23,7 +29,15 @@ pub fn stride(land: Land, from: Point, goal: Point, minutes: F64) -> Stride? {
   length = min(min(distance, longest_stride), minutes / pace)
   to = if length == distance { goal } else { from + ahead * length }
   if land.exact_height(nearest_spot(to)) == 0 { return none }
-  Stride { to, minutes: length * pace }
+  Stride { to, minutes: minutes_for((to - from).length(), pace) }
+}
+
+fn minutes_for(feet: F64, pace: F64) -> F64 {
+  require 0.0 <= feet <= longest_stride + 1.0
+  proved require 0.007_692_3 <= pace <= 1e9
+  claim feet <= 130.001 * result
+
+  max(feet * pace, least_minutes)
 }
 
 // The feet climbed from one spot to another. It goes foot by foot, since a stride may span a dip.

@@ -30,6 +30,7 @@ pub type Walker {
   pub readonly gait: Gait = :standing,
   pub readonly reading: Reading? = none,
 }
+  claim every method { @day.follows(old @day) }
   // A reading is never left over from somewhere else.
   claim if @reading is some(reading) {
     @gait == :sighting and is_true_reading(@day.range.value, @day.spot(), reading)
@@ -69,6 +70,8 @@ pub fn Walker.turn(edit self, degrees: F64) {
 }
 
 pub fn Walker.go(edit self, gait: Gait) {
+  claim @day.has_only_looked(old @day)
+
   if @day.is_over { return }
   if gait is :toward(spot) { @bearing = bearing_to(@day.position, spot) }
   @gait = gait
@@ -89,6 +92,8 @@ pub fn Walker.finish(edit self) {
 
 // `steering` runs from -1, for a full turn to the left, to 1.
 pub fn Walker.advance(edit self, seconds: F64, steering: F64) -> Halt? {
+  claim if not old @is_walking() { @day.has_only_looked(old @day) }
+
   @turn(steering * seconds * if @gait == :sighting { sweep_speed } else { turn_speed })
   goal = try @goal()
   (from, top_before) = (@day.position, @day.top_here())
