@@ -27,6 +27,10 @@ pub type Day {
 }
   claim 0.0 <= @minutes <= 480.0 and if @minutes == 480.0 { @is_over }
   claim every method { @follows(old self) }
+  // She never steps into the sea.
+  claim every pub method {
+    @spot() == old @spot() or @range.land.exact_height(@spot()) > 0
+  }
   claim @notebook.is_true_of(@range.value)
   // Whoever trusts the notebook is never steered away from the highest peak.
   claim not @notebook.rules_out(@range.summit)

@@ -104,3 +104,10 @@ test "even a step that's too short for the clock's precision costs daylight" {
   day.walk(goal, 1.0)
   expect day.position == goal and day.position != morning().position and day.minutes > 400.0
 }
+
+test "she can't stride over a narrow channel, at any frame rate" {
+  frame = each(0.005, 0.02, 0.35, 100.0)
+  var day = Day(Frozen.of(surveyed(ridge([20, 0, 20, 900]))), Spot { x: 53, y: 50 })
+  for _ in 0..1000 { day.walk(point_of(along_ridge(2)), frame) }
+  expect 90 <= day.spot().x < 100
+}

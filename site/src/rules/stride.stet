@@ -15,10 +15,16 @@ pub const least_minutes = 0.000_001
 
 pub data Stride { to: Point, minutes: F64 } where minutes >= least_minutes
 
+// Each foot of the way is above the sea.
+pub spec fn is_dry(land: Land, from: Spot, to: Spot) -> Bool {
+  land.exact_height(to) > 0
+    and every step in 1..step_count(from, to) { land.exact_height(spot_along(from, to, step)) > 0 }
+}
+
 // One stride toward a goal, which takes no more than `minutes`. It's none if she's there already,
-// or if it would take her into the sea.
+// or if it would take her into the sea or over it.
 pub fn stride(land: Land, from: Point, goal: Point, minutes: F64) -> Stride? {
-  claim if result is some(taken) { land.exact_height(nearest_spot(taken.to)) > 0 }
+  claim if result is some(taken) { is_dry(land, nearest_spot(from), nearest_spot(taken.to)) }
 
   // No slope makes her faster than 130 feet a minute, give or take some rounding.
   claim if result is some(taken) { (taken.to - from).length() <= 130.001 * taken.minutes }
@@ -28,8 +34,19 @@ pub fn stride(land: Land, from: Point, goal: Point, minutes: F64) -> Stride? {
   distance = (goal - from).length()
   length = min(min(distance, longest_stride), minutes / pace)
   to = if length == distance { goal } else { from + ahead * length }
-  if land.exact_height(nearest_spot(to)) == 0 { return none }
+  if meets_water(land, nearest_spot(from), nearest_spot(to)) { return none }
   Stride { to, minutes: minutes_for((to - from).length(), pace) }
+}
+
+// It goes foot by foot, since a stride may span a channel.
+fn meets_water(land: Land, from: Spot, to: Spot) -> Bool {
+  claim result == not is_dry(land, from, to)
+
+  for step in 1..step_count(from, to) {
+    if land.exact_height(spot_along(from, to, step)) == 0 { return true }
+  }
+
+  land.exact_height(to) == 0
 }
 
 fn minutes_for(feet: F64, pace: F64) -> F64 {
