@@ -1,5 +1,6 @@
 // One day on the hill, from setting out until the walker finishes or it gets dark.
 import ./arc { Arc }
+import ./ascent { AscentMeter }
 import ./cairn { Cairn, Name, Refusal, minutes_to_build }
 import ./compass { Point, bearing_to, nearest_spot, point_of }
 import ./land { Spot }
@@ -7,7 +8,7 @@ import ./level { Reading, is_true_reading }
 import ./notebook { Notebook }
 import ./range { Range }
 import ./sight { is_in_sight }
-import ./stride { Stride, ascent, least_minutes, stride }
+import ./stride { Stride, least_minutes, stride }
 
 pub const daylight_minutes = 480.0
 
@@ -20,6 +21,7 @@ pub type Day {
   pub readonly minutes: F64 = 0.0,
   pub readonly feet_walked: F64 = 0.0,
   pub readonly feet_climbed: Int = 0,
+  ascent: AscentMeter,
   pub readonly trail: List<Point>,
   pub readonly notebook: Notebook,
   pub readonly cairns: List<Cairn> = [],
@@ -57,7 +59,13 @@ pub fn Day.new(take range: Frozen<Range>, start: Spot) -> Day {
   position = point_of(start)
   var notebook = Notebook()
   notebook.record_visit(range.value, nearest_spot(position))
-  Day { range, position, trail: [position], notebook }
+  Day {
+    range,
+    position,
+    ascent: AscentMeter(range.land.height(start)),
+    trail: [position],
+    notebook,
+  }
 }
 
 pub fn Day.spot(self) -> Spot { nearest_spot(@position) }
@@ -90,7 +98,7 @@ fn Day.step(edit self, taken: Stride) {
   proved require not @is_over
 
   to = taken.to
-  @feet_climbed += ascent(@range.land, @spot(), nearest_spot(to))
+  @feet_climbed += @ascent.measure(@range.land, @spot(), nearest_spot(to))
   @feet_walked += (to - @position).length()
   @position = to
   if @trail.last() is some(last) and (to - last).length() >= trail_spacing { @trail.push(to) }

@@ -57,18 +57,6 @@ fn minutes_for(feet: F64, pace: F64) -> F64 {
   max(feet * pace, least_minutes)
 }
 
-// The feet climbed from one spot to another. It goes foot by foot, since a stride may span a dip.
-pub fn ascent(land: Land, from: Spot, to: Spot) -> Int {
-  var climbed = 0, last = land.height(from)
-  for step in 1..step_count(from, to) {
-    height = land.height(spot_along(from, to, step))
-    climbed += max(height - last, 0)
-    last = height
-  }
-
-  climbed + max(land.height(to) - last, 0)
-}
-
 fn slope(land: Land, from: Point, ahead: Point) -> F64 {
   here = land.exact_height(nearest_spot(from))
   there = land.exact_height(nearest_spot(from + ahead * longest_stride))

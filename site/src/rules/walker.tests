@@ -1,4 +1,6 @@
+import ./land { Land }
 import ./level { Verdict }
+import ./range { Range }
 import ./samples { along_ridge, cones, island, ridge, surveyed }
 import ./sight { can_see }
 
@@ -122,4 +124,58 @@ test "on any land, a full sweep notes the tops in sight, and tells if any is hig
 
   height = range.land.height(here)
   expect (notebook.best_height > height) == (range.highest().height > height)
+}
+
+type Act = turn(i8) | forward | backward | sight | cairn
+
+// One pointed hill, which is too wide for her to reach its shore in a dozen acts.
+fn true_height(at: Point) -> F64 {
+  5000.0 - ((at.x - 4000.0).abs() + (at.y - 4000.0).abs()) / 2.0
+}
+
+fn wide_hill() -> Range {
+  heights = List.filled_by(160 * 160, post => {
+    u16(true_height(point_of(Spot { x: post % 160 * 50, y: post / 160 * 50 })).to_int_clamped())
+  })
+
+  surveyed(Land { side: 160, heights })
+}
+
+// Each act is followed by thirty frames of play. Her pace goes by the ten feet ahead of her, which
+// are rounded and may span a crest, so the clock is only near to the rule in README.md.
+test "her totals agree with how far she has gone along, up and down" (acts: [Act; 12]) {
+  set_time_limit(3m)
+  var walker = Walker(Day(Frozen.of(wide_hill()), Spot { x: 3800, y: 3950 }), 90.0)
+  var along = 0.0, up = 0.0, down = 0.0
+  for act in acts {
+    match act {
+      :turn(degrees) => walker.turn(F64(degrees))
+      :forward => walker.go(:forward)
+      :backward => walker.go(:backward)
+      :sight => walker.go(:sighting)
+      :cairn => walker.build_cairn()
+    }
+
+    for _ in 0..30 {
+      was = walker.day.position
+      _ = walker.advance(0.05, 0.0)
+      rise = true_height(walker.day.position) - true_height(was)
+      along += (walker.day.position - was).length()
+      if rise > 0.0 { up += rise } else { down -= rise }
+    }
+  }
+
+  day = walker.day
+  walking = along / 130.0 + up / 30.0 + down / 120.0
+  expect (day.minutes - 10.0 * F64(day.cairns.size)).is_near(walking, 0.5 + 0.02 * walking)
+  expect day.feet_walked.is_near(along, 0.001)
+  expect F64(day.feet_climbed).is_near(up, 10.0)
+}
+
+test "walking along a contour climbs nothing" {
+  var walker = setting_out()
+  walker.turn(-45.0)
+  walker.go(:forward)
+  for _ in 0..100 { _ = walker.advance(0.02, 0.0) }
+  expect walker.day.feet_walked > 300.0 and walker.day.feet_climbed == 0
 }
