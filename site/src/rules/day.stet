@@ -42,6 +42,9 @@ pub type Day {
   claim if @range.top_at(nearest_spot(@position)) is some(id) {
     @notebook.notes.get(id) is some(note) and note.is_climbed and note.at_most == note.at_least
   }
+  claim every later, cairn in @cairns {
+    every earlier in 0..later { @cairns[earlier].spot != cairn.spot }
+  }
   claim every cairn in @cairns {
     cairn.name is none or any top in @range.tops { top.spot == cairn.spot and top.is_peak() }
   }
@@ -56,6 +59,8 @@ pub spec fn Day.follows(self, earlier: Day) -> Bool {
 }
 
 pub fn Day.new(take range: Frozen<Range>, start: Spot) -> Day {
+  claim result.minutes == 0.0 and not result.is_over
+
   position = point_of(start)
   var notebook = Notebook()
   notebook.record_visit(range.value, nearest_spot(position))
@@ -74,7 +79,7 @@ pub fn Day.top_here(self) -> Size? { @range.top_at(@spot()) }
 pub fn Day.is_dark(self) -> Bool { @minutes >= daylight_minutes }
 
 pub fn Day.is_won(self) -> Bool {
-  claim result == (@is_over and not @is_dark() and @spot() == @range.highest().spot)
+  claim result == (@is_over and @minutes < 480.0 and @spot() == @range.highest().spot)
   claim if result {
     every spot: Spot { @range.land.height(spot) <= @height() }
   }
@@ -82,7 +87,11 @@ pub fn Day.is_won(self) -> Bool {
   @is_over and not @is_dark() and @top_here() == @range.summit
 }
 
-pub fn Day.finish(edit self) { @is_over = true }
+pub fn Day.finish(edit self) {
+  claim identical(self, Day { ..old self, is_over: true })
+
+  @is_over = true
+}
 
 // Walks straight toward a goal until the minutes are up, or she gets there, or meets the sea.
 pub fn Day.walk(edit self, goal: Point, minutes: F64) {
@@ -190,6 +199,16 @@ pub fn Day.build_cairn(edit self, facing: F64) {
   // Stopping to build on the summit can never cost her the day.
   claim if @is_dark() { old @is_dark() }
 
+  spec can_build = not old @is_over
+    and old @minutes + 10.0 < 480.0
+    and every cairn in old @cairns { cairn.spot != old @spot() }
+  claim if can_build {
+    @minutes == old @minutes + 10.0
+      and identical(@cairns, old @cairns + [Cairn { spot: old @spot(), facing }])
+  } else {
+    identical(self, old self)
+  }
+
   if @cairn_refusal() is not none { return }
   @cairns.push(Cairn { spot: @spot(), facing })
   @minutes += F64(minutes_to_build)
@@ -204,6 +223,18 @@ pub fn Day.can_name(self) -> Bool {
 }
 
 pub fn Day.name_peak(edit self, name: Name) {
+  claim identical(self, Day { ..old self, cairns: @cairns }) and @cairns.size == old @cairns.size
+
+  // Just the cairn that she's standing by takes the name, and just if it's on a peak.
+  spec is_allowed = not old @is_over
+    and any top in (old @range).tops { top.spot == old @spot() and top.prominence > 300 }
+  claim every i, was in old @cairns {
+    identical(
+      @cairns[i],
+      if is_allowed and was.spot == @spot() { Cairn { ..was, name } } else { was },
+    )
+  }
+
   if not @can_name() { return }
   here = @spot()
   if @cairns.find_where(cairn => cairn.spot == here) is some(at) { @cairns[at].name = name }

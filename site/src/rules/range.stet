@@ -88,12 +88,17 @@ pub fn Range.top_at(self, spot: Spot) -> Size? { @tops.find_where(top => top.spo
 pub fn Range.peaks(self) -> List<Size> {
   claim every id in result { id < @tops.size }
   claim every id, top in @tops { result.has(id) == (top.prominence > 300) }
+  claim every i in 1..result.size { @tops[result[i - 1]].height > @tops[result[i]].height }
 
   // However you go, you can't get from a peak to higher ground without losing over 300 feet.
   claim every id in result { not leads_higher(@land, @tops[id].post, 300) }
 
   var peaks = List<Size>()
   for id, top in @tops {
+    invariant every later, peak in peaks {
+      peak < id and every earlier in 0..later { peaks[earlier] != peak }
+    }
+
     if top.is_peak() { peaks.push(id) }
   }
 
