@@ -24,10 +24,23 @@ pub fn Land.spot_of(self, post: Size) -> Spot {
   Spot { x: post % @side * spacing, y: post / @side * spacing }
 }
 
-// The six posts that share a triangle's edge with this one. At the rim of the grid some are out of
-// range, and some wrap round to the far side, which is harmless because an island's rim is all sea.
+// The six posts that share a triangle's edge with this one. Those that would be beyond the rim of
+// the grid are out of range.
 pub fn Land.neighbors(self, post: Size) -> [Int; 6] {
-  [post - @side - 1, post - @side, post - 1, post + 1, post + @side, post + @side + 1]
+  column = post % @side
+  (west, north_west) = if column == 0 { (-1, -1) } else { (post - 1, post - @side - 1) }
+  (east, south_east) = if column == @side - 1 { (-1, -1) } else { (post + 1, post + @side + 1) }
+  [north_west, post - @side, west, east, post + @side, south_east]
+}
+
+// Posts are neighbors just if they're one apart along a row, a column or the triangles' diagonal.
+pub proof fn neighbors_share_an_edge(land: Land, post: Size, other: Size) {
+  require post < land.heights.size and other < land.heights.size
+
+  spec east = other % land.side - post % land.side
+  spec south = other / land.side - post / land.side
+  claim land.neighbors(post).has(other)
+    == (-1 <= east <= 1 and -1 <= south <= 1 and east + south != 0)
 }
 
 // The height of the ground in parts of a foot. Beyond the grid there's only sea.
@@ -53,4 +66,9 @@ pub fn Land.height(self, spot: Spot) -> Int { Int(@exact_height(spot)) / parts_p
 pub proof fn ground_is_below_posts(land: Land, spot: Spot, limit: Int) {
   require every height in land.heights { height <= limit }
   claim land.height(spot) <= limit
+}
+
+pub proof fn ground_meets_posts(land: Land, post: Size) {
+  require post < land.heights.size
+  claim land.exact_height(land.spot_of(post)) == land.heights[post] * parts_per_foot
 }

@@ -45,3 +45,8 @@ test "prominence matches a slow model" (rows: [[u8; 4]; 4]) {
   land = island(rows.map(row => row.map(height => u16(height))))
   for post in 0..land.heights.size { expect prominence(land, post) == slow_prominence(land, post) }
 }
+
+test "no walk leaves one edge of the grid and comes back at the other" {
+  land = Land { side: 3, heights: [0, 0, 500, 900, 0, 0, 0, 0, 0] }
+  expect prominence(land, 2) == 500
+}

@@ -48,8 +48,25 @@ proof fn no_way_out(land: Land, from: Size, seen: [u8], floor: Int) {
     }
   } by {
     if walk.posts.last() is some(last) and is_walk(land, walk, from, last, floor) {
-      prove every i in 0..walk.posts.size { seen[walk.posts[i]] != 0 }
+      walk_stays_inside(land, walk, seen, floor, walk.posts.size - 1)
     }
+  }
+}
+
+proof fn walk_stays_inside(land: Land, walk: Walk, seen: [u8], floor: Int, step: Int) {
+  require 0 <= step < walk.posts.size and seen.size == land.heights.size
+  require is_walk(land, walk, walk.posts[0], walk.posts[walk.posts.size - 1], floor)
+  require seen[walk.posts[0]] != 0
+  require every p in 0..seen.size {
+    if seen[p] != 0 { is_surrounded(land, p, seen, floor) }
+  }
+
+  claim seen[walk.posts[step]] != 0
+
+  if step > 0 {
+    walk_stays_inside(land, walk, seen, floor, step - 1)
+    prove is_surrounded(land, walk.posts[step - 1], seen, floor)
+    prove is_covered(land, walk.posts[step], seen, floor)
   }
 }
 

@@ -13,6 +13,11 @@ pub fn step_count(from: Spot, to: Spot) -> u16 {
 pub fn spot_along(from: Spot, to: Spot, step: u16) -> Spot {
   require 0 < step < step_count(from, to)
 
+  // It's within half a foot of the true line, each way.
+  spec count = Int(step_count(from, to))
+  claim 2 * ((result.x - from.x) * count - (to.x - from.x) * step).abs() <= count
+  claim 2 * ((result.y - from.y) * count - (to.y - from.y) * step).abs() <= count
+
   steps = Int(step_count(from, to))
   Spot {
     x: (from.x * (steps - step) + to.x * step + steps / 2) / steps,

@@ -30,7 +30,10 @@ pub fn separate_twins(land: Land) -> Land {
   for post in 0..land.heights.size {
     invariant only_tops_grew(land, ground)
     invariant every p in post..land.heights.size { ground.heights[p] == land.heights[p] }
-    invariant every p in 0..post { if is_top(land, p) { taken.has(ground.heights[p]) } }
+    invariant every p in 0..post {
+      if is_top(land, p) { taken.has(ground.heights[p]) }
+    }
+
     invariant every later in 0..post {
       every earlier in 0..later {
         if is_top(land, earlier) and is_top(land, later) {
