@@ -1,6 +1,6 @@
 import test_tabs { css, wait }
 import ../island/geology { Geology }
-import ../outing { FourHills, altimeter, set_out, walk_on, watch }
+import ../outing { FourHills, altimeter, report, set_out, turn_about, walk_on, watch }
 
 with test_tabs, Geology = FourHills {}
 
@@ -29,4 +29,28 @@ test "opening the notebook stops her, and a key that's let go meanwhile doesn't 
   wait(2s)
   tab.press("escape")
   expect watch(tab)[0] == "08:32" and altimeter(tab)[1] == "Facing E"
+}
+
+test "a full sweep from a peak notes the tops in sight, and rules out any peak but the summit" {
+  set_time_limit(3m)
+  (legs, height, noted, advice) = each(
+    (2, "At least 1,001 ft", 3, "But you know of higher ground."),
+    (3, "1,301 ft, climbed", 4, "Is it the highest? Sweep the level all the way round."),
+  )
+  tab = set_out()
+  walk_on(tab, times: legs)
+
+  // She first turns away from the row of hills, so the tops are only passed in the middle of a
+  // drag.
+  tab.key_down("left")
+  wait(1s)
+  tab.key_up("left")
+  tab.press("l")
+  for _ in 0..2 { turn_about(tab) }
+  tab.press("l")
+  expect report(tab)[1] == advice
+  tab.press("n")
+  cells = tab.texts(css("dialog td"))
+  expect cells[..3] == ["Top 3", height, "Could be"]
+  expect cells.size == 3 * noted and cells.count(cell => cell == "No") == noted - 1
 }
