@@ -20,6 +20,8 @@ pub fn full_sweep_misses_nothing(
   for degrees in turns {
     invariant walker.can_sweep() and identical(walker.day.range, before.day.range)
     invariant walker.day.spot() == before.day.spot()
+
+    // She has swept all that lies between her first bearing and this one.
     invariant if has_come_round { walker.day.has_swept(:whole_circle) }
     invariant walker.bearing == first
       or walker.day.has_swept(

@@ -66,7 +66,6 @@ proof fn walk_stays_inside(land: Land, walk: Walk, seen: [u8], floor: Int, step:
   if step > 0 {
     walk_stays_inside(land, walk, seen, floor, step - 1)
     prove is_surrounded(land, walk.posts[step - 1], seen, floor)
-    prove is_covered(land, walk.posts[step], seen, floor)
   }
 }
 

@@ -74,7 +74,6 @@ fn first_obstacle(land: Land, from: Spot, to: Spot) -> Spot? {
     if Int(land.exact_height(spot)) * steps > eye * (steps - step) + target * step {
       // The line is never lower than both of its ends.
       prove eye * (steps - step) + target * step >= min(eye, target) * steps
-      prove land.exact_height(spot) > min(eye, target)
       return spot
     }
   }

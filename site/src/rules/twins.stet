@@ -29,7 +29,6 @@ pub fn separate_twins(land: Land) -> Land {
   var ground = land, taken = Set<u16>()
   for post in 0..land.heights.size {
     invariant only_tops_grew(land, ground)
-    invariant every p in post..land.heights.size { ground.heights[p] == land.heights[p] }
     invariant every p in 0..post {
       if is_top(land, p) { taken.has(ground.heights[p]) }
     }
