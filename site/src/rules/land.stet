@@ -27,10 +27,17 @@ pub fn Land.spot_of(self, post: Size) -> Spot {
 // The six posts that share a triangle's edge with this one. Those that would be beyond the rim of
 // the grid are out of range.
 pub fn Land.neighbors(self, post: Size) -> [Int; 6] {
-  column = post % @side
-  (west, north_west) = if column == 0 { (-1, -1) } else { (post - 1, post - @side - 1) }
-  (east, south_east) = if column == @side - 1 { (-1, -1) } else { (post + 1, post + @side + 1) }
-  [north_west, post - @side, west, east, post + @side, south_east]
+  column = u32(post) % u32(@side)  // In a browser, this is quicker than dividing Ints.
+  has_west = column > 0
+  has_east = column < @side - 1
+  [
+    if has_west { post - @side - 1 } else { -1 },
+    post - @side,
+    if has_west { post - 1 } else { -1 },
+    if has_east { post + 1 } else { -1 },
+    post + @side,
+    if has_east { post + @side + 1 } else { -1 },
+  ]
 }
 
 // Posts are neighbors just if they're one apart along a row, a column or the triangles' diagonal.
