@@ -34,3 +34,9 @@ expect bearing_to(vec2(10.0, 10.0), Spot { x: 10, y: 0 }) == 0.0
 expect bearing_to(vec2(10.0, 10.0), Spot { x: 0, y: 10 }) == 270.0
 expect nearest_spot(vec2(10.0, 10.0) + direction(90.0) * 5.0) == Spot { x: 15, y: 10 }
 expect turn_between(350.0, 10.0) == 20.0 and turn_between(10.0, 350.0) == -20.0
+
+test "a spot's bearing leads to it, and needs no further turn" (from: Spot, to: Spot) {
+  bearing = bearing_to(point_of(from), to)
+  expect 0.0 <= bearing < 360.0 and turn_between(bearing, bearing) == 0.0
+  expect nearest_spot(point_of(from) + direction(bearing) * distance_to(point_of(from), to)) == to
+}

@@ -27,7 +27,7 @@ pub fn Land.spot_of(self, post: Size) -> Spot {
 // The six posts that share a triangle's edge with this one. Those that would be beyond the rim of
 // the grid are out of range.
 pub fn Land.neighbors(self, post: Size) -> [Int; 6] {
-  column = u32(post) % u32(@side)  // In a browser, this is quicker than dividing Ints.
+  column = u32.wrap(post) % u32(@side)  // In a browser, this is quicker than dividing Ints.
   has_west = column > 0
   has_east = column < @side - 1
   [

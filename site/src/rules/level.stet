@@ -10,7 +10,7 @@ pub const aim_tolerance = 2.0
 
 pub type Verdict = above | level | below
 
-// `top` is none if no top is in the sights, and then the reading is of the skyline.
+// `top` is none for a reading of the skyline, or of the ground that hides a top.
 pub data Reading { spot: Spot, top: Size?, verdict: Verdict }
 
 // The ground that's read is in sight, and the verdict compares it with the ground under her boots,
@@ -47,9 +47,17 @@ pub fn read(range: Range, from: Spot, bearing: F64) -> Reading? {
   tops = range.tops
   near = tops_near_aim(range, from, bearing)
   seen = near.first_where(id => can_see(land, from, tops[id].spot))
-  usual = match seen {
-    some(id) => some(reading_of(land, from, tops[id].spot, id))
-    none => skyline(land, from, bearing).map(spot => reading_of(land, from, spot, none))
+  usual = if seen is some(id) {
+    some(reading_of(land, from, tops[id].spot, id))
+  } else {
+    read_skyline(range, from, bearing)
+  }
+
+  // If her aim is straight at a higher top, then the first in the list is higher too.
+  prove every id, top in tops {
+    if top.height > land.height(from) and turn_to(from, bearing, top.spot) == 0.0 {
+      near.has(id) and tops[near[0]].height > land.height(from)
+    }
   }
 
   if usual?.verdict == :above { return usual }
@@ -146,9 +154,10 @@ fn turn_to(from: Spot, bearing: F64, spot: Spot) -> F64 {
 
 // The land that looks highest along a bearing. A coarse search proposes it, and `ground_toward`
 // makes sure that it can be seen.
-fn skyline(land: Land, from: Spot, bearing: F64) -> Spot? {
-  claim if result is some(spot) { is_in_sight(land, from, spot) }
+fn read_skyline(range: Range, from: Spot, bearing: F64) -> Reading? {
+  claim if result is some(reading) { is_true_reading(range, from, reading) }
 
+  land = range.land
   eye = land.height(from) + eye_height
   ahead = direction(bearing)
   var best: Spot? = none, steepest = -F64.infinity()
@@ -159,5 +168,5 @@ fn skyline(land: Land, from: Spot, bearing: F64) -> Spot? {
     if height > 0 and slope > steepest { (best, steepest) = (spot, slope) }
   }
 
-  ground_toward(land, from, try best)
+  reading_of(land, from, ground_toward(land, from, try best), none)
 }
