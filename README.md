@@ -27,10 +27,12 @@ A top that could still be the highest has an amber label. One that's ruled out h
 
 ## The rules
 
-- Exactly one peak is highest, in whole feet.
+- Exactly one peak is highest, in whole feet. No two tops are of one height: the survey settles each tie by raising a top, and then adds a foot to the summit.
 - A top's prominence is how far you must descend from it before you can climb anything taller. The highest peak's is its whole height above the sea.
 - A top is a separate peak only if its prominence is **more than 300 ft**. Otherwise it's a shoulder, and at 40 ft or less it isn't a top at all.
 - The level reports only on ground that's visible from where you stand. It looks from your eyes, 6 ft up, and compares that ground with the ground under your boots. The world is flat.
+- The level settles on the top in sight that's nearest to your aim, within 2°, and otherwise reads the skyline. If that would miss a higher top that's nearer to your aim, it reads the ground that hides that top. Of two tops dead in line, aim left for the lower and right for the higher.
+- A sweep notes every top in sight that it passes. From any top but the summit, a full sweep finds ground above you.
 - Looking takes no time. Walking takes a minute for each 130 ft along, 30 ft up or 120 ft down, and a cairn takes ten. Any slope can be climbed, but water can't be crossed.
 - Only a peak can be named, and only while you stand by its cairn.
 - You win by finishing on the very top of the highest peak before 16:30. Walking toward a top from close by draws you onto it.
@@ -39,22 +41,45 @@ A top that could still be the highest has an amber label. One that's ruled out h
 
 These are claims in site/src/rules, and hold for any land, whenever the call returns.
 
+**The peaks**
+
 - One top is a peak and is at least a foot higher than every other top, and no ground anywhere is higher.
-- Each top's prominence is right: some walk reaches taller ground with that drop, or else the drop is to the sea, and no walk does with less. No top is missed. A walk here goes between neighboring points of the 50 ft grid.
-- The list of peaks has just the tops whose prominence is more than 300 ft.
-- Any reading of the level is of ground that's in sight from where you now stand, and says truly whether it's above or below you. In sight means that the ground never rises above the line from your eyes, at any of the line's steps, which are from a foot to a foot and a half long.
-- If higher ground is hidden, some ground that you can see is also above you.
-- Each top's height is within the limits in the notebook, which never rules out the highest peak.
-- Every name belongs to a peak.
-- The day is won exactly when it ends on the highest peak before dark, and building a cairn never brings on the dark.
+- Each top's prominence is right: some walk reaches taller ground with that drop, or else the drop is to the sea, and no walk does with less. No top is missed. A walk here goes along the edges of the ground's triangles, between points of a 50 ft grid.
+- The list of peaks has just the tops whose prominence is more than 300 ft, from the highest down.
+- No two tops are of one height, and any walk from a peak to a higher one goes more than 300 ft below them both. The survey changes the land only by raising tops. How far it raises them is only tested.
+
+**The level**
+
+- Any reading is of ground that's in sight from where you now stand, and says truly whether it's above or below you. In sight means that the ground never rises above the line from your eyes, at any of the line's steps, which are from a foot to a foot and a half long.
+- Aimed within 2° of a top in sight, it reads that top, or one as near to your aim, or some ground above you. Aimed straight at a higher top, even a hidden one, it shows ground above you.
+- Turning with the level raised notes every top in sight that you pass, and whether it's above you. Any run of turns to one side, large or small, that brings you right round misses none.
+- After such a sweep from a top, the notebook rules that top out, unless it's the summit. The card only shows the reading where each turn ends, so a quick sweep may not show you which way the higher ground lies.
+
+**The notebook**
+
+- Each top's height is within the limits in the notebook, which forgets nothing, and never rules out the highest peak.
+- Looking changes no hidden top's note, and tells you of no height that the ground in sight doesn't reach.
+
+**The day**
+
+- The clock never runs back or passes 16:30, when the day is over. After it's over, nothing in it changes.
+- You can't move without spending daylight, and looking and turning spend none.
+- No stride is faster than 130 ft a minute, and each foot of it is dry. That a walk is made of those strides, at their full cost, is only tested.
+- A cairn takes ten minutes, and is built unless there's one on that spot, the day is over, or it would bring on the dark.
+- Every name belongs to a peak. Naming changes just the cairn that you stand by, and always does if that's on a peak and the day isn't over.
+- The day is won exactly when it ends on the highest peak before dark.
 
 ## What's only tested
 
-- The geometry that those claims are stated in: which points are neighbors, the height between them, and where a sight line's steps fall. Prominence is also compared with a slow model.
-- Which ground the level picks for a given aim, and that it gives a reading at all.
-- Walking, the clock, the day's totals, and the order of the peaks.
-- That generated islands are fair, which is tried on a few. Nothing guarantees that each can be won. In one run over islands 1 to 100, a simple player that walks straight to whatever looks highest, and builds no cairns, won 97.
-- All that the page shows. The page tests walk over four hills whose figures were worked out by hand, and read back the words, the tables and some pixels of the drawings. The painter samples the ground more coarsely than the level does, so the two can differ where a sight line grazes a ridge.
+- The geometry that the claims are stated in: bearings, which ones a turn passes, and the height between grid points. It's proved only that the ground meets those points, which of them are neighbors, and that a sight line's steps are within half a foot of it each way. Prominence is also compared with a slow model.
+- Which ground the level picks as the skyline, and that each of two tops in line can be read. The middle one of three in line is only noted by a sweep.
+- That you move when you walk, the extra time for a slope, the pull of a top, and the day's totals. Your pace goes by the ten feet ahead, so on random walks the clock is only held to within 2% and half a minute of the rule. The ascent leaves out dips of 2 ft or less.
+- That generated islands have enough peaks and a dry start, and can be won in the daylight, which is tried on a few. Nothing guarantees that each can be won. In one run over islands 1 to 100, a simple player that walks straight to whatever looks highest, and builds no cairns, won 97. Two islands are pinned, so that a change to the generator is noticed.
+- All that the page shows, and how keys and drags reach the rules. The page tests walk over four hills whose figures were worked out by hand, and read back the words, the tables and some pixels of the drawings. The painter samples the ground more coarsely than the level does, so the two can differ where a sight line grazes a ridge.
+
+## What's checked at run time
+
+A generated island has a peak, your bearing is from 0° to 360°, and no stride is longer than 11 ft. The code panics if one of those is false, as it does at an index or a sum that's out of range.
 
 ## The code
 
