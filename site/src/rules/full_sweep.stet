@@ -19,7 +19,7 @@ pub fn full_sweep_misses_nothing(
   var walker = copy before, has_come_round = false
   for degrees in turns {
     invariant walker.can_sweep() and identical(walker.day.range, before.day.range)
-    invariant walker.day.spot() == before.day.spot()
+    invariant walker.day.spot() == before.day.spot()  // She turns on the spot.
 
     // She has swept all that lies between her first bearing and this one.
     invariant if has_come_round { walker.day.has_swept(:whole_circle) }

@@ -65,6 +65,8 @@ proof fn walk_stays_inside(land: Land, walk: Walk, seen: [u8], floor: Int, step:
 
   if step > 0 {
     walk_stays_inside(land, walk, seen, floor, step - 1)
+
+    // The post before was seen, and so were its neighbors.
     prove is_surrounded(land, walk.posts[step - 1], seen, floor)
   }
 }
