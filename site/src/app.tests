@@ -1,5 +1,7 @@
 import test_tabs { BrowserTab, css, open_tab, wait }
 import ./island/island { generate }
+import ./outing { report }
+import ./rules/compass { turn_between }
 
 test "a generated island opens on hills under a blue sky" with test_tabs {
   set_time_limit(120s)
@@ -18,4 +20,25 @@ test "a generated island opens on hills under a blue sky" with test_tabs {
 fn blue_pixels(tab: BrowserTab, y: F64) -> Int {
   row = List.filled_by(10, n => tab.color_at(css("#landscape"), F64(40 + 80 * n), y))
   row.count(color => color.b > color.g + 30)
+}
+
+test "the card reads a peak in plain view of the landing" with test_tabs {
+  set_time_limit(3m)
+  tab = open_tab("/?island=139")
+  tab.resize(800, 600)
+  tab.set_frame_rate(4)
+  wait(1s)
+  tab.click("Set out")
+
+  // She drags the view round to 23.6 degrees. At this size, it moves 414.7 pixels for 45.
+  tab.point_at(css(".stage"), 400.0, 250.0)
+  tab.pointer_down()
+  tab.point_at(
+    css(".stage"),
+    400.0 - turn_between(generate(139).bearing, 23.6) * 414.7 / 45.0,
+    250.0,
+  )
+  tab.pointer_up()
+  tab.press("l")
+  expect report(tab) == ["Top 1 stands above you", "It could be the highest."]
 }
