@@ -4,7 +4,7 @@ import ../rules/day { Day }
 import ../rules/land { Spot }
 import ../rules/level
 import ../rules/notebook { Note }
-import ../rules/sight { can_see }
+import ../rules/sight_model { has_clear_line }
 import ../rules/walker { Walker }
 import ./island { Seed, generate }
 
@@ -17,7 +17,7 @@ test "a sweep notes just the tops in sight, however close together they look" {
     walker.go(:sighting)
     for _ in 0..turns { walker.turn(degrees) }
     for id, top in range.tops {
-      expect walker.day.notebook.notes.has(id) == can_see(range.land, here, top.spot)
+      expect walker.day.notebook.notes.has(id) == has_clear_line(range.land, here, top.spot)
     }
   }
 }

@@ -1,5 +1,6 @@
 // What a walker can see from where she stands. It's all worked out in whole numbers.
 import ./land { Land, Spot, parts_per_foot }
+import ./triangle { Place, Triangle }
 
 // The feet from her boots to her eyes.
 pub const eye_height = 6
@@ -25,13 +26,40 @@ pub fn spot_along(from: Spot, to: Spot, step: u16) -> Spot {
   }
 }
 
-// At no step does the ground rise above the straight line from her eyes to the target.
+// A fraction of the way along a sight line.
+pub spec data Share { part: Int, whole: Int }
+
+spec fn Share.is_on_line(self) -> Bool { 0 <= @part <= @whole and @whole > 0 }
+
+// The number that's this far from `start` to `end`, multiplied by `whole`.
+spec fn Share.of(self, start: Int, end: Int) -> Int { start * (@whole - @part) + end * @part }
+
+spec fn Share.place(self, from: Spot, to: Spot) -> Place {
+  Place { x: @of(from.x, to.x), y: @of(from.y, to.y), scale: @whole }
+}
+
+// Nowhere does the ground rise above the straight line from her eyes to the target.
 pub spec fn is_in_sight(land: Land, from: Spot, to: Spot) -> Bool {
-  eye = land.exact_height(from) + eye_height * parts_per_foot
-  every step in 1..step_count(from, to) {
-    (land.exact_height(spot_along(from, to, step)) - eye) * step_count(from, to)
-      <= (land.exact_height(to) - eye) * step
-  }
+  opaque
+
+  every share: Share { not is_blocked_at(land, from, to, share) }
+}
+
+spec fn is_blocked_at(land: Land, from: Spot, to: Spot, share: Share) -> Bool {
+  opaque
+
+  share.is_on_line() and any triangle: Triangle { blocks(land, triangle, from, to, share) }
+}
+
+spec fn blocks(land: Land, triangle: Triangle, from: Spot, to: Spot, share: Share) -> Bool {
+  place = share.place(from, to)
+  triangle.is_on(land)
+    and triangle.covers(place)
+    and triangle.height(land, place) > share.of(eye_level(land, from), land.exact_height(to))
+}
+
+fn eye_level(land: Land, from: Spot) -> Int {
+  Int(land.exact_height(from)) + eye_height * parts_per_foot
 }
 
 pub fn can_see(land: Land, from: Spot, to: Spot) -> Bool {
@@ -66,7 +94,7 @@ fn first_obstacle(land: Land, from: Spot, to: Spot) -> Spot? {
     land.height(obstacle) > land.height(from)
   }
 
-  eye = Int(land.exact_height(from)) + eye_height * parts_per_foot
+  eye = eye_level(land, from)
   target = Int(land.exact_height(to))
   steps = step_count(from, to)
   for step in 1..steps {

@@ -1,4 +1,5 @@
 import ./samples { along_ridge, ridge }
+import ./sight_model { has_clear_line }
 
 test "a top that just touches the sight line hides nothing, and one more foot does" {
   // Her eyes are at 100 feet, so halfway to a top of 300 the line is at 200.
@@ -23,4 +24,19 @@ test "each step of a sight line is within half a foot of it" (from: Spot, to: Sp
   spot = spot_along(from, to, step)
   expect F64(spot.x - from.x).is_near(F64(to.x - from.x) * share, 0.5001)
   expect F64(spot.y - from.y).is_near(F64(to.y - from.y) * share, 0.5001)
+}
+
+// This reaches beyond a grid of five posts, whose rim is then a cliff.
+type Feet = Int where 0 <= it <= 220
+
+test "on any land, she sees just what has a clear line, and only such ground is shown instead" (
+  heights: [u16; 25],
+  ends: [Feet; 4],
+) {
+  land = Land { side: 5, heights: heights.list() }
+  from = Spot { x: ends[0], y: ends[1] }
+  for to in List.filled_by(25, post => land.spot_of(post)) + [Spot { x: ends[2], y: ends[3] }] {
+    expect can_see(land, from, to) == has_clear_line(land, from, to)
+    expect has_clear_line(land, from, ground_toward(land, from, to))
+  }
 }

@@ -2,7 +2,7 @@ import ./land { Land }
 import ./level { Verdict }
 import ./range { Range }
 import ./samples { along_ridge, cones, island, ridge, surveyed }
-import ./sight { can_see }
+import ./sight_model { has_clear_line }
 
 // She faces east, toward a hill of 600 feet that hides one of 901.
 fn setting_out(y: Int = 2000) -> Walker {
@@ -119,7 +119,7 @@ test "on any land, a full sweep notes the tops in sight, and tells if any is hig
 
   notebook = walker.day.notebook
   for id, top in range.tops {
-    expect notebook.notes.has(id) == can_see(range.land, here, top.spot)
+    expect notebook.notes.has(id) == has_clear_line(range.land, here, top.spot)
   }
 
   height = range.land.height(here)
