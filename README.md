@@ -31,6 +31,7 @@ A top that could still be the highest has an amber label. One that's ruled out h
 - A top's prominence is how far you must descend from it before you can climb anything taller. The highest peak's is its whole height above the sea.
 - A top is a separate peak only if its prominence is **more than 300 ft**. Otherwise it's a shoulder, and at 40 ft or less it isn't a top at all.
 - The level reports only on ground that's visible from where you stand. It looks from your eyes, 6 ft up, and compares that ground with the ground under your boots. The world is flat.
+- A top is in sight if no ground rises above the straight line from your eyes to it. Ground that only touches the line doesn't hide it, and nor does ground beside the line. There's no margin: ground that's above the line by any amount hides it, even if that's the top's own brow.
 - The level settles on the top in sight that's nearest to your aim, within 2°, and otherwise reads the skyline. If that would miss a higher top that's nearer to your aim, it reads the ground that hides that top. Of two tops dead in line, aim left for the lower and right for the higher.
 - A sweep notes every top in sight that it passes. From any top but the summit, a full sweep finds ground above you.
 - Looking takes no time. Walking takes a minute for each 130 ft along, 30 ft up or 120 ft down, and a cairn takes ten. Any slope can be climbed, but water can't be crossed.
@@ -50,7 +51,7 @@ These are claims in site/src/rules, and hold for any land, whenever the call ret
 
 **The level**
 
-- Any reading is of ground that's in sight from where you now stand, and says truly whether it's above or below you. In sight means that the ground never rises above the line from your eyes, at any of the line's steps, which are from a foot to a foot and a half long.
+- Any reading is of ground that's in sight from where you now stand, and says truly whether it's above or below you. In sight means that no ground is above the straight line from your eyes, at any point along it. Your place is taken to the nearest foot, and nothing else in that is rounded.
 - Aimed within 2° of a top in sight, it reads that top, or one as near to your aim, or some ground above you. Aimed straight at a higher top, even a hidden one, it shows ground above you.
 - Turning with the level raised notes every top in sight that you pass, and whether it's above you. Any run of turns to one side, large or small, that brings you right round misses none.
 - After such a sweep from a top, the notebook rules that top out, unless it's the summit. The card only shows the reading where each turn ends, so a quick sweep may not show you which way the higher ground lies.
@@ -71,7 +72,7 @@ These are claims in site/src/rules, and hold for any land, whenever the call ret
 
 ## What's only tested
 
-- The geometry that the claims are stated in: bearings, which ones a turn passes, and the height between grid points. It's proved only that the ground meets those points, which of them are neighbors, and that a sight line's steps are within half a foot of it each way. Prominence is also compared with a slow model.
+- Some of the geometry that the claims are stated in: bearings, and which ones a turn passes. It's proved that the ground meets the grid's points and is flat triangles between them, which points are neighbors, and that a stride's steps are within half a foot of its line each way. Prominence and sight lines are also compared with slow models.
 - Which ground the level picks as the skyline, and that each of two tops in line can be read. The middle one of three in line is only noted by a sweep.
 - That you move when you walk, the extra time for a slope, the pull of a top, and the day's totals. Your pace goes by the ten feet ahead, so on random walks the clock is only held to within 2% and half a minute of the rule. The ascent leaves out dips of 2 ft or less.
 - That generated islands have enough peaks and a dry start, and can be won in the daylight, which is tried on a few. Nothing guarantees that each can be won. In one run over islands 1 to 100, a simple player that walks straight to whatever looks highest, and builds no cairns, won 97. Two islands are pinned, so that a change to the generator is noticed.

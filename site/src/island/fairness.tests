@@ -62,14 +62,16 @@ test "a walker who sweeps from a top is shown higher ground and rules it out, ex
   }
 }
 
-test "aimed straight at a hidden summit, the level doesn't stray to lower ground" {
+test "aimed straight at the summit, even a hidden one, the level doesn't stray to lower ground" {
   set_time_limit(3m)
-  (seed, x, y) = each((43, 14_800, 15_950), (149, 9100, 11_400))
+  (seed, x, y, is_hidden) =
+    each((43, 14_800, 15_950, true), (149, 12_650, 16_500, true), (149, 9100, 11_400, false))
   (range, here) = (generate(seed).range, Spot { x, y })
   aim = bearing_to(point_of(here), range.highest().spot)
   var walker = Walker(Day(Frozen.of(range), here), aim)
   walker.go(:sighting)
-  expect walker.reading?.verdict == :above and walker.reading?.top is none
+  expect walker.reading?.verdict == :above
+  expect walker.reading?.top == if is_hidden { none } else { some(range.summit) }
 }
 
 test "heading for whatever looks highest reaches the summit before dark" {

@@ -1,10 +1,17 @@
-import ./samples { along_ridge, ridge }
+import ./samples { along_ridge, island, ridge }
 import ./sight_model { has_clear_line }
 
 test "a top that just touches the sight line hides nothing, and one more foot does" {
   // Her eyes are at 100 feet, so halfway to a top of 300 the line is at 200.
   expect can_see(ridge([94, 0, 200, 0, 300]), along_ridge(0), along_ridge(4))
   expect not can_see(ridge([94, 0, 201, 0, 300]), along_ridge(0), along_ridge(4))
+}
+
+test "a sharp crest between whole feet hides a top only if it's above the sight line" {
+  // It crosses at x = y = 83⅓, a third of the way from her eyes at 100 feet to a top of 400.
+  crest = each(200, 201)
+  land = island([[u16(crest), 0, 400], [94, u16(crest)]])
+  expect can_see(land, Spot { x: 50, y: 100 }, Spot { x: 150, y: 50 }) == (crest == 200)
 }
 
 test "looking toward a hidden top shows the slope that's in its way" {
