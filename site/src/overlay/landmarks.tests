@@ -1,6 +1,6 @@
 import test_tabs { BrowserTab, css, wait }
 import ../island/geology { Geology }
-import ../outing { FourHills, set_out, turn_about, walk_on }
+import ../outing { FourHills, ink_at, set_out, turn_about, walk_on }
 
 with test_tabs, Geology = FourHills {}
 
@@ -33,6 +33,17 @@ test "a top is labeled only once it's sighted, and only while it's in sight" {
   wait(1s)
   tab.key_up("down")
   expect ink_ahead(tab) == 0
+}
+
+test "a shoulder that she has stood on has a blue cross, and no label" {
+  set_time_limit(3m)
+  tab = set_out()
+  walk_on(tab)
+  tab.key_down("down")
+  wait(1s)
+  tab.key_up("down")
+  expect ink_ahead(tab) == 0
+  expect List.filled_by(135, n => ink_at(tab, 400.0, F64(150 + 2 * n))).has(ice)
 }
 
 test "a cairn on a slope is labeled when she looks back at it" {

@@ -18,6 +18,22 @@ test "the notebook has what she has learned, and nothing about the tops that she
   expect tab.has_text(css("dialog"), "ground that reaches 601 ft")
 }
 
+test "without the level, a shoulder that she has reached is ruled out, and a peak could be highest" {
+  set_time_limit(3m)
+  tab = set_out()
+  walk_on(tab)
+  tab.press("n")
+  expect tab.texts(css("dialog td")) == ["Top 1", "600 ft, climbed", "No"]
+  expect tab.has_text(css("dialog"), "ground that reaches 601 ft")
+
+  tab.click("Close")
+  walk_on(tab)
+  tab.press("n")
+  expect tab.texts(css("dialog td"))
+    == ["Top 2", "1,000 ft, climbed", "Could be", "Top 1", "600 ft, climbed", "No"]
+  expect tab.has_text(css("dialog"), "ground that reaches 1,000 ft")
+}
+
 test "opening the notebook stops her, and a key that's let go meanwhile doesn't stick" {
   set_time_limit(3m)
   tab = set_out()
