@@ -42,6 +42,12 @@ pub type Day {
   claim if @range.top_at(nearest_spot(@position)) is some(id) {
     @notebook.notes.get(id) is some(note) and note.is_climbed and note.at_most == note.at_least
   }
+  // No shoulder that she has stood on is left in the running.
+  claim every id, top in @range.tops {
+    if @notebook.notes.get(id) is some(note) and note.is_climbed and not top.is_peak() {
+      @notebook.rules_out(id)
+    }
+  }
   claim every later, cairn in @cairns {
     every earlier in 0..later { @cairns[earlier].spot != cairn.spot }
   }

@@ -72,6 +72,13 @@ pub fn Notebook.record_climb(edit self, id: Size, height: Int) {
 }
 
 pub fn Notebook.record_visit(edit self, range: Range, spot: Spot) {
+  // Only a shoulder tells her of ground above her, and then of just a foot.
+  spec here = range.land.height(spot)
+  spec is_on_shoulder = any top in range.tops { top.spot == spot and not top.is_peak() }
+  claim if old @is_true_of(range) {
+    @best_height <= max(old @best_height, if is_on_shoulder { here + 1 } else { here })
+  }
+
   height = range.land.height(spot)
   @record_height(height)
   if range.top_at(spot) is some(id) { @record_climb(id, height) }
