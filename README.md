@@ -34,6 +34,7 @@ A top that could still be the highest has an amber label. One that's ruled out h
 - A top is in sight if no ground rises above the straight line from your eyes to it. Ground that only touches the line doesn't hide it, and nor does ground beside the line. There's no margin: ground that's above the line by any amount hides it, even if that's the top's own brow.
 - The level settles on the top in sight that's nearest to your aim, within 2°, and otherwise reads the skyline. If that would miss a higher top that's nearer to your aim, it reads the ground that hides that top. Of two tops dead in line, aim left for the lower and right for the higher.
 - A sweep notes every top in sight that it passes. From any top but the summit, a full sweep finds ground above you.
+- Standing on a shoulder rules it out, since you then know of ground that's at least a foot higher. Standing on a peak tells you of nothing higher.
 - Looking takes no time. Walking takes a minute for each 130 ft along, 30 ft up or 120 ft down, and a cairn takes ten. Any slope can be climbed, but water can't be crossed.
 - Only a peak can be named, and only while you stand by its cairn.
 - You win by finishing on the very top of the highest peak before 16:30. Walking toward a top from close by draws you onto it.
@@ -59,6 +60,7 @@ These are claims in site/src/rules, and hold for any land, whenever the call ret
 **The notebook**
 
 - Each top's height is within the limits in the notebook, which forgets nothing, and never rules out the highest peak.
+- It rules out every shoulder that you've stood on. Noting where you stand adds ground at most a foot above you on a shoulder, and none above you anywhere else. That a walk notes nothing more is only tested.
 - Looking changes no hidden top's note, and tells you of no height that the ground in sight doesn't reach.
 
 **The day**

@@ -84,8 +84,8 @@ test "a cairn that would run into the dark isn't begun" {
   expect day.cairn_refusal() is none
 }
 
-test "a skyline above her rules out the top that she's on, though no higher top is in sight" {
-  var day = Day(Frozen.of(surveyed(ridge([50, 200, 10, 600, 650]))), along_ridge(0))
+test "a skyline above her rules out the peak that she's on, though no higher top is in sight" {
+  var day = Day(Frozen.of(surveyed(ridge([50, 400, 10, 600, 650]))), along_ridge(0))
   day.walk_to(1)
   expect not day.notebook.rules_out(0)
   expect day.sight(90.0)?.top is none
@@ -96,6 +96,12 @@ test "a top that she sets out from counts as climbed" {
   day = Day(Frozen.of(surveyed(ridge([500, 100, 900]))), along_ridge(0))
   expect day.notebook.notes.get(0)
     == Note { number: 1, at_least: 500, at_most: 500, is_climbed: true }
+}
+
+test "a top that she sets out from is ruled out at 300 feet of prominence, and not at 301" {
+  (col, best_height) = each((200, 501), (199, 500))
+  day = Day(Frozen.of(surveyed(ridge([500, u16(col), 900]))), along_ridge(0))
+  expect day.notebook.rules_out(0) == (col == 200) and day.notebook.best_height == best_height
 }
 
 test "even a step that's too short for the clock's precision costs daylight" {

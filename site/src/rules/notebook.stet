@@ -81,5 +81,9 @@ pub fn Notebook.record_visit(edit self, range: Range, spot: Spot) {
 
   height = range.land.height(spot)
   @record_height(height)
-  if range.top_at(spot) is some(id) { @record_climb(id, height) }
+  id = range.top_at(spot) else return
+  @record_climb(id, height)
+
+  // She's told that it's only a shoulder, so some ground is higher.
+  if not range.tops[id].is_peak() { @record_height(height + 1) }
 }
