@@ -154,7 +154,6 @@ fn obstacle_across(land: Land, from: Spot, to: Spot, grain: Grain) -> Spot? {
   for edge in first_edge..grain.span(from, to) by spacing {
     var spot = obstacle_at(land, from, to, grain, edge) else continue
     prove is_crossing(from, to, grain, edge)
-    prove not clears_edges(land, from, to, grain)
     for feet in reverse 1..edge { spot = obstacle_at(land, from, to, grain, feet) else break }
     return spot
   }
@@ -184,6 +183,8 @@ fn obstacle_at(land: Land, from: Spot, to: Spot, grain: Grain, part: Int) -> Spo
   (one, other) = (land.exact_height(before), land.exact_height(after))
   (eye, target) = (eye_level(land, from), land.exact_height(to))
   if mix(one, other, between, whole) <= mix(eye, target, part, whole) { return none }
+
+  // The line is never lower than both of its ends, nor the ground higher than both spots.
   proof stays_between_ends(share, eye, target)
   proof stays_between_ends(Share { part: between, whole }, one, other)
   prove max(one, other) > min(eye, target)

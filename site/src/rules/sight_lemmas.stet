@@ -49,14 +49,11 @@ proof fn rounding_straddles(
   // Across the grain, the place is on a whole foot, which both spots share.
   (start, end) = (grain.offset(from), grain.offset(to))
   offset = if start < end { start + share.part } else { start - share.part }
-  goes_whole_feet(share, start, end)
   match grain {
     :north_south => division_is_unique(place.x, whole, offset, 0)
     :east_west => division_is_unique(place.y, whole, offset, 0)
     :diagonal => division_is_unique(place.x, whole, offset + before.y, place.y % whole)
   }
-
-  prove grain.offset(before) == offset and grain.offset(after) == offset
 }
 
 proof fn goes_whole_feet(share: Share, start: Int, end: Int) {
@@ -76,8 +73,6 @@ proof fn rounds_between_ends(share: Share, start: Size, end: Size, down: Int, up
   claim exact == down * share.whole + rest and 0 <= rest < share.whole and exact >= 0
   claim up == down + min(rest, 1)
   claim min(start, end) <= down and up <= max(start, end)
-
-  stays_between_ends(share, start, end)
 }
 
 // No edge passes between the two spots.
@@ -114,8 +109,10 @@ proof fn height_between(
   straddling_shares_triangles(triangle, place, before, after, between)
   prove share.place(before, after) == place
   triangle_is_flat(land, triangle, before, after, share)
+
+  // Both spots are on this triangle, so its height at the one is the ground's,
   ground_is_on_triangle(land, triangle, before)
-  ground_is_on_triangle(land, triangle, after)
+  ground_is_on_triangle(land, triangle, after)  // and at the other too.
 }
 
 // And their heights alone say whether the line is blocked there.
@@ -153,7 +150,6 @@ proof fn blocked_between(
     triangle = Triangle { column: u16(column), row: u16(row), is_north_east }
     straddling_shares_triangles(triangle, place, before, after, between)
     height_between(land, triangle, place, before, after, between)
-    prove blocks(land, triangle, from, to, share)
   }
 }
 
@@ -309,7 +305,6 @@ proof fn blocks_at_an_edge(land: Land, triangle: Triangle, from: Spot, to: Spot,
   near = triangle.height(land, place_of(from)) - eye_level(land, from)
   far = triangle.height(land, place_of(to)) - land.exact_height(to)
   triangle_is_flat(land, triangle, from, to, inside)
-  prove inside.of(near, far) > 0
   stays_between_ends(inside, near, far)
   triangle_is_three_strips(triangle, from, to, inside)
   (column, row, slant) = (
@@ -338,7 +333,7 @@ proof fn blocks_at_an_edge(land: Land, triangle: Triangle, from: Spot, to: Spot,
 
   triangle_is_three_strips(triangle, from, to, last)
   triangle_is_flat(land, triangle, from, to, last)
-  prove last.of(near, far) > 0
+  prove last.of(near, far) > 0  // The triangle is still above the line there.
   ends_are_clear(land, triangle, from, to, last)
   prove is_blocked_at(land, from, to, last)
 }
