@@ -75,10 +75,10 @@ These are claims in site/src/rules, and hold for any land, whenever the call ret
 ## What's only tested
 
 - Some of the geometry that the claims are stated in: bearings, and which ones a turn passes. It's proved that the ground meets the grid's points and is flat triangles between them, which points are neighbors, and that a stride's steps are within half a foot of its line each way. Prominence and sight lines are also compared with slow models.
-- Which ground the level picks as the skyline, and that each of two tops in line can be read. The middle one of three in line is only noted by a sweep.
+- Which ground the level picks as the skyline or as hiding a top, and that each of two tops in line can be read. The middle one of three in line is only noted by a sweep.
 - That you move when you walk, the extra time for a slope, the pull of a top, and the day's totals. Your pace goes by the ten feet ahead, so on random walks the clock is only held to within 2% and half a minute of the rule. The ascent leaves out dips of 2 ft or less.
-- That generated islands have enough peaks and a dry start, and can be won in the daylight, which is tried on a few. Nothing guarantees that each can be won. In one run over islands 1 to 100, a simple player that walks straight to whatever looks highest, and builds no cairns, won 97. Two islands are pinned, so that a change to the generator is noticed.
-- All that the page shows, and how keys and drags reach the rules. The page tests walk over four hills whose figures were worked out by hand, and read back the words, the tables and some pixels of the drawings. The painter samples the ground more coarsely than the level does, so the two can differ where a sight line grazes a ridge.
+- That generated islands have enough peaks and a dry start, and can be won in the daylight, which is tried on a few. Nothing guarantees that each can be won. In one run over islands 1 to 100, a simple player that walks straight to whatever looks highest, and builds no cairns, won 96. Two islands are pinned, so that a change to the generator is noticed.
+- All that the page shows, and how keys and drags reach the rules. Most page tests walk over four hills whose figures were worked out by hand, and read back the words, the tables and some pixels of the drawings. The painter samples the ground more coarsely than the level does, so the two can differ where a sight line grazes a ridge.
 
 ## What's checked at run time
 
