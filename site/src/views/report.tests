@@ -1,9 +1,11 @@
 import test_tabs { css, wait }
 import ../island/geology { Geology }
+import ../island/island { Plan, Seed }
 import ../outing {
   FourHills, altimeter, ink_at, report, set_out, turn_about, wait_for_halt, walk_on,
 }
 import ../overlay/ink { amber }
+import ../rules/samples { along_ridge, ridge }
 
 with test_tabs, Geology = FourHills {}
 
@@ -71,4 +73,30 @@ test "raising the level stops her, and letting go of the key then doesn't lower 
   wait(2s)
   tab.key_up("up")
   expect altimeter(tab)[0] == height and report(tab)[0] == "Top 1 stands above you"
+}
+
+// She stands at 500 feet and looks east, over a top of 400, to a hill whose brow hides its top.
+data LowTopInFront {}
+
+LowTopInFront is Geology {
+  fn raise(self, _seed: Seed) -> Geology.raise {
+    var heights = List.filled(510, u16(0))
+    for (n, height) in [(0, 500), (40, 400), (80, 899), (81, 900)] { heights[n] = u16(height) }
+    :ok(Plan { land: ridge(heights), start: along_ridge(0), bearing: 90.0 })
+  }
+}
+
+test "when the level reads past a top in sight, the card says that the top is there"
+    with Geology = LowTopInFront {} {
+  set_time_limit(3m)
+  tab = set_out()
+  tab.press("l")
+  expect report(tab)
+    == ["This ground stands above you", "A top is in sight too. Turn a little to read it."]
+
+  tab.point_at(css(".stage"), 400.0, 250.0)
+  tab.pointer_down()
+  tab.point_at(css(".stage"), 410.0, 250.0)
+  tab.pointer_up()
+  expect report(tab) == ["Top 2 is below you", "It can't be the highest."]
 }
