@@ -1,7 +1,7 @@
 // The card that says what the level shows, or what she's standing on.
+import ../card { Card }
 import ../rules/cairn { minutes_to_build }
 import ../rules/day { Day }
-import ../rules/level { Reading, Verdict }
 import ../rules/range { peak_threshold }
 import ../rules/walker { Walker }
 import ../words
@@ -9,10 +9,8 @@ import ./toolbar { CommandButton }
 
 pub view Report(walker: Walker) {
   <div class="report" role="status">
-    if walker.reading is some(reading) {
-      <Sighting day={walker.day} reading={reading}/>
-    } else if walker.gait == :sighting {
-      <hgroup><h2>"Open sea"</h2><p>"There's no ground to read this way."</p></hgroup>
+    if walker.gait == :sighting {
+      <Sighting walker={walker}/>
     } else if walker.day.top_here() is some(id) {
       <Arrival day={walker.day} id={id}/>
     } else if walker.day.minutes == 0.0 and not walker.is_walking() {
@@ -21,29 +19,17 @@ pub view Report(walker: Walker) {
   </div>
 }
 
-table phrase(verdict: Verdict) -> Str {
-  :above => "stands above you"
-  :level => "is dead level with you"
-  :below => "is below you"
-}
+view Sighting(walker: Walker) {
+  card = Card.of(walker)
+  verdict = walker.reading?.verdict
 
-view Sighting(day: Day, reading: Reading) {
-  <hgroup class="verdict-{reading.verdict.name}">
-    if reading.top is some(id) {
-      <h2>"{words.name_of(day, id)} {phrase(reading.verdict)}"</h2>
-      <p>
-        if day.notebook.rules_out(id) {
-          "It can't be the highest."
-        } else {
-          "It could be the highest."
-        }
-      </p>
-    } else {
-      <h2>"The skyline {phrase(reading.verdict)}"</h2>
-      <p>"No top is in sight this way."</p>
-    }
+  <hgroup class.verdict-above={verdict == :above} class.verdict-below={verdict == :below}>
+    <h2>{card.heading}</h2>
+    <p>{card.detail}</p>
   </hgroup>
-  <CommandButton command={:go}>"Walk there"</CommandButton>
+  if walker.reading is not none {
+    <CommandButton command={:go}>"Walk there"</CommandButton>
+  }
 }
 
 view Arrival(day: Day, id: Size) {
