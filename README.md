@@ -32,7 +32,7 @@ A top that could still be the highest has an amber label. One that's ruled out h
 - A top is a separate peak only if its prominence is **more than 300 ft**. Otherwise it's a shoulder, and at 40 ft or less it isn't a top at all.
 - The level reports only on ground that's visible from where you stand. It looks from your eyes, 6 ft up, and compares that ground with the ground under your boots. The world is flat.
 - A top is in sight if no ground rises above the straight line from your eyes to it. Ground that only touches the line doesn't hide it, and nor does ground beside the line. There's no margin: ground that's above the line by any amount hides it, even if that's the top's own brow.
-- The level settles on the top in sight that's nearest to your aim, within 2°, and otherwise reads the skyline. If that would miss a higher top that's nearer to your aim, it reads the ground that hides that top. Of two tops dead in line, aim left for the lower and right for the higher.
+- The level settles on the top in sight that's nearest to your aim, within 2°, and otherwise reads the skyline. If that would miss a higher top that's nearer to your aim, it reads the ground that hides that top, and the card says if a top is in sight there too. Of two tops dead in line, aim left for the lower and right for the higher.
 - A sweep notes every top in sight that it passes. From any top but the summit, a full sweep finds ground above you.
 - Standing on a shoulder rules it out, since you then know of ground that's at least a foot higher. Standing on a peak tells you of nothing higher.
 - Looking takes no time. Walking takes a minute for each 130 ft along, 30 ft up or 120 ft down, and a cairn takes ten. Any slope can be climbed, but water can't be crossed.

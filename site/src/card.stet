@@ -17,6 +17,13 @@ pub fn Card.of(walker: Walker) -> Card {
     }
   }
 
+  if level.sees_top_near_aim(walker.day.range.value, walker.day.spot(), walker.bearing) {
+    return Card {
+      heading: "This ground {verdict}",
+      detail: "A top is in sight too. Turn a little to read it.",
+    }
+  }
+
   Card { heading: "The skyline {verdict}", detail: "No top is in sight this way." }
 }
 

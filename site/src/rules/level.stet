@@ -75,6 +75,11 @@ spec fn settles_as_near(shown: Reading?, from: Spot, bearing: F64, spot: Spot) -
     and turn_to(from, bearing, reading.spot).abs() <= turn_to(from, bearing, spot).abs()
 }
 
+// There can be one even if the level reads something else.
+pub fn sees_top_near_aim(range: Range, from: Spot, bearing: F64) -> Bool {
+  tops_near_aim(range, from, bearing).any(id => can_see(range.land, from, range.tops[id].spot))
+}
+
 // Reads toward each top that the level passes over, however close together they look.
 pub fn sweep(range: Range, from: Spot, arc: Arc) -> List<Reading> {
   claim every reading in result { is_true_reading(range, from, reading) }
