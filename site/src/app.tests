@@ -1,6 +1,6 @@
 import test_tabs { BrowserTab, css, open_tab, wait }
 import ./island/island { generate }
-import ./outing { report }
+import ./outing { finish, ink_at, report }
 import ./rules/compass { turn_between }
 
 test "a generated island opens on hills under a blue sky" with test_tabs {
@@ -41,4 +41,19 @@ test "the card reads a peak in plain view of the landing" with test_tabs {
   tab.pointer_up()
   tab.press("l")
   expect report(tab) == ["Top 1 stands above you", "It could be the highest."]
+}
+
+test "on a phone, no label runs off the top of the closing panorama" with test_tabs {
+  set_time_limit(3m)
+  tab = open_tab("/?island=20828")
+  tab.resize(360, 640)
+  tab.set_frame_rate(4)
+  wait(1s)
+  tab.click("Set out")
+  finish(tab)
+  wait(5s)
+
+  // The summit's label is in its place, and no label or stalk reaches the top row.
+  expect ink_at(tab, 208.0, 79.0) != "none"
+  expect List.filled_by(360, x => ink_at(tab, F64(x), 0.0)).count(ink => ink != "none") == 0
 }
