@@ -42,7 +42,7 @@ pub fn draw_landmarks(pen: Pen, camera: Camera, day: Day) {
 
 fn in_view(camera: Camera, day: Day, spot: Spot) -> Projected? {
   at = camera.project(point_of(spot), F64(day.range.land.height(spot)))
-  if spot == day.spot() or not 0.0 <= at.x <= camera.width { return none }
+  if spot == day.spot() or not 0.0 <= at.x <= camera.width or at.y < 0.0 { return none }
   if can_see(day.range.land, day.spot(), spot) { at } else { none }
 }
 

@@ -1,17 +1,19 @@
-// Labels on stalks, which are raised until they're clear of each other.
+// Labels on stalks, which are moved until they're clear of each other.
 import browser
 import ./ink { Pen, line, slate, width_of, write }
 
 const line_height = 16.0
 const shortest_stalk = 20.0
 const padding = 7.0
+const top_margin = 2.0
 
 // The stalk stands at x and y.
 pub data Tag { x: F64, y: F64, lines: List<Text>, color: Text }
 
 data Frame { left: F64, top: F64, width: F64, height: F64 }
 
-// The earlier tags get the shorter stalks, and no label comes lower than `floor`.
+// The earlier tags get the shorter stalks, and no label comes lower than `floor` while there's room
+// above it.
 pub fn draw_tags(pen: Pen, tags: [Tag], view_width: F64, floor: F64 = F64.infinity()) {
   frames = arrange(tags.map(tag => frame_for(pen, tag, view_width, floor)))
   for i, tag in tags {
@@ -43,6 +45,13 @@ fn arrange(wanted: [Frame]) -> List<Frame> {
   for first_choice in wanted {
     var frame = first_choice
     while placed.any(other => other.touches(frame)) { frame.top -= 2.0 }
+
+    // With no room above, it takes the first gap from the top of the view down.
+    if frame.top < top_margin {
+      frame.top = top_margin
+      while placed.any(other => other.touches(frame)) { frame.top += 2.0 }
+    }
+
     placed.push(frame)
   }
 
