@@ -1,6 +1,6 @@
 import vectors { vec2 }
 import ./notebook { Note }
-import ./samples { along_ridge, ridge, surveyed }
+import ./samples { along_ridge, island, ridge, surveyed }
 
 // She starts at 100 feet. To her east are a shoulder of 500, a peak of 899 and the summit of 901.
 fn morning() -> Day {
@@ -116,4 +116,12 @@ test "she can't stride over a narrow channel, at any frame rate" {
   var day = Day(Frozen.of(surveyed(ridge([20, 0, 20, 900]))), Spot { x: 53, y: 50 })
   for _ in 0..1000 { day.walk(point_of(along_ridge(2)), frame) }
   expect 90 <= day.spot().x < 100
+}
+
+test "she can't step over a channel that runs along the triangles' diagonal" {
+  (frame, goal_y) = (each(0.005, 0.02, 0.35, 100.0), each(94.0, 95.0))
+  range = surveyed(island([[0, 20, 900], [20, 0]]))
+  var day = Day(Frozen.of(range), Spot { x: 95, y: 56 })
+  for _ in 0..1000 { day.walk(vec2(56.0, goal_y), frame) }
+  expect 0 < day.spot().x - day.spot().y <= 20
 }
