@@ -1,4 +1,5 @@
 import vectors { vec2 }
+import ./land { Land }
 import ./notebook { Note }
 import ./samples { along_ridge, island, ridge, surveyed }
 
@@ -124,4 +125,40 @@ test "she can't step over a channel that runs along the triangles' diagonal" {
   var day = Day(Frozen.of(range), Spot { x: 95, y: 56 })
   for _ in 0..1000 { day.walk(vec2(56.0, goal_y), frame) }
   expect 0 < day.spot().x - day.spot().y <= 20
+}
+
+// The posts that are joined to this one by edges that have dry land at both ends.
+fn landmass(land: Land, post: Size) -> Set<Size> {
+  var found = Set.of([post]), waiting: List<Size> = [post]
+  while waiting.pop() is some(here) {
+    for next in land.neighbors(here) {
+      if (land.heights.get(next) else 0) == 0 or found.has(next) { continue }
+      found.add(next)
+      waiting.push(next)
+    }
+  }
+
+  found
+}
+
+type Feet = Int where -90 <= it <= 90
+
+test "whichever way she walks among islets, she never leaves the one that she set out on" (
+  is_land: [[Bool; 4]; 3],
+  ways: [(Feet, Feet); 8],
+) {
+  rows = is_land.map(row => row.map(is_dry => u16(if is_dry { 20 } else { 0 })))
+  range = Frozen.of(surveyed(island(rows + [[301]])))
+  land = range.land
+  for start, height in land.heights {
+    if height == 0 { continue }
+    home = landmass(land, start)
+    heights = List.filled_by(36, post => if home.has(post) { land.heights[post] } else { 0 })
+    home_alone = Land { side: 6, heights }
+    for (east, south) in ways {
+      var day = Day(range, land.spot_of(start))
+      day.walk(day.position + vec2(F64(east), F64(south)), 100.0)
+      expect home_alone.exact_height(day.spot()) > 0
+    }
+  }
 }

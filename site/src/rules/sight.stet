@@ -14,7 +14,7 @@ pub fn step_count(from: Spot, to: Spot) -> u16 {
 
 // The spot that's nearest to a line after some of its steps.
 pub fn spot_along(from: Spot, to: Spot, step: u16) -> Spot {
-  require 0 < step < step_count(from, to)
+  require from != to and step <= step_count(from, to)
 
   // It's within half a foot of the true line, each way.
   spec count = Int(step_count(from, to))

@@ -15,10 +15,20 @@ pub const least_minutes = 0.000_001
 
 pub data Stride { to: Point, minutes: F64 } where minutes >= least_minutes
 
-// Each foot of the way is above the sea.
+// Each foot of the way is above the sea, and no water runs between one foot and the next.
 pub spec fn is_dry(land: Land, from: Spot, to: Spot) -> Bool {
-  land.exact_height(to) > 0
-    and every step in 1..step_count(from, to) { land.exact_height(spot_along(from, to, step)) > 0 }
+  land.exact_height(to) > 0 and every step in 0..step_count(from, to) {
+    is_dry_step(land, spot_along(from, to, step), spot_along(from, to, step + 1))
+  }
+}
+
+// A step to the north-east or south-west crosses the line of the triangles' diagonal between two
+// other spots. If both are under water, so is the ground between them.
+fn is_dry_step(land: Land, from: Spot, to: Spot) -> Bool {
+  crosses_water = (to.x - from.x) * (to.y - from.y) < 0
+    and land.exact_height(Spot { x: from.x, y: to.y }) == 0
+    and land.exact_height(Spot { x: to.x, y: from.y }) == 0
+  land.exact_height(to) > 0 and not crosses_water
 }
 
 // One stride toward a goal, which takes no more than `minutes`. It's none if she's there already,
