@@ -67,7 +67,7 @@ These are claims in site/src/rules, and hold for any land, whenever the call ret
 
 - The clock never runs back or passes 16:30, when the day is over. After it's over, nothing in it changes.
 - You can't move without spending daylight, and looking and turning spend none.
-- No stride is faster than 130 ft a minute, and each foot of it is dry. That a walk is made of those strides, at their full cost, is only tested.
+- No stride is faster than 130 ft a minute, and it neither stands in water nor steps over it. That a walk is made of those strides, at their full cost, and so never leaves its island, is only tested.
 - A cairn takes ten minutes, and is built unless there's one on that spot, the day is over, or it would bring on the dark.
 - Every name belongs to a peak. Naming changes just the cairn that you stand by, and always does if that's on a peak and the day isn't over.
 - The day is won exactly when it ends on the highest peak before dark.

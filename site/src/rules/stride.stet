@@ -52,8 +52,9 @@ pub fn stride(land: Land, from: Point, goal: Point, minutes: F64) -> Stride? {
 fn meets_water(land: Land, from: Spot, to: Spot) -> Bool {
   claim result == not is_dry(land, from, to)
 
-  for step in 1..step_count(from, to) {
-    if land.exact_height(spot_along(from, to, step)) == 0 { return true }
+  for step in 0..step_count(from, to) {
+    (here, next) = (spot_along(from, to, step), spot_along(from, to, step + 1))
+    if not is_dry_step(land, here, next) { return true }
   }
 
   land.exact_height(to) == 0
