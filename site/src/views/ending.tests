@@ -1,6 +1,8 @@
 import test_tabs { BrowserTab, css, wait }
 import ../island/geology { Geology }
 import ../outing { FourHills, altimeter, finish, set_out, turn_about, walk_on, watch }
+import ../rules/compass { point_of }
+import ../rules/samples { along_ridge, ridge, surveyed }
 
 with test_tabs, Geology = FourHills {}
 
@@ -97,4 +99,18 @@ test "the dark ends the day by itself" {
   turn_about(tab)
   walk_on(tab)
   expect verdict(tab)[0] == "Caught by the dark" and figures(tab)[0] == "16:30"
+}
+
+// She climbs from 100 feet toward a summit. One of 14,488 feet takes just under the whole day.
+fn after_climbing(summit: u16) -> Day {
+  var day = Day(Frozen.of(surveyed(ridge([100, summit - 1]))), along_ridge(0))
+  day.walk(point_of(along_ridge(1)), 1000.0)
+  day.finish()
+  day
+}
+
+test "if the dark falls on her last stride to the summit, she's told that she reached it" {
+  day = after_climbing(14_500)
+  expect headline(day) == "Caught by the dark"
+  expect outcome(day) == "You reached the summit, at 14,500 ft, just as the light went."
 }
