@@ -114,3 +114,14 @@ test "if the dark falls on her last stride to the summit, she's told that she re
   expect headline(day) == "Caught by the dark"
   expect outcome(day) == "You reached the summit, at 14,500 ft, just as the light went."
 }
+
+test "on either side of the dark, the ending says that the summit is higher just when it is" {
+  for summit in 14_480..14_510 {
+    for stretch in [0, 5000] {
+      day = after_climbing(u16(summit + stretch))
+      short_by = summit + stretch - day.height()
+      expect outcome(day).ends_with(" {feet(short_by)} higher.") == (short_by > 0)
+      expect (headline(day) == "The true summit") == (summit + stretch <= 14_488)
+    }
+  }
+}
