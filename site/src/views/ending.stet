@@ -40,6 +40,10 @@ fn outcome(day: Day) -> Text {
     return "At {feet(highest)}, nothing on the island stood above you."
   }
 
+  if day.top_here() == day.range.summit {
+    return "You reached the summit, at {feet(highest)}, just as the light went."
+  }
+
   place = match day.top_here() {
     none => "the open hill"
     some(id) => day.range.peaks().find(id).map(rank => "the {words.ordinal(rank + 1)} highest peak")
