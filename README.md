@@ -23,7 +23,7 @@ Drag to look around, and use the buttons or these keys.
 | F | Finish here |
 | ? | Help |
 
-A top that could still be the highest has an amber label. One that's ruled out has a blue cross, or a blue label if it has a cairn. There's a new island each day, and `?island=7` in the address chooses one by its number. Nothing is saved, so a reload starts the day again.
+A top that could still be the highest has an amber label. One that's ruled out has a blue cross, or a blue label if it has a cairn. There's a new island each day, and `?island=7` in the address chooses one by its number. Nothing is saved, so a reload starts the day again. While a day is under way, the browser is told to ask before you leave it.
 
 ## The rules
 

@@ -37,6 +37,12 @@ task raise_island {
   set_out()
 }
 
+task guard_the_day {
+  run while @hiker?.day is some(today) and today.minutes > 0.0 and not today.is_over
+
+  await router.ask_before_leaving("Leave this island? Your day isn't saved.")
+}
+
 pub fn set_out() {
   Island { range, start, bearing } = @isle else return
   her = Walker(Day(Frozen.of(range), start), bearing)

@@ -74,6 +74,7 @@ test "another island has its own address, and Back returns to the last" {
   expect watch(tab)[0] == "08:32"
   tab.press("c")
   tab.press("f")
+  tab.set_allowed(:dialogs, true)
   tab.back()
   wait(1s)
   expect tab.address() == "/?island=5"

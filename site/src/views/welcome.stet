@@ -1,4 +1,5 @@
 // The page's first words, which the Help button brings back.
+import router
 import widgets/dialog { Dialog }
 import widgets/shortcuts
 import ../commands
@@ -11,7 +12,7 @@ import ../words
 pub view Welcome(has_begun: Bool) {
   <Dialog class="welcome" aria-label="How to play" on.close={game.close_panel()}>
     <hgroup>
-      <p><a href="?island={game.seed}">"Island {game.seed}"</a></p>
+      <p><a href="?island={game.seed}" on.click={show_address(event)}>"Island {game.seed}"</a></p>
       <h1>"One More False Summit"</h1>
     </hgroup>
     <p class="aim">
@@ -41,4 +42,11 @@ pub view Welcome(has_begun: Bool) {
       if has_begun { "Carry on" } else { "Set out" }
     </button>
   </Dialog>
+}
+
+// The link is to this very island, so following it mustn't ask whether she means to leave.
+fn show_address(event: PointerEvent) {
+  if event.ctrl or event.meta or event.shift or event.alt { return }
+  event.prevent_default()
+  router.replace("?island={game.seed}")
 }

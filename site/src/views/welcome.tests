@@ -19,6 +19,7 @@ test "the help states the rules, and its link to this island doesn't restart the
   wait(1s)
   tab.click("Carry on")
   expect tab.address() == "/?island={number}" and watch(tab)[0] == "08:40"
+  expect tab.browser_messages() == []
 }
 
 test "the controls and the ending fit a phone" {
