@@ -1,6 +1,6 @@
-import test_tabs { css, wait }
+import test_tabs { BrowserTab, css, wait }
 import ./island/geology { Geology }
-import ./outing { FourHills, altimeter, set_out, watch }
+import ./outing { FourHills, altimeter, ink_at, set_out, turn_about, walk_on, watch }
 
 with test_tabs, Geology = FourHills {}
 
@@ -55,4 +55,24 @@ test "the keys and a drag both turn her" {
   tab.pointer_up()
   tab.point_at(css(".stage"), 100.0, 250.0)
   expect altimeter(tab)[1] == "Facing NW"
+}
+
+// The rows that have ink, of every fourth, down a line just beside the middle of the view.
+fn inked_rows(tab: BrowserTab, height: Int) -> List<Int> {
+  wait(3s)
+  List
+    .filled_by(height / 4, n => 4 * n)
+    .filter(y => y > 40 and ink_at(tab, 412.0, F64(y)) != "none")
+}
+
+test "in a low window, the keys can look down to a cairn on the slope below her" {
+  set_time_limit(3m)
+  tab = set_out()
+  tab.press("c")
+  walk_on(tab)
+  turn_about(tab)
+  tab.resize(800, 280)
+  expect inked_rows(tab, 280) == []
+  for _ in 0..3 { tab.press("PageDown") }
+  expect inked_rows(tab, 280) != []
 }
