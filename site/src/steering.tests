@@ -76,3 +76,26 @@ test "in a low window, the keys can look down to a cairn on the slope below her"
   for _ in 0..3 { tab.press("PageDown") }
   expect inked_rows(tab, 280) != []
 }
+
+test "whichever way a drag tilts the view, the keys can put a label in the same place" {
+  set_time_limit(3m)
+
+  // At this size, each press is a drag of 52.8 pixels.
+  (key, pixels) = each(("PageUp", 105.6), ("PageDown", -105.6))
+  tab = set_out()
+  for _ in 0..2 { tab.press("l") }
+  at_rest = inked_rows(tab, 600)
+  for _ in 0..2 { tab.press(key) }
+  by_keys = inked_rows(tab, 600)
+
+  // Raising the level brings her head back.
+  tab.press("l")
+  wait(3s)
+  tab.press("l")
+  expect inked_rows(tab, 600) == at_rest
+  tab.point_at(css(".stage"), 200.0, 250.0)
+  tab.pointer_down()
+  tab.point_at(css(".stage"), 200.0, 250.0 + pixels)
+  tab.pointer_up()
+  expect by_keys == inked_rows(tab, 600) and by_keys != at_rest and by_keys != []
+}
