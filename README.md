@@ -16,6 +16,7 @@ Drag to look around, and use the buttons or these keys.
 | Key | What it does |
 |-|-|
 | Arrows, or W A S D | Walk and turn |
+| Page Up, Page Down | Look up and down |
 | L | Raise or lower the level. Sweep it round to note each top in sight |
 | G | Walk to what the level shows |
 | C | Build a cairn, and on a peak, name it |
@@ -96,4 +97,4 @@ A generated island has a peak, your bearing is from 0° to 360°, and no stride 
 | game.stet, steering.stet, commands.stet | The page's state and its input |
 | gaze.stet, flight.stet | The camera, during the day and at its end |
 
-It uses Stet's look, icons, dialogs, toasts, shortcuts, gestures and data tables. The keys that walk and turn don't go through widgets/shortcuts, which hears a press but not a release. The view uses extra/gestures and not extra/zoomable, since it isn't a picture with edges. There are no tooltips, since each button shows its name.
+It uses Stet's look, icons, dialogs, toasts, shortcuts, gestures and data tables. The keys that walk and turn don't go through widgets/shortcuts, which hears a press but not a release, and nor do those that look up and down, which are kept with them. The view uses extra/gestures and not extra/zoomable, since it isn't a picture with edges. There are no tooltips, since each button shows its name.

@@ -1,4 +1,4 @@
-// The keys that are held to walk and turn, and the drag that looks around.
+// The keys that are held to walk and turn, and the keys and the drag that look around.
 import extra/gestures
 import ./game
 
@@ -13,12 +13,26 @@ table move_for(code: Str) -> Move? {
   else                   => none
 }
 
+// The slope by which one press tilts the view.
+table tilt_for(code: Str) -> F64? {
+  "PageUp"   => 0.1
+  "PageDown" => -0.1
+  else       => none
+}
+
 var held = Set<Move>()
 var seconds_turning = 0.0
 var pointers = gestures.Pointers.new()
 
 pub fn press_key(event: KeyEvent) {
   if event.in_text_field or event.ctrl or event.meta or event.alt { return }
+
+  // Once the day is over, these keys are left to scroll the table of peaks.
+  if tilt_for(event.code) is some(slope) and game.panorama is none {
+    event.prevent_default()
+    return game.look(0.0, slope)
+  }
+
   move = move_for(event.code) else return
   event.prevent_default()
 

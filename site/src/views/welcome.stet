@@ -35,7 +35,7 @@ pub view Welcome(has_begun: Bool) {
     </ul>
     <details>
       <summary>"Drag to look, or use the keys"</summary>
-      <p>"The arrows, or W, A, S and D, walk and turn."</p>
+      <p>"The arrows, or W, A, S and D, walk and turn. Page Up and Page Down look up and down."</p>
       <shortcuts.Sheet commands={commands.listed}/>
     </details>
     <button class="primary" autofocus on.click={game.close_panel()}>
