@@ -44,3 +44,13 @@ test "a peak is named at its cairn, and renaming it is free" {
   tab.click("Name it")
   expect report(tab)[0] == "Sgùrr <b>Mòr is a true peak" and watch(tab)[0] == "09:29"
 }
+
+test "holding C a moment too long doesn't type over the peak's name" {
+  set_time_limit(3m)
+  tab = set_out()
+  walk_on(tab, times: 2)
+  tab.key_down("c")
+  tab.key_repeat("c")
+  tab.key_up("c")
+  expect tab.value(field) == "Ben Nearly"
+}
