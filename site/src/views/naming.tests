@@ -54,3 +54,23 @@ test "holding C a moment too long doesn't type over the peak's name" {
   tab.key_up("c")
   expect tab.value(field) == "Ben Nearly"
 }
+
+test "no key that's still down as the dialog opens acts in it, but one that's held there repeats" {
+  set_time_limit(3m)
+  tab = set_out()
+  walk_on(tab, times: 2)
+  for key in ["enter", "space", "a", "c"] {
+    tab.key_down(key)
+    if not tab.is_visible(field) { tab.press("c") }
+    tab.key_repeat(key)
+    tab.key_up(key)
+    expect tab.value(field) == "Ben Nearly"
+    tab.press("escape")
+  }
+
+  tab.press("c")
+  tab.key_down("o")
+  tab.key_repeat("o")
+  tab.key_up("o")
+  expect tab.value(field) == "oo"
+}
