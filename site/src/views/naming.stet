@@ -21,6 +21,13 @@ const suggestions: List<Text> = [
 
 pub view Naming(day: Day) {
   var typed = day.cairn_at(day.spot())?.name else suggestion(day)
+  var has_pressed_a_key = false
+
+  // The name starts out selected, so a key that's still down from before mustn't type over it.
+  fn press_key(event: KeyEvent) {
+    if not event.repeat { @has_pressed_a_key = true }
+    if not @has_pressed_a_key { event.prevent_default() }
+  }
 
   <Dialog aria-label="Name this peak" on.close={game.close_panel()}>
     <form on.submit={game.name_peak(tidy_name(@typed) else return)}>
@@ -32,6 +39,7 @@ pub view Naming(day: Day) {
           autocomplete="off"
           maxlength={longest_name}
           value={edit @typed}
+          on.keydown={press_key(event)}
           on.mount={element.select()}
         />
       </label>
