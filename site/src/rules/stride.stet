@@ -2,6 +2,7 @@
 import ./compass { Point, nearest_spot }
 import ./land { Land, Spot, parts_per_foot }
 import ./sight { spot_along, step_count }
+import ./triangle { Place, Triangle, ground_is_on_triangle, place_of }
 
 const level_feet_a_minute = 130.0
 const ascent_feet_a_minute = 30.0
@@ -22,13 +23,29 @@ pub spec fn is_dry(land: Land, from: Spot, to: Spot) -> Bool {
   }
 }
 
-// A step to the north-east or south-west crosses the line of the triangles' diagonal between two
-// other spots. If both are under water, so is the ground between them.
-fn is_dry_step(land: Land, from: Spot, to: Spot) -> Bool {
-  crosses_water = (to.x - from.x) * (to.y - from.y) < 0
-    and land.exact_height(Spot { x: from.x, y: to.y }) == 0
-    and land.exact_height(Spot { x: to.x, y: from.y }) == 0
-  land.exact_height(to) > 0 and not crosses_water
+// A step to the north-east or south-west passes between two other spots, and one must be dry.
+spec fn is_dry_step(land: Land, from: Spot, to: Spot) -> Bool {
+  land.exact_height(to) > 0
+    and if to.x + to.y == from.x + from.y {
+      land.exact_height(Spot { x: from.x, y: to.y }) > 0
+        or land.exact_height(Spot { x: to.x, y: from.y }) > 0
+    }
+}
+
+// That's enough. A step can only cross an edge of the ground at its middle, which is above the sea.
+pub proof fn dry_step_misses_water(land: Land, from: Spot, to: Spot, triangle: Triangle) {
+  spec middle = Place { x: from.x + to.x, y: from.y + to.y, scale: 2 }
+
+  require step_count(from, to) == 1 and land.exact_height(from) > 0 and is_dry_step(land, from, to)
+  require triangle.is_on(land) and triangle.covers(middle)
+
+  claim triangle.height(land, middle) > 0
+
+  (one, other) = (Spot { x: from.x, y: to.y }, Spot { x: to.x, y: from.y })
+  if triangle.covers(place_of(from)) { ground_is_on_triangle(land, triangle, from) }
+  if triangle.covers(place_of(to)) { ground_is_on_triangle(land, triangle, to) }
+  if triangle.covers(place_of(one)) { ground_is_on_triangle(land, triangle, one) }
+  if triangle.covers(place_of(other)) { ground_is_on_triangle(land, triangle, other) }
 }
 
 // One stride toward a goal, which takes no more than `minutes`. It's none if she's there already,
@@ -54,7 +71,14 @@ fn meets_water(land: Land, from: Spot, to: Spot) -> Bool {
 
   for step in 0..step_count(from, to) {
     (here, next) = (spot_along(from, to, step), spot_along(from, to, step + 1))
-    if not is_dry_step(land, here, next) { return true }
+    if land.exact_height(next) == 0 { return true }
+
+    // A channel along the triangles' diagonal can run between one foot and the next.
+    (one, other) = (Spot { x: here.x, y: next.y }, Spot { x: next.x, y: here.y })
+    is_across_diagonal = next.x - here.x == here.y - next.y
+    if is_across_diagonal and max(land.exact_height(one), land.exact_height(other)) == 0 {
+      return true
+    }
   }
 
   land.exact_height(to) == 0
