@@ -9,6 +9,15 @@ It's written in Stet, and drawn on 2D canvases. Stet's pages are experimental, a
     stet test       # runs the tests, which need Node 22.15 or later and Chromium
     stet release    # writes the site to site/dist
 
+## Open questions
+
+The spec doesn't settle these, so they're for the owner.
+
+- **Should a day be saved?** Nothing is, so a crash, or a phone that closes the tab, loses the route, the cairns and the names. The page could keep the day in the browser and resume it.
+- **Should the notebook reason from ties?** A top that's dead level with you can't be the highest, since no other ground is as high as the summit. It stays in the running until you know of ground above it, and the card says that it could be the highest. It could be ruled out at once.
+- **Should the picture hide all that the level does?** The painter can skip a thin crest, and so draw a top that the level rightly says is hidden. That's about one top for every 90 in sight. Painting more finely would be slower.
+- **Should the skyline be read exactly?** It's searched for in steps of 20 ft, so about one reading in 5,000 calls it level or below you when its crest is up to about 4 ft above. No top is missed that way. A finer search would slow a sweep.
+
 ## Playing
 
 Drag to look around, and use the buttons or these keys.
@@ -62,7 +71,7 @@ These are claims in site/src/rules, and hold for any land, whenever the call ret
 
 - Each top's height is within the limits in the notebook, which forgets nothing, and never rules out the highest peak.
 - It rules out every shoulder that you've stood on. Noting where you stand adds ground at most a foot above you on a shoulder, and none above you anywhere else. That a walk notes nothing more is only tested.
-- Looking changes no hidden top's note, and tells you of no height that the ground in sight doesn't reach.
+- Looking changes no hidden top's note, and tells you of no height that the ground in sight doesn't reach. That it tells you no more of a top than above, level or below is only tested.
 
 **The day**
 
@@ -75,10 +84,10 @@ These are claims in site/src/rules, and hold for any land, whenever the call ret
 
 ## What's only tested
 
-- Some of the geometry that the claims are stated in: bearings, and which ones a turn passes. It's proved that the ground meets the grid's points and is flat triangles between them, which points are neighbors, and that a stride's steps are within half a foot of its line each way. Prominence and sight lines are also compared with slow models.
+- Some of the geometry that the claims are stated in: bearings, and which ones a turn passes. It's proved that the ground meets the grid's points and is flat triangles between them, which points are neighbors, and that a stride's steps are within half a foot of its line each way. Prominence, sight lines and whether the card tells of a top in sight are also compared with slow models.
 - Which ground the level picks as the skyline or as hiding a top, and that each of two tops in line can be read. The middle one of three in line is only noted by a sweep.
 - That you move when you walk, the extra time for a slope, the pull of a top, and the day's totals. Your pace goes by the ten feet ahead, so on random walks the clock is only held to within 2% and half a minute of the rule. The ascent leaves out dips of 2 ft or less.
-- That generated islands have enough peaks and a dry start, and can be won in the daylight, which is tried on a few. Nothing guarantees that each can be won. In one run over islands 1 to 100, a simple player that walks straight to whatever looks highest, and builds no cairns, won 96. Two islands are pinned, so that a change to the generator is noticed.
+- That generated islands have enough peaks and a dry start, and can be won in the daylight, which is tried on a few. Nothing guarantees that each can be won. In one run over islands 1 to 100, a simple player that walks straight to whatever looks highest, and builds no cairns, won 96. In another, each of the 1,095 daily islands from number 20831 had a dry route to its summit that takes under six hours. Two islands are pinned, so that a change to the generator is noticed.
 - All that the page shows, and how keys and drags reach the rules. Most page tests walk over four hills whose figures were worked out by hand, and read back the words, the tables and some pixels of the drawings. The painter samples the ground more coarsely than the level does, so the two can differ where a sight line grazes a ridge.
 
 ## What's checked at run time
@@ -95,6 +104,7 @@ A generated island has a peak, your bearing is from 0° to 360°, and no stride 
 | overlay/ | The labels, cairns, eyepiece and bars that are drawn over it |
 | views/ | The markup |
 | game.stet, steering.stet, commands.stet | The page's state and its input |
+| card.stet, words.stet | What the level's card says, and how figures are worded |
 | gaze.stet, flight.stet | The camera, during the day and at its end |
 
 It uses Stet's look, icons, dialogs, toasts, shortcuts, gestures and data tables. The keys that walk and turn don't go through widgets/shortcuts, which hears a press but not a release, and nor do those that look up and down, which are kept with them. The view uses extra/gestures and not extra/zoomable, since it isn't a picture with edges. There are no tooltips, since each button shows its name.
