@@ -47,3 +47,12 @@ test "on any land, she sees just what has a clear line, and only such ground is 
     expect has_clear_line(land, from, ground_toward(land, from, to))
   }
 }
+
+test "a post on the grid's south or east rim hides what's behind it along that rim" {
+  (post, from) = each((23, Spot { x: 0, y: 200 }), (19, Spot { x: 200, y: 0 }))
+  land = Land { side: 5, heights: List.filled_by(25, n => u16(if n == post { 2 } else { 0 })) }
+
+  // Her sight line is a foot and a half up as it passes that post.
+  corner = Spot { x: 200, y: 200 }
+  expect not can_see(land, from, corner) and not has_clear_line(land, from, corner)
+}

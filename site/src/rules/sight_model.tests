@@ -2,8 +2,10 @@
 import ./land { Land, Spot }
 
 pub fn has_clear_line(land: Land, from: Spot, to: Spot) -> Bool {
-  for row in min(from.y, to.y) / 50..min(max(from.y, to.y) / 50 + 1, land.side) {
-    for column in min(from.x, to.x) / 50..min(max(from.x, to.x) / 50 + 1, land.side) {
+  // It starts a post early, since a line along the south or east rim only meets the ends of edges.
+  (north, west) = (max(min(from.y, to.y) / 50 - 1, 0), max(min(from.x, to.x) / 50 - 1, 0))
+  for row in north..min(max(from.y, to.y) / 50 + 1, land.side) {
+    for column in west..min(max(from.x, to.x) / 50 + 1, land.side) {
       for (east, south) in [(1, 0), (0, 1), (1, 1)] {
         if max(column + east, row + south) == land.side { continue }
         one = Spot { x: column * 50, y: row * 50 }
