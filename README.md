@@ -16,7 +16,7 @@ The spec doesn't settle these, so they're for the owner.
 - **Should a day be saved?** Nothing is, so a crash, or a phone that closes the tab, loses the route, the cairns and the names. The page could keep the day in the browser and resume it.
 - **Should the notebook reason from ties?** A top that's dead level with you can't be the highest, since no other ground is as high as the summit. It stays in the running until you know of ground above it, and the card says that it could be the highest. It could be ruled out at once.
 - **Should the picture hide all that the level does?** The painter can skip a thin crest, and so draw a top that the level rightly says is hidden. That's about one top for every 90 in sight. Painting more finely would be slower.
-- **Should the skyline be read exactly?** It's searched for in steps of 20 ft, so about one reading in 5,000 calls it level or below you when its crest is up to about 4 ft above. No top is missed that way. A finer search would slow a sweep.
+- **Should the skyline be read exactly?** It's searched for in steps of 20 ft, so about one reading in 5,000 calls it level or below you when its crest is a few feet above. No top is missed that way. A finer search would slow a sweep.
 
 ## Playing
 
