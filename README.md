@@ -9,15 +9,6 @@ It's written in Stet, and drawn on 2D canvases. Stet's pages are experimental, a
     stet test       # runs the tests, which need Node 22.15 or later and Chromium
     stet release    # writes the site to site/dist
 
-## Open questions
-
-The spec doesn't settle these, so they're for the owner.
-
-- **Should a day be saved?** Nothing is, so a crash, or a phone that closes the tab, loses the route, the cairns and the names. The page could keep the day in the browser and resume it.
-- **Should the notebook reason from ties?** A top that's dead level with you can't be the highest, since no other ground is as high as the summit. It stays in the running until you know of ground above it, and the card says that it could be the highest. It could be ruled out at once.
-- **Should the picture hide all that the level does?** The painter can skip a thin crest, and so draw a top that the level rightly says is hidden. That's about one top for every 90 in sight. Painting more finely would be slower.
-- **Should the skyline be read exactly?** It's searched for in steps of 20 ft, so about one reading in 5,000 calls it level or below you when its crest is a few feet above. No top is missed that way. A finer search would slow a sweep.
-
 ## Playing
 
 Drag to look around, and use the buttons or these keys.
@@ -48,6 +39,13 @@ A top that could still be the highest has an amber label. One that's ruled out h
 - Looking takes no time. Walking takes a minute for each 130 ft along, 30 ft up or 120 ft down, and a cairn takes ten. Any slope can be climbed, but water can't be crossed.
 - Only a peak can be named, and only while you stand by its cairn.
 - You win by finishing on the very top of the highest peak before 16:30. Walking toward a top from close by draws you onto it.
+
+## Limits
+
+- **A day isn't saved,** since it's short. A crash, or a phone that closes the tab, loses the route, the cairns and the names.
+- **The notebook doesn't reason from ties.** A top that's dead level with you can't be the highest, since no other ground is as high as the summit. It stays in the running until you know of higher ground, and until then the card says that it could be the highest.
+- **The picture doesn't hide all that the level does.** The painter can skip a thin crest, and so draw a top that the level rightly says is hidden. That's about one top for every 90 in sight.
+- **The skyline isn't read exactly.** It's searched for in steps of 20 ft, so about one reading in 5,000 calls it level or below you when its crest is a few feet above. No top is missed that way.
 
 ## What's proved
 
