@@ -1,6 +1,6 @@
 # One More False Summit
 
-A game in a web page. You land on an island with no map and eight hours of daylight, and try to finish on its highest peak. All you have is an altimeter and a sighting level, which tells you whether a top stands above you. At the end the view flies out to sea, and shows your route and every peak's prominence. Choose a peak there, and the sea rises to its col.
+A game in a web page. You land on an island with no map and eight hours of daylight, and try to finish on its highest peak. All you have is an altimeter and a sighting level, which tells you whether a top stands above you, and from a cairn, roughly how high it is. At the end the view flies out to sea, and shows your route and every peak's prominence. Choose a peak there, and the sea rises to its col.
 
 It's written in Stet, and drawn on 2D canvases. Stet's pages are experimental, and this one has only been tried in Chromium.
 
@@ -19,8 +19,8 @@ Drag to look around, and use the buttons or these keys.
 | Page Up, Page Down | Look up and down |
 | L | Raise or lower the level. Sweep it round to note each top in sight |
 | G | Walk to what the level shows |
-| C | Build a cairn, and on a peak, name it |
-| N | Open the notebook |
+| C | Build a cairn to measure from, and on a peak, name it |
+| N | Open the notebook. There, Tab goes to each "Walk there", Enter takes it, and Escape closes |
 | F | Finish here |
 | ? | Help |
 
@@ -39,6 +39,21 @@ A top that could still be the highest has an amber label. One that's ruled out h
 - Looking takes no time. Walking takes a minute for each 130 ft along, 30 ft up or 120 ft down, and a cairn takes ten. Any slope can be climbed, but water can't be crossed.
 - Only a peak can be named, and only while you stand by its cairn.
 - You win by finishing on the very top of the highest peak before 16:30. Walking toward a top from close by draws you onto it.
+
+**Measuring**
+
+- While you stand by a cairn, on any ground, the level also measures each top that it reads or that a sweep notes. You stand by a cairn on the very spot where you built it. Measuring takes no time. Building measures nothing by itself, and earlier sightings don't count.
+- One cairn places a top in a 50 ft band, from the multiple of 50 at or below its height to 49 ft above that.
+- Any two cairns whose sight lines meet at the top at 15° to 165°, seen from above, place it in a 10 ft band in the same way. Nothing else about cairns narrows it further.
+- A band combines with all that you know of that top, and the tighter limits stand. A lower limit is ground that you know of, so it rules out lower tops.
+- When the level reads a measured top, from anywhere, the card gives its limits.
+
+**Finding the way**
+
+- The notebook gives the way to each top that you've measured or climbed, and to no other: a compass point, the miles, and the least time that the walk could take. That's a minute for each 130 ft along, and one for each 30 ft by which the top's lower limit is above your altimeter, with the sum rounded down.
+- If that's more than the light left, to the second, the row adds "Not before dark". The top that you're on just says "Here".
+- A row's "Walk there" goes straight to its top, even one that's hidden, ruled out or too far. Water, the dark and Stop halt you, but another top on the way doesn't.
+- When a walk to the skyline ends, there or at water, a card tells you to sight again. There's none if you stop the walk yourself.
 
 ## Limits
 
