@@ -145,7 +145,7 @@ pub spec fn Day.has_swept(self, arc: Arc) -> Bool {
   }
 }
 
-// Reads the level, and notes down any top that it shows.
+// Reads the level, and notes down any top that it shows. From a cairn, that top is measured too.
 pub fn Day.sight(edit self, bearing: F64) -> Reading? {
   claim if result is some(reading) { is_true_reading(@range.value, @spot(), reading) }
   claim @has_only_looked(old self)
@@ -187,7 +187,11 @@ fn Day.note(edit self, reading: Reading) {
   claim if reading.top is some(id) { @notebook.places(id, @height()) }
   claim if reading.verdict == :above { @notebook.best_height > @height() }
 
-  if reading.top is some(id) { @notebook.record_sighting(id, reading.verdict, @height()) }
+  if reading.top is some(id) {
+    @notebook.record_sighting(id, reading.verdict, @height())
+    if @is_by_cairn() { @notebook.record_measurement(id, @range.tops[id], @spot()) }
+  }
+
   if reading.verdict == :above { @notebook.record_height(@height() + 1) }
 }
 
@@ -195,8 +199,10 @@ pub fn Day.cairn_at(self, spot: Spot) -> read Cairn? {
   @cairns.first_where(cairn => cairn.spot == spot)
 }
 
+pub fn Day.is_by_cairn(self) -> Bool { @cairn_at(@spot()) is not none }
+
 pub fn Day.cairn_refusal(self) -> Refusal? {
-  if @cairn_at(@spot()) is not none { return :already_built }
+  if @is_by_cairn() { return :already_built }
   if @is_over or not (@minutes + F64(minutes_to_build) < daylight_minutes) { return :too_late }
   none
 }
@@ -223,7 +229,7 @@ pub fn Day.build_cairn(edit self, facing: F64) {
 // She can name a peak while she stands by its cairn.
 pub fn Day.can_name(self) -> Bool {
   not @is_over
-    and @cairn_at(@spot()) is not none
+    and @is_by_cairn()
     and @top_here() is some(id)
     and @range.tops[id].is_peak()
 }

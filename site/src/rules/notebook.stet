@@ -1,11 +1,20 @@
 // What the walker has learned about the tops, from her altimeter and her level.
+import ./band { cross_well, narrow_band, wide_band }
 import ./land { Spot }
 import ./level { Verdict }
-import ./range { Range }
+import ./range { Range, Top }
 
 // A top is from `at_least` to `at_most` feet high. Tops are numbered in the order that she meets
-// them.
-pub data Note { number: Int, at_least: Int = 0, at_most: Int? = none, is_climbed: Bool = false }
+// them. `stations` has the cairns that she has measured it from.
+pub data Note {
+  number: Int,
+  at_least: Int = 0,
+  at_most: Int? = none,
+  is_climbed: Bool = false,
+  stations: List<Spot> = [],
+}
+
+pub fn Note.is_measured(self) -> Bool { not @stations.is_empty() }
 
 // `best_height` is the greatest height that she knows some ground to reach.
 pub type Notebook { pub readonly notes: Map<Size, Note>, pub readonly best_height: Int }
@@ -64,6 +73,20 @@ pub fn Notebook.record_sighting(edit self, id: Size, verdict: Verdict, height: I
 
   @record_height(max(height, note.at_least))
   @notes[id] = note
+}
+
+// Places a top that she has just sighted from a cairn in its band.
+pub fn Notebook.record_measurement(edit self, id: Size, top: Top, station: Spot) {
+  edit note = @notes[id]
+  if note.stations.has(station) { return }
+  is_crossed = note.stations.any(earlier => cross_well(top.spot, earlier, station))
+  width = if is_crossed { narrow_band } else { wide_band }
+  least = top.height / width * width
+  most = least + width - 1
+  note.stations.push(station)
+  note.at_least = max(note.at_least, least)
+  note.at_most = min(note.at_most else most, most)
+  @record_height(least)
 }
 
 pub fn Notebook.record_climb(edit self, id: Size, height: Int) {
