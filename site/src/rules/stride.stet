@@ -4,8 +4,8 @@ import ./land { Land, Spot, parts_per_foot }
 import ./sight { spot_along, step_count }
 import ./triangle { Place, Triangle, ground_is_on_triangle, place_of }
 
-const level_feet_a_minute = 130.0
-const ascent_feet_a_minute = 30.0
+pub const level_feet_a_minute = 130.0
+pub const ascent_feet_a_minute = 30.0
 const descent_feet_a_minute = 120.0
 
 // A stride is short enough that the slope hardly changes under it.
