@@ -18,8 +18,9 @@ const sweep_speed = 36.0
 // A top is a single point, so she's drawn onto any that's ahead of her and within this many feet.
 const pull_of_a_top = 220.0
 
-// She has to stand still to use the level.
-pub type Gait = standing | sighting | forward | backward | toward(Spot)
+// She has to stand still to use the level. A walk `toward` a spot ends on any top that she comes
+// to, but one `to_top` goes on over the others.
+pub type Gait = standing | sighting | forward | backward | toward(Spot) | to_top(Spot)
 
 // Why she has stopped of her own accord.
 pub type Halt = on_top | arrived | at_the_sea
@@ -42,7 +43,7 @@ pub type Walker {
 
 pub fn Walker.new(take day: Day, bearing: Bearing) -> Walker { Walker { day, bearing } }
 
-pub fn Walker.is_walking(self) -> Bool { @gait is :forward | :backward | :toward(_) }
+pub fn Walker.is_walking(self) -> Bool { @gait is :forward | :backward | :toward(_) | :to_top(_) }
 
 pub spec fn Walker.can_sweep(self) -> Bool { @gait == :sighting and not @day.is_over }
 
@@ -73,7 +74,7 @@ pub fn Walker.go(edit self, gait: Gait) {
   claim @day.has_only_looked(old @day)
 
   if @day.is_over { return }
-  if gait is :toward(spot) { @bearing = bearing_to(@day.position, spot) }
+  if gait is :toward(spot) | :to_top(spot) { @bearing = bearing_to(@day.position, spot) }
   @gait = gait
   @reading = if gait == :sighting { @day.sight(@bearing) } else { none }
 }
@@ -99,7 +100,8 @@ pub fn Walker.advance(edit self, seconds: F64, steering: F64) -> Halt? {
   (from, top_before) = (@day.position, @day.top_here())
   @day.walk(goal, seconds * minutes_a_second)
 
-  halt: Halt? = if @day.top_here() is some(id) and id != top_before {
+  is_passing = @gait is :to_top(spot) and spot != @day.spot()
+  halt: Halt? = if @day.top_here() is some(id) and id != top_before and not is_passing {
     :on_top
   } else if @day.position == goal {
     :arrived
@@ -116,7 +118,7 @@ pub fn Walker.advance(edit self, seconds: F64, steering: F64) -> Halt? {
 fn Walker.goal(self) -> Point? {
   match @gait {
     :standing | :sighting => none
-    :toward(spot) => point_of(spot)
+    :toward(spot) | :to_top(spot) => point_of(spot)
     :forward => @top_ahead().map(point_of) else (@day.position + direction(@bearing) * 1000.0)
     :backward => @day.position - direction(@bearing) * 1000.0
   }

@@ -28,6 +28,23 @@ test "passing near a top draws her onto it, at any frame rate, and she can walk 
   expect walker.until_halted(frame: frame) == :on_top and walker.day.height() == 901
 }
 
+test "a walk to a top goes over another that's in the way, at any frame rate" {
+  var walker = setting_out()
+  walker.turn(100.0)
+  walker.go(:to_top(Spot { x: 3800, y: 2000 }))
+  expect walker.until_halted(frame: each(0.001, 0.016, 0.25)) == :on_top
+  expect walker.day.height() == 901 and walker.bearing == 90.0
+
+  // That's 3,100 feet along, 1,126 up and 425 down.
+  expect walker.day.minutes.is_near(64.9, 0.5)
+}
+
+test "water halts a walk to a top" {
+  var walker = Walker(Day(Frozen.of(surveyed(ridge([500, 0, 900]))), along_ridge(0)), 0.0)
+  walker.go(:to_top(along_ridge(2)))
+  expect walker.until_halted() == :at_the_sea and walker.day.spot().x < 100
+}
+
 test "she stops at the sea, and can walk away from it" {
   var walker = setting_out()
   walker.go(:backward)
