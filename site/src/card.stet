@@ -3,7 +3,8 @@ import ./rules/level { Verdict }
 import ./rules/walker { Walker }
 import ./words
 
-pub data Card { heading: Text, detail: Text }
+// `limits` has a measured top's height, as the notebook gives it.
+pub data Card { heading: Text, limits: Text? = none, detail: Text }
 
 pub fn Card.of(walker: Walker) -> Card {
   reading = walker.reading
@@ -11,8 +12,10 @@ pub fn Card.of(walker: Walker) -> Card {
   verdict = phrase(reading.verdict)
   if reading.top is some(id) {
     is_ruled_out = walker.day.notebook.rules_out(id)
+    note = walker.day.notebook.notes[id]
     return Card {
       heading: "{words.name_of(walker.day, id)} {verdict}",
+      limits: if note.is_measured() { words.known_height(note) } else { none },
       detail: if is_ruled_out { "It can't be the highest." } else { "It could be the highest." },
     }
   }

@@ -1,5 +1,6 @@
 // How the page words its figures.
 import ./rules/day { Day, daylight_minutes }
+import ./rules/notebook { Note }
 
 const first_light = 8 * 60 + 30
 
@@ -26,6 +27,14 @@ pub fn name_of(day: Day, top: Size) -> Text {
   if day.notebook.notes.get(top) is some(note) { "Top {note.number}" } else { "Unsighted" }
 }
 
+pub fn known_height(note: Note) -> Text {
+  most = note.at_most else return "At least {feet(note.at_least)}"
+  if note.is_climbed { return "{feet(most)}, climbed" }
+  if note.at_least == most { return feet(most) }
+  if note.at_least == 0 { return "At most {feet(most)}" }
+  "{note.at_least.with_commas()} to {feet(most)}"
+}
+
 pub fn ordinal(number: Int) -> Text {
   if number % 100 is 11..=13 or number % 10 is not 1..=3 { return "{number}th" }
   "{number}{["st", "nd", "rd"][number % 10 - 1]}"
@@ -37,3 +46,6 @@ expect clock(0.0) == "08:30" and clock(95.9) == "10:05" and clock(480.0) == "16:
 expect light_left(0.0) == "8 h 00 min" and light_left(95.9) == "6 h 25 min"
 expect light_left(479.5) == "1 min"
 expect compass_point(350.0) == "N" and compass_point(130.0) == "SE"
+expect known_height(Note { number: 1, at_most: 1999 }) == "At most 1,999 ft"
+expect known_height(Note { number: 1, at_least: 1001, at_most: 1999 }) == "1,001 to 1,999 ft"
+expect known_height(Note { number: 1, at_least: 700, at_most: 700 }) == "700 ft"

@@ -4,7 +4,6 @@ import extra/data_table { column }
 import widgets/dialog { Sheet }
 import ../game
 import ../rules/day { Day }
-import ../rules/notebook { Note }
 import ../words
 
 pub data Entry { id: Size, name: Text, height: Text, verdict: Text }
@@ -42,19 +41,7 @@ fn entries(day: Day) -> List<Entry> {
   ids.map(id => Entry {
     id,
     name: words.name_of(day, id),
-    height: known_height(notebook.notes[id]),
+    height: words.known_height(notebook.notes[id]),
     verdict: if notebook.rules_out(id) { "No" } else { "Could be" },
   })
 }
-
-fn known_height(note: Note) -> Text {
-  most = note.at_most else return "At least {words.feet(note.at_least)}"
-  if note.is_climbed { return "{words.feet(most)}, climbed" }
-  if note.at_least == most { return words.feet(most) }
-  if note.at_least == 0 { return "At most {words.feet(most)}" }
-  "{note.at_least.with_commas()} to {words.feet(most)}"
-}
-
-expect known_height(Note { number: 1, at_most: 1999 }) == "At most 1,999 ft"
-expect known_height(Note { number: 1, at_least: 1001, at_most: 1999 }) == "1,001 to 1,999 ft"
-expect known_height(Note { number: 1, at_least: 700, at_most: 700 }) == "700 ft"

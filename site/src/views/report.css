@@ -14,5 +14,6 @@
 hgroup { display: grid; gap: 0.1rem }
 h2 { margin: 0; font-size: clamp(1.1rem, 4vw, 1.4rem); overflow-wrap: anywhere }
 p { margin: 0; color: var(--faint) }
+.limits { color: inherit; font-size: 1.1rem }
 .verdict-above h2 { color: var(--amber) }
 .verdict-below h2 { color: var(--ice) }

@@ -25,6 +25,7 @@ view Sighting(walker: Walker) {
 
   <hgroup class.verdict-above={verdict == :above} class.verdict-below={verdict == :below}>
     <h2>{card.heading}</h2>
+    if card.limits is some(limits) { <p class="limits">{limits}</p> }
     <p>{card.detail}</p>
   </hgroup>
   if walker.reading is not none {

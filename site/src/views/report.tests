@@ -45,6 +45,24 @@ test "a sighting rules out the peak that she's on, or the top that she has left"
   expect report(tab) == ["Top 1 is below you", "It can't be the highest."]
 }
 
+test "the card gives the limits of a measured top, at the cairn and afterward" {
+  set_time_limit(3m)
+  tab = set_out()
+  tab.press("c")
+  tab.press("l")
+  measured: List<Text> = ["Top 1 stands above you", "600 to 649 ft", "It could be the highest."]
+  expect report(tab) == measured
+  tab.press("g")
+  wait(2s)
+  tab.press("l")
+  expect report(tab) == measured
+
+  // The next top is only sighted, since there's no cairn on the first.
+  walk_on(tab)
+  tab.press("l")
+  expect report(tab) == ["Top 2 stands above you", "It could be the highest."]
+}
+
 test "the ring is drawn round the top that's being read, and goes with the level" {
   set_time_limit(3m)
   tab = set_out()
