@@ -50,3 +50,12 @@ main:has(.welcome) :is(.controls, .dial) { opacity: 0 }
 /* The table sets its own least width inline, and that's too wide for a phone. */
 .ended table { min-width: 0 !important; table-layout: auto }
 .ended :is(td, th) { padding-inline: 0 }
+
+/* Four columns don't fit the notebook, so the way goes on a line of its own in each row. */
+.tops table { display: block; min-width: 0 !important }
+.tops :is(thead, tbody) { display: block }
+.tops tr { display: grid; grid-template-columns: minmax(0, 1fr) 8.6em 4.4em; gap: 0 0.5rem; height: auto; padding-block: 0.5rem; border-bottom: 1px solid rgb(255 255 255 / 0.12) }
+.tops :is(td, th) { width: auto; height: auto; padding: 0; border: 0; background: none; box-shadow: none; overflow: visible; white-space: normal; overflow-wrap: anywhere }
+.tops td:first-child { font-weight: 600 }
+.tops td:last-child { grid-column: 1 / -1 }
+.tops th:last-child { position: absolute; width: 1px; height: 1px; overflow: hidden; clip-path: inset(50%) }

@@ -118,6 +118,11 @@ pub fn raise_or_lower_level() {
 
 pub fn walk_to_reading() { go(:toward(@hiker?.reading?.spot else return)) }
 
+pub fn walk_to_top(id: Size) {
+  close_panel()
+  go(:to_top(@hiker?.day.range.tops[id].spot else return))
+}
+
 pub fn look(degrees_right: F64, slope_up: F64) {
   if edit @panorama is some(flying) { return flying.circle(-4.0 * degrees_right) }
   @hiker?.turn(degrees_right)

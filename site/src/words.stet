@@ -3,8 +3,11 @@ import ./rules/day { Day, daylight_minutes }
 import ./rules/notebook { Note }
 
 const first_light = 8 * 60 + 30
+const feet_in_a_mile = 5280.0
 
 pub fn feet(height: Int) -> Text { "{height.with_commas()} ft" }
+
+pub fn miles(distance: F64) -> Text { (distance / feet_in_a_mile).to_fixed(1) }
 
 pub fn clock(minutes_gone: F64) -> Text {
   minute = first_light + minutes_gone.floor().to_int_clamped(0, 24 * 60)
@@ -12,8 +15,11 @@ pub fn clock(minutes_gone: F64) -> Text {
 }
 
 pub fn light_left(minutes_gone: F64) -> Text {
-  left = (daylight_minutes - minutes_gone.floor()).to_int_clamped(0, 24 * 60)
-  if left < 60 { "{left} min" } else { "{left / 60} h {(left % 60).zero_pad(2)} min" }
+  duration((daylight_minutes - minutes_gone.floor()).to_int_clamped(0, 24 * 60))
+}
+
+pub fn duration(minutes: Int) -> Text {
+  if minutes < 60 { "{minutes} min" } else { "{minutes / 60} h {(minutes % 60).zero_pad(2)} min" }
 }
 
 pub fn compass_point(bearing: F64) -> Text {

@@ -19,7 +19,7 @@ fn limits(day: Day, height: Int) -> (Int, Int?) {
 // The compass point, the miles and the least minutes.
 fn way_to(day: Day, height: Int) -> Text? {
   :away(leg) = try Way.to(day, top_of(day, height)) else return "here"
-  "{words.compass_point(leg.bearing)} {(leg.feet / 5280.0).to_fixed(1)} {leg.minutes}"
+  "{words.compass_point(leg.bearing)} {words.miles(leg.feet)} {leg.minutes}"
 }
 
 fn in_the_running(day: Day) -> List<Int> {

@@ -228,10 +228,7 @@ pub fn Day.build_cairn(edit self, facing: F64) {
 
 // She can name a peak while she stands by its cairn.
 pub fn Day.can_name(self) -> Bool {
-  not @is_over
-    and @is_by_cairn()
-    and @top_here() is some(id)
-    and @range.tops[id].is_peak()
+  not @is_over and @is_by_cairn() and @top_here() is some(id) and @range.tops[id].is_peak()
 }
 
 pub fn Day.name_peak(edit self, name: Name) {

@@ -61,7 +61,7 @@ pub fn Notebook.record_height(edit self, height: Int) { @best_height = max(@best
 
 // Records how a top compares with the height that she sighted it from.
 pub fn Notebook.record_sighting(edit self, id: Size, verdict: Verdict, height: Int) {
-  var note = @notes.get(id) else Note { number: @notes.size + 1 }
+  var note = copy @notes.get(id) else Note { number: @notes.size + 1 }
   if verdict != :below {
     note.at_least = max(note.at_least, if verdict == :above { height + 1 } else { height })
   }

@@ -4,8 +4,6 @@ import ../rules/day { Day }
 import ../words { feet }
 import ./peak_table { PeakTable }
 
-const feet_in_a_mile = 5280.0
-
 pub view Ending(day: Day) {
   named = day.cairns.count(cairn => cairn.name is not none)
 
@@ -16,7 +14,7 @@ pub view Ending(day: Day) {
     </hgroup>
     <dl>
       <div><dt>"Finished"</dt><dd>{words.clock(day.minutes)}</dd></div>
-      <div><dt>"Miles"</dt><dd>{(day.feet_walked / feet_in_a_mile).to_fixed(1)}</dd></div>
+      <div><dt>"Miles"</dt><dd>{words.miles(day.feet_walked)}</dd></div>
       <div><dt>"Ascent"</dt><dd>{feet(day.feet_climbed)}</dd></div>
       <div><dt>"Peaks named"</dt><dd>"{named} of {day.range.peaks().size}"</dd></div>
     </dl>

@@ -4,9 +4,10 @@ import extra/data_table { column }
 import widgets/dialog { Sheet }
 import ../game
 import ../rules/day { Day }
+import ../rules/way { Way }
 import ../words
 
-pub data Entry { id: Size, name: Text, height: Text, verdict: Text }
+pub data Entry { id: Size, name: Text, height: Text, verdict: Text, way: Way? }
 pub Entry is fields.Fields
 
 pub view Notes(day: Day) {
@@ -14,6 +15,7 @@ pub view Notes(day: Day) {
     column("name", "Top", sortable: false),
     column("height", "Height", sortable: false),
     column("verdict", "Highest?", sortable: false),
+    column("way", "Way", has_data: false),
   ]
   live table = data_table.table(entries(day), entry => "{entry.id}", @columns, is_paged: false)
 
@@ -28,10 +30,46 @@ pub view Notes(day: Day) {
     <data_table.Table
       table={@table}
       label="Tops"
+      class="tops"
       cards={false}
       empty="Tops are noted here as you sight or climb them."
-    />
+    >
+      // A long table would only draw the rows in view. These differ in height, and Tab has to reach
+      // them all.
+      view body() {
+        for index, position in @table.positions key position {
+          row = @table.row_at(position) else continue
+          <data_table.TableRow table={@table} index={index} row={row} cell={Cell}/>
+        }
+      }
+    </data_table.Table>
   </Sheet>
+}
+
+view Cell(entry: Entry, field: Text) {
+  match field {
+    "name" => "{entry.name}"
+    "height" => "{entry.height}"
+    "verdict" => "{entry.verdict}"
+    else => <Directions entry={entry}/>
+  }
+}
+
+view Directions(entry: Entry) {
+  match entry.way {
+    none => {}
+    some(:here) => "Here"
+    some(:away(leg)) => <div class="way">
+      <p>
+        "{words.compass_point(leg.bearing)}, {words.miles(leg.feet)} miles, "
+        <span>"at least {words.duration(leg.minutes)}"</span>
+        if leg.is_too_far { " " <strong>"Not before dark"</strong> }
+      </p>
+      <button aria-label="Walk there, to {entry.name}" on.click={game.walk_to_top(entry.id)}>
+        "Walk there"
+      </button>
+    </div>
+  }
 }
 
 fn entries(day: Day) -> List<Entry> {
@@ -43,5 +81,6 @@ fn entries(day: Day) -> List<Entry> {
     name: words.name_of(day, id),
     height: words.known_height(notebook.notes[id]),
     verdict: if notebook.rules_out(id) { "No" } else { "Could be" },
+    way: Way.to(day, id),
   })
 }
