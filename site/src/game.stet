@@ -147,7 +147,7 @@ pub fn build_cairn() {
   @hiker?.build_cairn()
   if @hiker?.day.can_name() == true { return open_panel(:naming) }
   toasts.show(match refusal {
-    none => "You build a cairn to mark the way."
+    none => "You build a cairn. Raise the level from it to measure the tops in sight."
     some(:already_built) => "There's a cairn here already."
     some(:too_late) => "There isn't enough light left to build a cairn."
   })

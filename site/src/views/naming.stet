@@ -32,6 +32,7 @@ pub view Naming(day: Day) {
   <Dialog aria-label="Name this peak" on.close={game.close_panel()}>
     <form on.submit={game.name_peak(tidy_name(@typed) else return)}>
       <h2>"Your cairn stands at {words.feet(day.height())}"</h2>
+      <p>"Raise the level from it to measure the tops in sight."</p>
       <label>
         "What's this peak called?"
         <input

@@ -5,13 +5,14 @@ import ../outing { FourHills, altimeter, report, set_out, walk_on, watch }
 with test_tabs, Geology = FourHills {}
 
 const field = "What's this peak called?"
+const advice = "Raise the level from it to measure the tops in sight."
 
 test "a cairn on a shoulder takes ten minutes, once, and can't be named" {
   set_time_limit(3m)
   tab = set_out()
   walk_on(tab)
   tab.click("Cairn")
-  expect tab.is_visible("You build a cairn to mark the way.") and not tab.is_visible(field)
+  expect tab.is_visible("You build a cairn. {advice}") and not tab.is_visible(field)
   tab.press("c")
   expect tab.is_visible("There's a cairn here already.") and watch(tab)[0] == "08:59"
 }
@@ -23,7 +24,7 @@ test "a peak is named at its cairn, and renaming it is free" {
 
   // She has gone 2,200 feet along, 950 up and 150 down, which takes 49.8 minutes.
   tab.click("Build a cairn, 10 min")
-  expect watch(tab)[0] == "09:29" and tab.value(field) == "Ben Nearly"
+  expect watch(tab)[0] == "09:29" and tab.value(field) == "Ben Nearly" and tab.is_visible(advice)
   tab.type(field, "   ")
   expect tab.is_disabled("Name it")
 

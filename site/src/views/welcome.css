@@ -11,3 +11,10 @@ a { color: var(--amber); letter-spacing: 0.12em; text-transform: uppercase }
 ul { display: grid; gap: 0.6rem; padding: 0; list-style: none; color: var(--faint) }
 b { color: #fbf7ee }
 button { width: 100%; min-height: 2.75rem; font-size: 1rem }
+
+/* On a small screen it all still shows without scrolling. */
+@media (max-height: 42rem) {
+  .welcome { padding: 1rem }
+  h1 { font-size: 1.7rem }
+  .aim { font-size: 1.05rem }
+}

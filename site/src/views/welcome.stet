@@ -4,6 +4,7 @@ import widgets/dialog { Dialog }
 import widgets/shortcuts
 import ../commands
 import ../game
+import ../rules/band { narrow_band, wide_band }
 import ../rules/cairn { minutes_to_build }
 import ../rules/day { daylight_minutes }
 import ../rules/range { peak_threshold }
@@ -31,6 +32,11 @@ pub view Welcome(has_begun: Bool) {
         <b>"Build cairns,"</b>
         " at {minutes_to_build} minutes each, to name the peaks. A top is a peak only if you "
         "must drop more than {words.feet(peak_threshold)} to reach anything taller."
+      </li>
+      <li>
+        <b>"Measure from a cairn."</b>
+        " There the level places each top within {words.feet(wide_band)}, or {words.feet(narrow_band)} once "
+        "you've crossed sight lines from two cairns. Your notes then give the way to it."
       </li>
     </ul>
     <details>

@@ -14,12 +14,24 @@ test "the help states the rules, and its link to this island doesn't restart the
   tab.press("?")
   expect tab.has_text(css("dialog"), "before dark, at 16:30")
   expect tab.has_text(css("dialog"), "must drop more than 300 ft")
+  expect tab.has_text(css("dialog"), "within 50 ft, or 10 ft once you've crossed sight lines")
   number = tab.texts(css("dialog a"))[0].replace("Island ", "")
   tab.click(css("dialog a"))
   wait(1s)
   tab.click("Carry on")
   expect tab.address() == "/?island={number}" and watch(tab)[0] == "08:40"
   expect tab.browser_messages() == []
+}
+
+test "the help fits a small phone, from its first line to its button" {
+  set_time_limit(3m)
+  tab = set_out()
+  tab.resize(360, 640)
+  tab.press("?")
+  wait(1s)
+  (dialog, button) = (tab.bounding_box(css("dialog")), tab.bounding_box("Set out"))
+  expect tab.bounding_box(css("dialog a")).y >= dialog.y + 16.0
+  expect button.y + button.height <= dialog.y + dialog.height
 }
 
 test "the controls and the ending fit a phone" {
