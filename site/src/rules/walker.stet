@@ -30,6 +30,8 @@ pub type Walker {
   pub readonly bearing: Bearing,
   pub readonly gait: Gait = :standing,
   pub readonly reading: Reading? = none,
+  // A walk to the skyline has come to its end, and she has neither set off nor sighted since.
+  pub readonly should_sight_again: Bool = false,
 }
   claim every method { @day.follows(old @day) }
   // A reading is never left over from somewhere else.
@@ -75,7 +77,7 @@ pub fn Walker.go(edit self, gait: Gait) {
 
   if @day.is_over { return }
   if gait is :toward(spot) | :to_top(spot) { @bearing = bearing_to(@day.position, spot) }
-  @gait = gait
+  (@gait, @should_sight_again) = (gait, false)
   @reading = if gait == :sighting { @day.sight(@bearing) } else { none }
 }
 
@@ -111,6 +113,8 @@ pub fn Walker.advance(edit self, seconds: F64, steering: F64) -> Halt? {
     none
   }
 
+  @should_sight_again =
+    halt is not none and @gait is :toward(spot) and @day.range.top_at(spot) is none
   if halt is not none or @day.is_over { @gait = :standing }
   halt
 }

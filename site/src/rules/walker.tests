@@ -71,6 +71,22 @@ test "the reading follows her aim, and goes when she walks to it" {
   expect walker.until_halted() == :arrived and walker.day.height() == 150
 }
 
+test "she's to sight again when a walk to the skyline ends, there or at water, but after no other" {
+  (gait, halt, is_prompted) = each(
+    (Gait.toward(Spot { x: 700, y: 2100 }), Halt.arrived, true),
+    (Gait.toward(Spot { x: 0, y: 2000 }), Halt.at_the_sea, true),
+    (Gait.toward(Spot { x: 1500, y: 2000 }), Halt.on_top, false),
+    (Gait.backward, Halt.at_the_sea, false),
+  )
+  var walker = setting_out()
+  walker.go(gait)
+  expect walker.until_halted() == halt
+  _ = walker.advance(1.0, 1.0)
+  expect walker.should_sight_again == is_prompted
+  walker.go(each(Gait.sighting, Gait.forward))
+  expect not walker.should_sight_again
+}
+
 test "a quick sweep notes the top that it passes" {
   var walker = setting_out()
   walker.turn(20.0)

@@ -13,6 +13,11 @@ pub view Report(walker: Walker) {
       <Sighting walker={walker}/>
     } else if walker.day.top_here() is some(id) {
       <Arrival day={walker.day} id={id}/>
+    } else if walker.should_sight_again {
+      <hgroup>
+        <h2>"Sight again"</h2>
+        <p>"Raise the level to see what stands above you from here."</p>
+      </hgroup>
     } else if walker.day.minutes == 0.0 and not walker.is_walking() {
       <p>"Drag or use the arrow keys to look around. Raise the level to pick out a top."</p>
     }

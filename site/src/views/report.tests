@@ -63,6 +63,23 @@ test "the card gives the limits of a measured top, at the cairn and afterward" {
   expect report(tab) == ["Top 2 stands above you", "It could be the highest."]
 }
 
+test "when a walk to the skyline ends, the card tells her to sight again, until she does" {
+  set_time_limit(3m)
+  tab = set_out()
+  tab.key_down("left")
+  wait(500ms)
+  tab.key_up("left")
+  tab.press("l")
+  expect report(tab)[0] == "The skyline stands above you"
+  tab.press("g")
+  wait(1s)
+  expect report(tab) == []
+  wait_for_halt(tab)
+  expect report(tab) == ["Sight again", "Raise the level to see what stands above you from here."]
+  for _ in 0..2 { tab.press("l") }
+  expect report(tab) == []
+}
+
 test "the ring is drawn round the top that's being read, and goes with the level" {
   set_time_limit(3m)
   tab = set_out()
