@@ -57,3 +57,25 @@ test "on a phone, no label runs off the top of the closing panorama" with test_t
   expect ink_at(tab, 208.0, 79.0) != "none"
   expect List.filled_by(360, x => ink_at(tab, F64(x), 0.0)).count(ink => ink != "none") == 0
 }
+
+test "on a phone, all nine of island 7's labels are within the closing panorama" with test_tabs {
+  set_time_limit(3m)
+  tab = open_tab("/?island=7")
+  tab.resize(360, 640)
+  tab.set_frame_rate(4)
+  wait(1s)
+  tab.click("Set out")
+  finish(tab)
+  wait(5s)
+
+  // These are the labels' middles, by rank. The corners of a box that's too wide for the prominence
+  // alone are all inked.
+  for (x, y) in [
+    (296.0, 87.0), (157.0, 87.0), (198.0, 61.0), (60.0, 61.0), (255.0, 35.0),
+    (306.0, 113.0), (243.0, 139.0), (112.0, 35.0), (53.0, 113.0),
+  ] {
+    for (across, down) in [(-46.0, -9.0), (46.0, -9.0), (-46.0, 9.0), (46.0, 9.0)] {
+      expect ink_at(tab, x + across, y + down) != "none"
+    }
+  }
+}

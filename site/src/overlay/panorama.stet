@@ -10,7 +10,7 @@ import ./tags { Tag, draw_tags }
 
 const route_red = "#ff4f42"
 
-// A view that's narrower than this has room only for short labels.
+// A view that's narrower than this has no room for the peaks' names.
 const roomy_width = 700.0
 
 // If a peak is chosen, that's the only one that's marked.
@@ -31,9 +31,8 @@ pub fn draw_panorama(pen: Pen, camera: Camera, day: Day, chosen: Size?) {
 }
 
 fn label(day: Day, top: Top, rank: Int, view_width: F64) -> List<Text> {
-  drop = "↓ {words.feet(top.prominence)}"
-  if view_width < roomy_width { return [drop] }
-  figures = "{words.ordinal(rank)}  {drop}"
+  figures = "{words.ordinal(rank)}  ↓ {words.feet(top.prominence)}"
+  if view_width < roomy_width { return [figures] }
   if day.cairn_at(top.spot)?.name is some(name) { [name, figures] } else { [figures] }
 }
 

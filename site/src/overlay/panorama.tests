@@ -1,5 +1,6 @@
 import test_tabs { css, wait }
 import ../island/geology { Geology }
+import ../island/island { generate }
 import ../outing { FourHills, finish, ink_at, set_out, walk_on }
 import ../rules/samples { along_ridge, ridge, surveyed }
 import ./ink { amber, chalk }
@@ -37,13 +38,25 @@ test "choosing a peak raises the sea to the foot of its bar" {
   expect dry.r > dry.b and drowned.b > drowned.r
 }
 
-test "a label gives the peak's prominence, and its rank and name where there's room" {
+test "a label gives the peak's rank and prominence, and its name where there's room" {
   var day = Day(Frozen.of(surveyed(ridge([900, 400, 2000]))), along_ridge(0))
   day.build_cairn(0.0)
   day.name_peak("Ben Nearly")
   expect label(day, day.range.tops[0], 2, 1000.0) == ["Ben Nearly", "2nd  ↓ 500 ft"]
   expect label(day, day.range.tops[1], 1, 1000.0) == ["1st  ↓ 2,001 ft"]
-  expect label(day, day.range.tops[0], 2, 390.0) == ["↓ 500 ft"]
+  expect label(day, day.range.tops[0], 2, 390.0) == ["2nd  ↓ 500 ft"]
+}
+
+test "on a phone, each of island 7's nine labels has its rank and its prominence" {
+  set_time_limit(3m)
+  island = generate(7)
+  day = Day(Frozen.of(island.range), island.start)
+  var labels = List<Text>()
+  for i, id in day.range.peaks() { labels.append(label(day, day.range.tops[id], i + 1, 360.0)) }
+  expect labels == [
+    "1st  ↓ 2,716 ft", "2nd  ↓ 732 ft", "3rd  ↓ 477 ft", "4th  ↓ 1,222 ft", "5th  ↓ 362 ft",
+    "6th  ↓ 476 ft", "7th  ↓ 414 ft", "8th  ↓ 427 ft", "9th  ↓ 359 ft",
+  ]
 }
 
 test "her route is drawn as far as she went" {

@@ -23,7 +23,7 @@ test "wherever labels would like to be, each ends up below the top of the view, 
 
 // On a phone of 360 by 640, the view is 288 pixels high, and the lowest row of labels is near 80.
 test "ten peaks' labels fit a phone's panorama, however the peaks line up" (lefts: [Left; 10]) {
-  frames =
-    arrange(lefts.map(left => Frame { left: F64(left), top: 80.0, width: 80.0, height: 23.0 }))
+  width = each(80.0, 130.0)
+  frames = arrange(lefts.map(left => Frame { left: F64(left), top: 80.0, width, height: 23.0 }))
   expect frames.all(frame => 0.0 < frame.top <= 288.0 - frame.height)
 }
