@@ -1,12 +1,13 @@
 // One day on the hill, from setting out until the walker finishes or it gets dark.
 import ./arc { Arc }
 import ./ascent { AscentMeter }
+import ./band { is_in_band }
 import ./cairn { Cairn, Name, Refusal, minutes_to_build }
 import ./compass { Point, bearing_to, nearest_spot, point_of }
 import ./land { Spot }
 import ./level { Reading, is_true_reading }
-import ./notebook { Notebook }
-import ./range { Range }
+import ./notebook { Note, Notebook }
+import ./range { Range, Top }
 import ./sight { is_in_sight }
 import ./stride { Stride, least_minutes, stride }
 
@@ -48,6 +49,16 @@ pub type Day {
       @notebook.rules_out(id)
     }
   }
+  // A top is only measured from a cairn that it's in sight of, and is then placed in its band.
+  claim every id, note in @notebook.notes {
+    every station in note.stations {
+      is_in_sight(@range.land, station, @range.tops[id].spot)
+        and any cairn in @cairns { cairn.spot == station }
+    }
+  }
+  claim every id, note in @notebook.notes { note.is_within_band(@range.tops[id]) }
+  // A lower limit is ground that she knows of.
+  claim every _, note in @notebook.notes { note.at_least <= @notebook.best_height }
   claim every later, cairn in @cairns {
     every earlier in 0..later { @cairns[earlier].spot != cairn.spot }
   }
@@ -99,8 +110,18 @@ pub fn Day.finish(edit self) {
   @is_over = true
 }
 
+// No top has been measured since then, and only a climbed one's note has changed.
+spec fn Day.has_only_climbed(self, earlier: Day) -> Bool {
+  every id, _ in @range.tops {
+    (now, was) = (@notebook.note_or_blank(id), earlier.notebook.note_or_blank(id))
+    now.stations == was.stations and (now == was or now.is_climbed)
+  }
+}
+
 // Walks straight toward a goal until the minutes are up, or she gets there, or meets the sea.
 pub fn Day.walk(edit self, goal: Point, minutes: F64) {
+  claim @has_only_climbed(old self)
+
   var left = minutes
   while not @is_over and left > least_minutes {
     taken = stride(@range.land, @position, goal, left) else return
@@ -132,14 +153,39 @@ pub spec fn Day.has_only_looked(self, earlier: Day) -> Bool {
     and (now.best_height == was.best_height or any spot: Spot {
       is_in_sight(@range.land, @spot(), spot) and @range.land.height(spot) >= now.best_height
     })
+    and every id, top in @range.tops {
+      @is_fair_look(top, was.note_or_blank(id), now.note_or_blank(id))
+    }
 }
 
-// The notebook says how each top in sight on this arc compares with her. If any top there is above
-// her, even a hidden one, then she knows of ground that's above her.
+// A look only measures a top from a cairn that she's standing by. It strikes out no height that's
+// on the right side of her altimeter and in the top's band.
+spec fn Day.is_fair_look(self, top: Top, was: Note, now: Note) -> Bool {
+  now.is_climbed == was.is_climbed
+    and (now.stations == was.stations
+      or (@is_by_cairn()
+        and not was.stations.has(@spot())
+        and now.stations == was.stations + [@spot()]))
+    and every feet: Int {
+      is_alike = (feet > @height()) == (top.height > @height())
+        and (feet < @height()) == (top.height < @height())
+      if was.allows(feet) and is_alike and is_in_band(feet, top, now.stations) { now.allows(feet) }
+    }
+}
+
+// The notebook says how the top compares with her, and if she's by a cairn, it's measured from
+// there.
+pub spec fn Day.has_noted(self, id: Size) -> Bool {
+  @notebook.places(id, @height())
+    and if @is_by_cairn() { @notebook.note_or_blank(id).stations.has(@spot()) }
+}
+
+// Each top in sight on this arc is noted. If any top there is above her, even a hidden one, then
+// she knows of ground that's above her.
 pub spec fn Day.has_swept(self, arc: Arc) -> Bool {
   every id, top in @range.tops {
     if arc.passes(bearing_to(point_of(@spot()), top.spot)) {
-      (if is_in_sight(@range.land, @spot(), top.spot) { @notebook.places(id, @height()) })
+      (if is_in_sight(@range.land, @spot(), top.spot) { @has_noted(id) })
         and if top.height > @height() { @notebook.best_height > @height() }
     }
   }
@@ -148,6 +194,7 @@ pub spec fn Day.has_swept(self, arc: Arc) -> Bool {
 // Reads the level, and notes down any top that it shows. From a cairn, that top is measured too.
 pub fn Day.sight(edit self, bearing: F64) -> Reading? {
   claim if result is some(reading) { is_true_reading(@range.value, @spot(), reading) }
+  claim if result?.top is some(id) { @has_noted(id) }
   claim @has_only_looked(old self)
   claim if old @is_over {
     identical(self, old self)
@@ -170,7 +217,7 @@ pub fn Day.sweep(edit self, arc: Arc) {
   for done, reading in readings {
     invariant @has_only_looked(old self) and @notebook.remembers(old @notebook)
     invariant every i in 0..done {
-      if readings[i].top is some(id) { @notebook.places(id, @height()) }
+      if readings[i].top is some(id) { @has_noted(id) }
     }
 
     invariant every i in 0..done {
@@ -184,15 +231,29 @@ pub fn Day.sweep(edit self, arc: Arc) {
 fn Day.note(edit self, reading: Reading) {
   proved require not @is_over and is_true_reading(@range.value, @spot(), reading)
   claim @has_only_looked(old self)
+  claim if reading.top is some(id) { @has_noted(id) }
+  claim if reading.verdict == :above { @notebook.best_height > @height() }
+
+  @compare(reading)
+  if reading.top is some(id) and @is_by_cairn() { @measure(id) }
+}
+
+fn Day.compare(edit self, reading: Reading) {
+  proved require not @is_over and is_true_reading(@range.value, @spot(), reading)
+  claim @has_only_looked(old self)
   claim if reading.top is some(id) { @notebook.places(id, @height()) }
   claim if reading.verdict == :above { @notebook.best_height > @height() }
 
-  if reading.top is some(id) {
-    @notebook.record_sighting(id, reading.verdict, @height())
-    if @is_by_cairn() { @notebook.record_measurement(id, @range.tops[id], @spot()) }
-  }
-
+  if reading.top is some(id) { @notebook.record_sighting(id, reading.verdict, @height()) }
   if reading.verdict == :above { @notebook.record_height(@height() + 1) }
+}
+
+fn Day.measure(edit self, id: Size) {
+  proved require not @is_over and @is_by_cairn() and @notebook.places(id, @height())
+  proved require is_in_sight(@range.land, @spot(), @range.tops[id].spot)
+  claim @has_only_looked(old self) and @has_noted(id)
+
+  @notebook.record_measurement(id, @range.tops[id], @spot())
 }
 
 pub fn Day.cairn_at(self, spot: Spot) -> read Cairn? {
@@ -210,6 +271,7 @@ pub fn Day.cairn_refusal(self) -> Refusal? {
 pub fn Day.build_cairn(edit self, facing: F64) {
   // Stopping to build on the summit can never cost her the day.
   claim if @is_dark() { old @is_dark() }
+  claim identical(@notebook, old @notebook)  // It measures nothing by itself.
 
   spec can_build = not old @is_over
     and old @minutes + 10.0 < 480.0

@@ -1,5 +1,5 @@
 // What the walker has learned about the tops, from her altimeter and her level.
-import ./band { cross_well, narrow_band, wide_band }
+import ./band { cross_well, is_in_band, narrow_band, wide_band }
 import ./land { Spot }
 import ./level { Verdict }
 import ./range { Range, Top }
@@ -15,6 +15,40 @@ pub data Note {
 }
 
 pub fn Note.is_measured(self) -> Bool { not @stations.is_empty() }
+
+pub spec fn Note.allows(self, feet: Int) -> Bool {
+  @at_least <= feet and if @at_most is some(most) { feet <= most }
+}
+
+// A measured top's limits are both in its band.
+pub spec fn Note.is_within_band(self, top: Top) -> Bool {
+  if @is_measured() {
+    is_in_band(@at_least, top, @stations)
+      and @at_most is some(most)
+      and is_in_band(most, top, @stations)
+  }
+}
+
+fn Note.measure(edit self, top: Top, station: Spot) {
+  proved require top.height >= 0 and @allows(top.height) and @is_within_band(top)
+  claim @stations
+    == if old @stations.has(station) { old @stations } else { old @stations + [station] }
+  claim @allows(top.height) and @is_within_band(top)
+
+  // It strikes out just the heights that are outside the band.
+  claim every feet: Int {
+    @allows(feet) == ((old self).allows(feet) and is_in_band(feet, top, @stations))
+  }
+
+  if @stations.has(station) { return }
+  is_crossed = @stations.any(earlier => cross_well(top.spot, earlier, station))
+  width = if is_crossed { narrow_band } else { wide_band }
+  least = top.height / width * width
+  most = least + width - 1
+  @stations.push(station)
+  @at_least = max(@at_least, least)
+  @at_most = min(@at_most else most, most)
+}
 
 // `best_height` is the greatest height that she knows some ground to reach.
 pub type Notebook { pub readonly notes: Map<Size, Note>, pub readonly best_height: Int }
@@ -37,6 +71,7 @@ pub spec fn Notebook.remembers(self, earlier: Notebook) -> Bool {
       and now.at_least >= was.at_least
       and (if was.at_most is some(most) { now.at_most is some(less) and less <= most })
       and (if was.is_climbed { now.is_climbed })
+      and (every station in was.stations { now.stations.has(station) })
   }
 }
 
@@ -50,6 +85,11 @@ pub spec fn Notebook.places(self, id: Size, height: Int) -> Bool {
   @notes.get(id) is some(note)
     and (note.at_least > height
       or (note.at_most is some(most) and (most < height or most == note.at_least)))
+}
+
+// A top that has no note could be of any height.
+pub spec fn Notebook.note_or_blank(self, id: Size) -> Note {
+  @notes.get(id) else Note { number: 0 }
 }
 
 // Whether she knows of ground that's higher than this top.
@@ -77,16 +117,13 @@ pub fn Notebook.record_sighting(edit self, id: Size, verdict: Verdict, height: I
 
 // Places a top that she has just sighted from a cairn in its band.
 pub fn Notebook.record_measurement(edit self, id: Size, top: Top, station: Spot) {
-  edit note = @notes[id]
-  if note.stations.has(station) { return }
-  is_crossed = note.stations.any(earlier => cross_well(top.spot, earlier, station))
-  width = if is_crossed { narrow_band } else { wide_band }
-  least = top.height / width * width
-  most = least + width - 1
-  note.stations.push(station)
-  note.at_least = max(note.at_least, least)
-  note.at_most = min(note.at_most else most, most)
-  @record_height(least)
+  proved require top.height >= 0
+  proved require @notes.get(id) is some(note)
+    and note.allows(top.height)
+    and note.is_within_band(top)
+
+  @notes[id].measure(top, station)
+  @record_height(@notes[id].at_least)
 }
 
 pub fn Notebook.record_climb(edit self, id: Size, height: Int) {
@@ -101,6 +138,9 @@ pub fn Notebook.record_visit(edit self, range: Range, spot: Spot) {
   claim if old @is_true_of(range) {
     @best_height <= max(old @best_height, if is_on_shoulder { here + 1 } else { here })
   }
+
+  // It changes no note but that of the top that she's on.
+  claim every id, top in range.tops { top.spot == spot or @notes.get(id) == old @notes.get(id) }
 
   height = range.land.height(spot)
   @record_height(height)

@@ -81,7 +81,10 @@ pub fn Walker.go(edit self, gait: Gait) {
   @reading = if gait == :sighting { @day.sight(@bearing) } else { none }
 }
 
+// She lowers the level to build, so nothing is measured until she raises it again.
 pub fn Walker.build_cairn(edit self) {
+  claim identical(@day.notebook, old @day.notebook) and @gait == :standing
+
   (@gait, @reading) = (:standing, none)
   @day.build_cairn(@bearing)
 }

@@ -11,6 +11,14 @@ pub type Way = here | away(Leg)
 
 // Returns none unless she has measured or climbed the top.
 pub fn Way.to(day: Day, id: Size) -> Way? {
+  spec known = day.notebook.note_or_blank(id)
+  claim (result is not none) == (known.stations.size > 0 or known.is_climbed)
+  claim if result is not none {
+    (result is some(:here)) == (day.range.tops[id].spot == day.spot())
+  }
+
+  claim if day.top_here() == id { result is some(:here) }
+
   note = try day.notebook.notes.get(id)
   if not (note.is_measured() or note.is_climbed) { return none }
   (from, to) = (point_of(day.spot()), day.range.tops[id].spot)
