@@ -61,6 +61,7 @@ A top that could still be the highest has an amber label. One that's ruled out h
 - **The notebook doesn't reason from ties.** A top that's dead level with you can't be the highest, since no other ground is as high as the summit. It stays in the running until you know of higher ground, and until then the card says that it could be the highest.
 - **The picture doesn't hide all that the level does.** The painter can skip a thin crest, and so draw a top that the level rightly says is hidden. That's about one top for every 90 in sight.
 - **The skyline isn't read exactly.** It's searched for in steps of 20 ft, so about one reading in 5,000 calls it level or below you when its crest is a few feet above. No top is missed that way.
+- **A phone's panorama is crowded.** A label that finds no room in the sky goes lower, where it may cover a peak's tip.
 
 ## What's proved
 
@@ -83,8 +84,16 @@ These are claims in site/src/rules, and hold for any land, whenever the call ret
 **The notebook**
 
 - Each top's height is within the limits in the notebook, which forgets nothing, and never rules out the highest peak.
-- It rules out every shoulder that you've stood on. Noting where you stand adds ground at most a foot above you on a shoulder, and none above you anywhere else. That a walk notes nothing more is only tested.
-- Looking changes no hidden top's note, and tells you of no height that the ground in sight doesn't reach. That it tells you no more of a top than above, level or below is only tested.
+- It rules out every shoulder that you've stood on. Noting where you stand changes no other top's note. It adds ground at most a foot above you on a shoulder, and none above you anywhere else. A walk measures nothing, and changes no note without marking it climbed. That it notes just the places where you stood is only tested.
+- Looking changes no hidden top's note, and tells you of no height that the ground in sight doesn't reach. It tells you no more of a top than above, level or below, and the top's band if it's measured.
+- It gives a way to just the tops that are measured or climbed, and says "Here" of just the one that you're on. The way's figures are only tested.
+
+**Measuring**
+
+- A top is measured only from a cairn that you're standing by, and only if it's in sight from there. Building a cairn leaves the notebook as it was.
+- From a cairn, each top that the level reads is measured, and so is each one in sight that a sweep passes.
+- A measured top's limits are within its 50 ft band, and within its 10 ft band once two of its cairns cross well. Measuring strikes out no height that's in the band. That crossing well means 15° to 165° is only tested.
+- Each top's lower limit counts as ground that you know of.
 
 **The day**
 
@@ -97,8 +106,9 @@ These are claims in site/src/rules, and hold for any land, whenever the call ret
 
 ## What's only tested
 
-- Some of the geometry that the claims are stated in: bearings, and which ones a turn passes. It's proved that the ground meets the grid's points and is flat triangles between them, which points are neighbors, and that a stride's steps are within half a foot of its line each way. Prominence, sight lines and whether the card tells of a top in sight are also compared with slow models.
+- Some of the geometry that the claims are stated in: bearings, and which ones a turn passes. It's proved that the ground meets the grid's points and is flat triangles between them, which points are neighbors, and that a stride's steps are within half a foot of its line each way. Prominence, sight lines, the angle between two of them, the notebook's limits and whether the card tells of a top in sight are also compared with slow models.
 - Which ground the level picks as the skyline or as hiding a top, and that each of two tops in line can be read. The middle one of three in line is only noted by a sweep.
+- A way's compass point, miles, least time and "Not before dark", that "Walk there" gets you there, and when you're told to sight again. One day of measuring on island 7 is played through.
 - That you move when you walk, the extra time for a slope, the pull of a top, and the day's totals. Your pace goes by the ten feet ahead, so on random walks the clock is only held to within 2% and half a minute of the rule. The ascent leaves out dips of 2 ft or less.
 - That generated islands have enough peaks and a dry start, and can be won in the daylight, which is tried on a few. Nothing guarantees that each can be won. In one run over islands 1 to 100, a simple player that walks straight to whatever looks highest, and builds no cairns, won 96. In another, each of the 1,095 daily islands from number 20831 had a dry route to its summit that takes under six hours. Two islands are pinned, so that a change to the generator is noticed.
 - All that the page shows, and how keys and drags reach the rules. Most page tests walk over four hills whose figures were worked out by hand, and read back the words, the tables and some pixels of the drawings. The painter samples the ground more coarsely than the level does, so the two can differ where a sight line grazes a ridge.
@@ -111,7 +121,7 @@ A generated island has a peak, your bearing is from 0° to 360°, and no stride 
 
 | In site/src | What it holds |
 |-|-|
-| rules/ | The ground, prominence, sight lines, the level and the day, with no vars or views |
+| rules/ | The ground, prominence, sight lines, the level, its bands, the way to a top and the day, with no vars or views |
 | island/ | The generator, which lays out ridges, roughens them and rains on them |
 | paint/ | The painter of the landscape, which runs as Wasm, and paints coarsely while the view moves |
 | overlay/ | The labels, cairns, eyepiece and bars that are drawn over it |
@@ -120,4 +130,4 @@ A generated island has a peak, your bearing is from 0° to 360°, and no stride 
 | card.stet, words.stet | What the level's card says, and how figures are worded |
 | gaze.stet, flight.stet | The camera, during the day and at its end |
 
-It uses Stet's look, icons, dialogs, toasts, shortcuts, gestures and data tables. The keys that walk and turn don't go through widgets/shortcuts, which hears a press but not a release, and nor do those that look up and down, which are kept with them. The view uses extra/gestures and not extra/zoomable, since it isn't a picture with edges. There are no tooltips, since each button shows its name.
+It uses Stet's look, icons, dialogs, toasts, shortcuts, gestures and data tables. The keys that walk and turn don't go through widgets/shortcuts, which hears a press but not a release, and nor do those that look up and down, which are kept with them. The notebook's table has its own two-line rows and not the data table's cards, which fit half as many on a phone, and it draws them all so that Tab reaches each. The view uses extra/gestures and not extra/zoomable, since it isn't a picture with edges. There are no tooltips, since each button shows its name.

@@ -55,3 +55,4 @@ expect compass_point(350.0) == "N" and compass_point(130.0) == "SE"
 expect known_height(Note { number: 1, at_most: 1999 }) == "At most 1,999 ft"
 expect known_height(Note { number: 1, at_least: 1001, at_most: 1999 }) == "1,001 to 1,999 ft"
 expect known_height(Note { number: 1, at_least: 700, at_most: 700 }) == "700 ft"
+expect miles(13_000.0) == "2.5" and duration(120) == "2 h 00 min" and duration(28) == "28 min"
