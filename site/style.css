@@ -54,7 +54,7 @@ main:has(.welcome) :is(.controls, .dial) { opacity: 0 }
 /* Four columns don't fit the notebook, so the way goes on a line of its own in each row. */
 .tops table { display: block; min-width: 0 !important }
 .tops :is(thead, tbody) { display: block }
-.tops tr { display: grid; grid-template-columns: minmax(0, 1fr) 8.6em 4.4em; gap: 0 0.5rem; height: auto; padding-block: 0.5rem; border-bottom: 1px solid rgb(255 255 255 / 0.12) }
+.tops tr { display: grid; grid-template-columns: minmax(0, 1fr) 7.8em 4.3em; gap: 0 0.5rem; height: auto; padding-block: 0.5rem; border-bottom: 1px solid rgb(255 255 255 / 0.12) }
 .tops :is(td, th) { width: auto; height: auto; padding: 0; border: 0; background: none; box-shadow: none; overflow: visible; white-space: normal; overflow-wrap: anywhere }
 .tops td:first-child { font-weight: 600 }
 .tops td:last-child { grid-column: 1 / -1 }

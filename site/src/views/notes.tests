@@ -121,7 +121,7 @@ test "on a phone, a long notebook cuts nothing off, and the keys reach every row
     with Geology = Stacks {} {
   set_time_limit(3m)
   tab = set_out()
-  for key in ["c", "escape", "l"] { tab.press(key) }
+  for key in ["c", "l"] { tab.press(key) }
   turn_about(tab)
   tab.resize(360, 640)
   tab.press("n")
