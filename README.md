@@ -24,7 +24,7 @@ Drag to look around, and use the buttons or these keys.
 | F | Finish here |
 | ? | Help |
 
-A top that could still be the highest has an amber label. One that's ruled out has a blue cross, or a blue label if it has a cairn. There's a new island each day, and `?island=7` in the address chooses one by its number. Nothing is saved, so a reload starts the day again. While a day is under way, the browser is told to ask before you leave it.
+A top that could still be the highest has an amber label. One that's ruled out has a blue cross, or a blue label if it has a cairn. There's a new island each day, and `?island=7` in the address chooses one by its number. The day isn't saved, so a reload starts it again. While a day is under way, the browser is told to ask before you leave it.
 
 ## The rules
 
@@ -54,6 +54,18 @@ A top that could still be the highest has an amber label. One that's ruled out h
 - If that's more than the light left, to the second, the row adds "Not before dark". The top that you're on just says "Here".
 - A row's "Walk there" goes straight to its top, even one that's hidden, ruled out or too far. Water, the dark and Stop halt you, but another top on the way doesn't.
 - When a walk to the skyline ends, there or at water, a card tells you to sight again. There's none if you stop the walk yourself.
+
+**Feet and metres**
+
+- Help and the closing page each have a switch between Feet and Metres. The whole page follows at once, and nothing about your day changes. The rules go by whole feet in either unit.
+- It starts at Feet. The browser remembers your choice, and its other tabs follow. If it can't, the choice lasts until you reload.
+- A foot is exactly 0.3048 m. Each height, limit and difference is rounded by itself to the nearest metre, with a half going up, so two figures may add up to a metre more or less than a third. Miles become kilometres, to one decimal.
+- Rounding never makes the summit look level with lower ground. If another peak would read the same in the closing table, both get a decimal, as in "828.1 m" and "827.5 m". So does the height where you ended, if it would read as the summit's, and so does the difference then, or if it would read "0 m".
+- Limits that round to the same metre are given as one figure. If a top that's ruled out reads the same as the highest ground that you know of, the notebook says that heights are rounded.
+
+**The closing panorama**
+
+- Each peak's label is in the sky, on a stalk. If they don't all find room straight above their peaks, they're set out in rows, and moved aside to fit.
 
 ## Limits
 
