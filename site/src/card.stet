@@ -1,12 +1,13 @@
 // What the card says while the level is raised.
 import ./rules/level { Verdict }
+import ./rules/units { Units }
 import ./rules/walker { Walker }
 import ./words
 
 // `limits` has a measured top's height, as the notebook gives it.
 pub data Card { heading: Text, limits: Text? = none, detail: Text }
 
-pub fn Card.of(walker: Walker) -> Card {
+pub fn Card.of(walker: Walker, units: Units) -> Card {
   reading = walker.reading
     else return Card { heading: "Open sea", detail: "There's no ground to read this way." }
   verdict = phrase(reading.verdict)
@@ -15,7 +16,7 @@ pub fn Card.of(walker: Walker) -> Card {
     note = walker.day.notebook.notes[id]
     return Card {
       heading: "{words.name_of(walker.day, id)} {verdict}",
-      limits: if note.is_measured() { words.known_height(note) } else { none },
+      limits: if note.is_measured() { words.known_height(note, units) } else { none },
       detail: if is_ruled_out { "It can't be the highest." } else { "It could be the highest." },
     }
   }

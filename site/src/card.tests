@@ -22,7 +22,7 @@ test "the card says that a top is in sight just when one within two degrees has 
     for aim in [0.0, 87.5, 89.5, 90.0, 91.5, 268.5, 270.0, 270.5, 272.5] {
       var walker = Walker(Day(range, here), aim)
       walker.go(:sighting)
-      Card { heading, detail, .. } = Card.of(walker)
+      Card { heading, detail, .. } = Card.of(walker, :feet)
       expect (heading.starts_with("Top ") or detail.starts_with("A top is in sight"))
         == seen.any(top => turn_between(aim, bearing_to(point_of(here), top.spot)).abs() < 2.0)
     }
@@ -32,5 +32,5 @@ test "the card says that a top is in sight just when one within two degrees has 
 test "with only sea ahead, there's nothing to read" {
   var walker = Walker(Day(Frozen.of(surveyed(ridge([500]))), Spot { x: 99, y: 50 }), 90.0)
   walker.go(:sighting)
-  expect Card.of(walker).heading == "Open sea"
+  expect Card.of(walker, :feet).heading == "Open sea"
 }

@@ -67,3 +67,10 @@ pub fn finish(tab: BrowserTab) {
   tab.click("Finish")
   tab.click("Finish here")
 }
+
+// Chooses "Feet" or "Metres" in the help.
+pub fn choose_units(tab: BrowserTab, units: Str) {
+  tab.press("?")
+  tab.click(units)
+  tab.press("escape")
+}

@@ -2,6 +2,7 @@
 import ../rules/day { Day }
 import ../rules/land { Spot }
 import ../rules/sight { can_see }
+import ../rules/units { Units }
 import ../rules/walker { Walker }
 import ../rules/way { Way }
 import ../words
@@ -19,7 +20,7 @@ fn limits(day: Day, height: Int) -> (Int, Int?) {
 // The compass point, the miles and the least minutes.
 fn way_to(day: Day, height: Int) -> Text? {
   :away(leg) = try Way.to(day, top_of(day, height)) else return "here"
-  "{words.compass_point(leg.bearing)} {words.miles(leg.feet)} {leg.minutes}"
+  "{words.compass_point(leg.bearing)} {Units.feet.distance(leg.feet)} {leg.minutes}"
 }
 
 fn in_the_running(day: Day) -> List<Int> {

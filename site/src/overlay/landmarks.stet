@@ -8,6 +8,7 @@ import ../rules/compass { point_of }
 import ../rules/day { Day, daylight_minutes }
 import ../rules/land { Spot }
 import ../rules/sight { can_see }
+import ../rules/units { Units }
 import ../words
 import ./ink { Pen, amber, chalk, ice, line, slate }
 import ./tags { Tag, draw_tags }
@@ -15,7 +16,7 @@ import ./tags { Tag, draw_tags }
 const cairn_feet = 8.0
 const courses = 7
 
-pub fn draw_landmarks(pen: Pen, camera: Camera, day: Day) {
+pub fn draw_landmarks(pen: Pen, camera: Camera, day: Day, units: Units) {
   var tags = List<Tag>()
   for id, _ in day.notebook.notes {
     spot = day.range.tops[id].spot
@@ -32,7 +33,7 @@ pub fn draw_landmarks(pen: Pen, camera: Camera, day: Day) {
   for cairn in day.cairns {
     draw_cairn(pen, camera, day, cairn)
     if day.range.top_at(cairn.spot) is none and in_view(camera, day, cairn.spot) is some(at) {
-      height = words.feet(day.range.land.height(cairn.spot))
+      height = units.height(day.range.land.height(cairn.spot))
       tags.push(Tag { x: at.x, y: at.y, lines: ["Cairn, {height}"], color: chalk })
     }
   }

@@ -4,6 +4,7 @@ import ../paint/camera { Camera, Projected }
 import ../rules/compass { Point, nearest_spot, point_of }
 import ../rules/day { Day }
 import ../rules/range { Top }
+import ../rules/units { Units }
 import ../words
 import ./ink { Pen, amber, chalk, line, ring, slate }
 import ./tags { Tag, draw_tags }
@@ -14,7 +15,7 @@ const route_red = "#ff4f42"
 const roomy_width = 700.0
 
 // If a peak is chosen, that's the only one that's marked.
-pub fn draw_panorama(pen: Pen, camera: Camera, day: Day, chosen: Size?) {
+pub fn draw_panorama(pen: Pen, camera: Camera, day: Day, chosen: Size?, units: Units) {
   if chosen is none { draw_route(pen, camera, day) }
   var tags = List<Tag>()
   for rank, id in day.range.peaks() {
@@ -22,7 +23,8 @@ pub fn draw_panorama(pen: Pen, camera: Camera, day: Day, chosen: Size?) {
     top = day.range.tops[id]
     color = if id == (chosen else day.range.summit) { amber } else { chalk }
     tip = draw_bar(pen, camera, top, color)
-    tags.push(Tag { x: tip.x, y: tip.y, lines: label(day, top, rank + 1, camera.width), color })
+    lines = label(day, top, rank + 1, camera.width, units)
+    tags.push(Tag { x: tip.x, y: tip.y, lines, color })
   }
 
   // The labels all go above the skyline, where they hide no mountain.
@@ -30,8 +32,8 @@ pub fn draw_panorama(pen: Pen, camera: Camera, day: Day, chosen: Size?) {
   draw_tags(pen, tags, camera.width, floor: skyline - 24.0)
 }
 
-fn label(day: Day, top: Top, rank: Int, view_width: F64) -> List<Text> {
-  figures = "{words.ordinal(rank)}  ↓ {words.feet(top.prominence)}"
+fn label(day: Day, top: Top, rank: Int, view_width: F64, units: Units) -> List<Text> {
+  figures = "{words.ordinal(rank)}  ↓ {units.height(top.prominence)}"
   if view_width < roomy_width { return [figures] }
   if day.cairn_at(top.spot)?.name is some(name) { [name, figures] } else { [figures] }
 }

@@ -42,9 +42,10 @@ test "a label gives the peak's rank and prominence, and its name where there's r
   var day = Day(Frozen.of(surveyed(ridge([900, 400, 2000]))), along_ridge(0))
   day.build_cairn(0.0)
   day.name_peak("Ben Nearly")
-  expect label(day, day.range.tops[0], 2, 1000.0) == ["Ben Nearly", "2nd  ↓ 500 ft"]
-  expect label(day, day.range.tops[1], 1, 1000.0) == ["1st  ↓ 2,001 ft"]
-  expect label(day, day.range.tops[0], 2, 390.0) == ["2nd  ↓ 500 ft"]
+  expect label(day, day.range.tops[0], 2, 1000.0, :feet) == ["Ben Nearly", "2nd  ↓ 500 ft"]
+  expect label(day, day.range.tops[1], 1, 1000.0, :feet) == ["1st  ↓ 2,001 ft"]
+  expect label(day, day.range.tops[0], 2, 390.0, :feet) == ["2nd  ↓ 500 ft"]
+  expect label(day, day.range.tops[0], 2, 1000.0, :metres) == ["Ben Nearly", "2nd  ↓ 152 m"]
 }
 
 test "on a phone, each of island 7's nine labels has its rank and its prominence" {
@@ -52,7 +53,10 @@ test "on a phone, each of island 7's nine labels has its rank and its prominence
   island = generate(7)
   day = Day(Frozen.of(island.range), island.start)
   var labels = List<Text>()
-  for i, id in day.range.peaks() { labels.append(label(day, day.range.tops[id], i + 1, 360.0)) }
+  for i, id in day.range.peaks() {
+    labels.append(label(day, day.range.tops[id], i + 1, 360.0, :feet))
+  }
+
   expect labels == [
     "1st  ↓ 2,716 ft", "2nd  ↓ 732 ft", "3rd  ↓ 477 ft", "4th  ↓ 1,222 ft", "5th  ↓ 362 ft",
     "6th  ↓ 476 ft", "7th  ↓ 414 ft", "8th  ↓ 427 ft", "9th  ↓ 359 ft",

@@ -1,27 +1,32 @@
 // How the day turned out, beside the closing panorama.
 import ../game
+import ../preferences
 import ../rules/day { Day }
-import ../words { feet }
+import ../rules/units { Units }
+import ../words
 import ./peak_table { PeakTable }
+import ./unit_switch { UnitSwitch }
 
 pub view Ending(day: Day) {
+  units = preferences.units
   named = day.cairns.count(cairn => cairn.name is not none)
 
   <aside class="stack" aria-label="The end of the day">
     <hgroup>
       <h1 class.won={day.is_won()} tabindex="-1" autofocus>{headline(day)}</h1>
-      <p>{outcome(day)}</p>
+      <p>{outcome(day, units)}</p>
     </hgroup>
     <dl>
       <div><dt>"Finished"</dt><dd>{words.clock(day.minutes)}</dd></div>
-      <div><dt>"Miles"</dt><dd>{words.miles(day.feet_walked)}</dd></div>
-      <div><dt>"Ascent"</dt><dd>{feet(day.feet_climbed)}</dd></div>
+      <div><dt>{units.distance_heading}</dt><dd>{units.distance(day.feet_walked)}</dd></div>
+      <div><dt>"Ascent"</dt><dd>{units.height(day.feet_climbed)}</dd></div>
       <div><dt>"Peaks named"</dt><dd>"{named} of {day.range.peaks().size}"</dd></div>
     </dl>
     <div class="row">
       <button class="primary" on.click={game.sail_on()}>"Another island"</button>
       <button on.click={game.set_out()}>"This one again"</button>
     </div>
+    <UnitSwitch/>
     <PeakTable day={day}/>
   </aside>
 }
@@ -32,14 +37,14 @@ fn headline(day: Day) -> Str {
   if day.top_here() is none { "Short of the top" } else { "One more false summit" }
 }
 
-fn outcome(day: Day) -> Text {
+fn outcome(day: Day, units: Units) -> Text {
   highest = day.range.highest().height
   if day.is_won() {
-    return "At {feet(highest)}, nothing on the island stood above you."
+    return "At {units.height(highest)}, nothing on the island stood above you."
   }
 
   if day.top_here() == day.range.summit {
-    return "You reached the summit, at {feet(highest)}, just as the light went."
+    return "You reached the summit, at {units.height(highest)}, just as the light went."
   }
 
   place = match day.top_here() {
@@ -48,5 +53,5 @@ fn outcome(day: Day) -> Text {
       else "a shoulder"
   }
 
-  "You ended on {place}, at {feet(day.height())}. The summit is {feet(highest - day.height())} higher."
+  "You ended on {place}, at {units.height(day.height())}. The summit is {units.height(highest - day.height())} higher."
 }

@@ -113,7 +113,7 @@ fn after_climbing(summit: u16) -> Day {
 test "if the dark falls on her last stride to the summit, she's told that she reached it" {
   day = after_climbing(14_500)
   expect headline(day) == "Caught by the dark"
-  expect outcome(day) == "You reached the summit, at 14,500 ft, just as the light went."
+  expect outcome(day, :feet) == "You reached the summit, at 14,500 ft, just as the light went."
 }
 
 test "on either side of the dark, the ending says that the summit is higher just when it is" {
@@ -121,7 +121,7 @@ test "on either side of the dark, the ending says that the summit is higher just
     for stretch in [0, 5000] {
       day = after_climbing(u16(summit + stretch))
       short_by = summit + stretch - day.height()
-      expect outcome(day).ends_with(" {feet(short_by)} higher.") == (short_by > 0)
+      expect outcome(day, :feet).ends_with(" {short_by.with_commas()} ft higher.") == (short_by > 0)
       expect (headline(day) == "The true summit") == (summit + stretch <= 14_488)
     }
   }

@@ -1,4 +1,5 @@
 // Her watch and her altimeter.
+import ../preferences
 import ../rules/day { daylight_minutes }
 import ../rules/walker { Walker }
 import ../words
@@ -12,7 +13,7 @@ pub view Instruments(walker: Walker) {
     <div class="daylight" style.width="{100.0 - 100.0 * minutes / daylight_minutes}%"></div>
   </section>
   <section class="dial altimeter" aria-label="Altimeter">
-    <strong>{words.feet(walker.day.height())}</strong>
+    <strong>{preferences.units.height(walker.day.height())}</strong>
     <small>"Facing {words.compass_point(walker.bearing)}"</small>
   </section>
 }

@@ -2,9 +2,9 @@
 import browser
 import widgets/dialog { Dialog }
 import ../game
+import ../preferences
 import ../rules/cairn { longest_name, tidy_name }
 import ../rules/day { Day }
-import ../words
 
 const suggestions: List<Text> = [
   "Ben Nearly",
@@ -31,7 +31,7 @@ pub view Naming(day: Day) {
 
   <Dialog aria-label="Name this peak" on.close={game.close_panel()}>
     <form on.submit={game.name_peak(tidy_name(@typed) else return)}>
-      <h2>"Your cairn stands at {words.feet(day.height())}"</h2>
+      <h2>"Your cairn stands at {preferences.units.height(day.height())}"</h2>
       <p>"Raise the level from it to measure the tops in sight."</p>
       <label>
         "What's this peak called?"

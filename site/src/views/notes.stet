@@ -3,7 +3,9 @@ import fields
 import extra/data_table { column }
 import widgets/dialog { Sheet }
 import ../game
+import ../preferences
 import ../rules/day { Day }
+import ../rules/units { Units }
 import ../rules/way { Way }
 import ../words
 
@@ -17,7 +19,12 @@ pub view Notes(day: Day) {
     column("verdict", "Highest?", sortable: false),
     column("way", "Way", has_data: false),
   ]
-  live table = data_table.table(entries(day), entry => "{entry.id}", @columns, is_paged: false)
+  live table = data_table.table(
+    entries(day, preferences.units),
+    entry => "{entry.id}",
+    @columns,
+    is_paged: false,
+  )
 
   <Sheet side={:right} aria-label="Notebook" on.close={game.close_panel()}>
     <header class="row">
@@ -25,7 +32,7 @@ pub view Notes(day: Day) {
       <button class="end" on.click={game.close_panel()}>"Close"</button>
     </header>
     <p class="muted">
-      "You know of ground that reaches {words.feet(day.notebook.best_height)}, so anything lower is ruled out."
+      "You know of ground that reaches {preferences.units.height(day.notebook.best_height)}, so anything lower is ruled out."
     </p>
     <data_table.Table
       table={@table}
@@ -56,12 +63,14 @@ view Cell(entry: Entry, field: Text) {
 }
 
 view Directions(entry: Entry) {
+  units = preferences.units
+
   match entry.way {
     none => {}
     some(:here) => "Here"
     some(:away(leg)) => <div class="way">
       <p>
-        "{words.compass_point(leg.bearing)}, {words.miles(leg.feet)} miles, "
+        "{words.compass_point(leg.bearing)}, {units.distance(leg.feet)} {units.distance_symbol}, "
         <span>"at least {words.duration(leg.minutes)}"</span>
         if leg.is_too_far { " " <strong>"Not before dark"</strong> }
       </p>
@@ -72,14 +81,14 @@ view Directions(entry: Entry) {
   }
 }
 
-fn entries(day: Day) -> List<Entry> {
+fn entries(day: Day, units: Units) -> List<Entry> {
   notebook = day.notebook
   ids = notebook.notes.keys()
     .sorted_by(id => (notebook.rules_out(id), -notebook.notes[id].at_least))
   ids.map(id => Entry {
     id,
     name: words.name_of(day, id),
-    height: words.known_height(notebook.notes[id]),
+    height: words.known_height(notebook.notes[id], units),
     verdict: if notebook.rules_out(id) { "No" } else { "Could be" },
     way: Way.to(day, id),
   })

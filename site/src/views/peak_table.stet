@@ -3,9 +3,11 @@ import fields
 import icons { Icon }
 import extra/data_table { column }
 import ../game
+import ../preferences
 import ../rules/day { Day }
 import ../rules/range { peak_threshold }
-import ../words { feet }
+import ../rules/units { Units }
+import ../words
 
 pub data Peak { id: Size, rank: Int, name: Text, is_climbed: Bool, height: Int, prominence: Int }
 pub Peak is fields.Fields
@@ -19,12 +21,12 @@ pub view PeakTable(day: Day) {
   ]
   live table = data_table.table(peaks_of(day), peak => "{peak.id}", @columns, is_paged: false)
 
-  <p role="status">{caption(day, @flooded)}</p>
+  <p role="status">{caption(day, @flooded, preferences.units)}</p>
   <data_table.Table table={@table} label="Peaks" cards={false}>
     view cell(peak, field) {
       match field {
-        "height" => "{feet(peak.height)}"
-        "prominence" => "{feet(peak.prominence)}"
+        "height" => "{preferences.units.height(peak.height)}"
+        "prominence" => "{preferences.units.height(peak.prominence)}"
         else => <PeakButton peak={peak} is_chosen={@flooded == peak.id}/>
       }
     }
@@ -58,15 +60,15 @@ fn peaks_of(day: Day) -> List<Peak> {
   peaks
 }
 
-fn caption(day: Day, flooded: Size?) -> Text {
+fn caption(day: Day, flooded: Size?, units: Units) -> Text {
   id = flooded
     else return "Prominence ↓ is how far you must descend before climbing anything taller. "
-      + "A peak needs more than {feet(peak_threshold)}. Choose one to raise the sea to its col."
+      + "A peak needs more than {units.height(peak_threshold)}. Choose one to raise the sea to its col."
   top = day.range.tops[id]
   if id == day.range.summit {
     return "Nothing is taller than the summit, so its prominence is its whole height above the sea."
   }
 
-  "With the sea at {feet(top.col())}, the last dry way from this peak to taller ground is just awash. "
-    + "That's {feet(top.prominence)} below its top."
+  "With the sea at {units.height(top.col())}, the last dry way from this peak to taller ground is just awash. "
+    + "That's {units.height(top.prominence)} below its top."
 }

@@ -1,5 +1,6 @@
 // The card that says what the level shows, or what she's standing on.
 import ../card { Card }
+import ../preferences
 import ../rules/cairn { minutes_to_build }
 import ../rules/day { Day }
 import ../rules/range { peak_threshold }
@@ -25,7 +26,7 @@ pub view Report(walker: Walker) {
 }
 
 view Sighting(walker: Walker) {
-  card = Card.of(walker)
+  card = Card.of(walker, preferences.units)
   verdict = walker.reading?.verdict
 
   <hgroup class.verdict-above={verdict == :above} class.verdict-below={verdict == :below}>
@@ -54,7 +55,8 @@ view Arrival(day: Day, id: Size) {
     } else {
       <h2>"One more false summit"</h2>
       <p>
-        "It's only a shoulder. You can get higher without dropping more than {peak_threshold} ft."
+        "It's only a shoulder. You can get higher without dropping more than "
+        "{preferences.units.height(peak_threshold)}."
       </p>
     }
   </hgroup>

@@ -11,8 +11,10 @@ import ../overlay/panorama { draw_panorama }
 import ../paint/camera { Camera }
 import ../paint/easel { Easel }
 import ../paint/painter { Scene }
+import ../preferences
 import ../rules/cairn { Cairn }
 import ../rules/notebook { Notebook }
+import ../rules/units { Units }
 import ../steering
 
 const most_landscape_pixels = 2_600_000.0
@@ -66,6 +68,7 @@ data Marks {
   notebook: Notebook,
   cairns: List<Cairn>,
   flight: Flight?,
+  units: Units,
 }
 
 fn Marks.now(scene: Scene) -> Marks? {
@@ -76,6 +79,7 @@ fn Marks.now(scene: Scene) -> Marks? {
     notebook: day.notebook,
     cairns: day.cairns,
     flight: game.panorama,
+    units: preferences.units,
   }
 }
 
@@ -83,11 +87,14 @@ fn draw_overlay(pen: Pen, camera: Camera) {
   wipe(pen, camera)
   walker = game.hiker else return
   if game.panorama is some(flight) {
-    if flight.has_arrived() { draw_panorama(pen, camera, walker.day, flight.flooded) }
+    if flight.has_arrived() {
+      draw_panorama(pen, camera, walker.day, flight.flooded, preferences.units)
+    }
+
     return
   }
 
-  draw_landmarks(pen, camera, walker.day)
+  draw_landmarks(pen, camera, walker.day, preferences.units)
   draw_eyepiece(pen, camera, walker, game.head?.level_raised else 0.0)
   draw_compass(pen, camera)
 }

@@ -10,7 +10,7 @@ a { color: var(--amber); letter-spacing: 0.12em; text-transform: uppercase }
 .aim { font: 1.2rem / 1.35 var(--font-heading) }
 ul { display: grid; gap: 0.6rem; padding: 0; list-style: none; color: var(--faint) }
 b { color: #fbf7ee }
-button { width: 100%; min-height: 2.75rem; font-size: 1rem }
+button { flex: 1; min-height: 2.75rem; font-size: 1rem }
 
 /* On a small screen it all still shows without scrolling. */
 @media (max-height: 42rem) {

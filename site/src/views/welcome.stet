@@ -4,13 +4,17 @@ import widgets/dialog { Dialog }
 import widgets/shortcuts
 import ../commands
 import ../game
+import ../preferences
 import ../rules/band { narrow_band, wide_band }
 import ../rules/cairn { minutes_to_build }
 import ../rules/day { daylight_minutes }
 import ../rules/range { peak_threshold }
 import ../words
+import ./unit_switch { UnitSwitch }
 
 pub view Welcome(has_begun: Bool) {
+  units = preferences.units
+
   <Dialog class="welcome" aria-label="How to play" on.close={game.close_panel()}>
     <hgroup>
       <p><a href="?island={game.seed}" on.click={show_address(event)}>"Island {game.seed}"</a></p>
@@ -31,11 +35,11 @@ pub view Welcome(has_begun: Bool) {
       <li>
         <b>"Build cairns,"</b>
         " at {minutes_to_build} minutes each, to name the peaks. A top is a peak only if you "
-        "must drop more than {words.feet(peak_threshold)} to reach anything taller."
+        "must drop more than {units.height(peak_threshold)} to reach anything taller."
       </li>
       <li>
         <b>"Measure from a cairn."</b>
-        " There the level places each top within {words.feet(wide_band)}, or {words.feet(narrow_band)} once "
+        " There the level places each top within {units.height(wide_band)}, or {units.height(narrow_band)} once "
         "you've crossed sight lines from two cairns. Your notes then give the way to it."
       </li>
     </ul>
@@ -44,9 +48,12 @@ pub view Welcome(has_begun: Bool) {
       <p>"The arrows, or W, A, S and D, walk and turn. Page Up and Page Down look up and down."</p>
       <shortcuts.Sheet commands={commands.listed}/>
     </details>
-    <button class="primary" autofocus on.click={game.close_panel()}>
-      if has_begun { "Carry on" } else { "Set out" }
-    </button>
+    <div class="row">
+      <UnitSwitch/>
+      <button class="primary" autofocus on.click={game.close_panel()}>
+        if has_begun { "Carry on" } else { "Set out" }
+      </button>
+    </div>
   </Dialog>
 }
 

@@ -28,10 +28,14 @@ test "the help fits a small phone, from its first line to its button" {
   tab = set_out()
   tab.resize(360, 640)
   tab.press("?")
+  units = each("Feet", "Metres")
+  tab.tap(units)
   wait(1s)
   (dialog, button) = (tab.bounding_box(css("dialog")), tab.bounding_box("Set out"))
   expect tab.bounding_box(css("dialog a")).y >= dialog.y + 16.0
-  expect button.y + button.height <= dialog.y + dialog.height
+  expect button.y + button.height <= dialog.y + dialog.height <= 640.0
+  choice = tab.bounding_box(units)
+  expect choice.width >= 44.0 and choice.height >= 44.0 and not choice.overlaps(button)
 }
 
 test "the controls and the ending fit a phone" {

@@ -1,0 +1,119 @@
+import test_tabs { BrowserTab, css, wait }
+import ../island/geology { Geology }
+import ../outing {
+  FourHills, altimeter, choose_units, finish, ink_at, report, set_out, turn_about, walk_on, watch,
+}
+
+with test_tabs, Geology = FourHills {}
+
+fn chosen(tab: BrowserTab) -> List<Text> { tab.texts(css(".segmented [aria-pressed=true]")) }
+
+// Some pixels of the overlay, along a row that runs through a label's words.
+fn lettering(tab: BrowserTab, from: F64, y: F64) -> List<Text> {
+  wait(1s)
+  List.filled_by(30, n => ink_at(tab, from + F64(n), y))
+}
+
+test "with Metres chosen, the help, the cards, the notebook and the naming dialog all follow" {
+  set_time_limit(3m)
+  tab = set_out()
+  tab.press("?")
+  expect chosen(tab) == ["Feet"]
+  tab.click("Metres")
+  expect chosen(tab) == ["Metres"] and tab.has_text(css("dialog"), "must drop more than 91 m to")
+  expect tab.has_text(css("dialog"), "within 15 m, or 3 m once")
+  tab.click("Set out")
+  expect altimeter(tab)[0] == "61 m" and watch(tab)[0] == "08:30"
+
+  for key in ["c", "l"] { tab.press(key) }
+  expect report(tab)[1] == "183 to 198 m"
+  tab.press("n")
+  expect tab.texts(css("dialog tbody tr"))
+    == ["Top 1 183 to 198 m Could be E, 0.2 km, at least 19 min Walk there"]
+  expect tab.has_text(css("dialog"), "ground that reaches 183 m,")
+
+  tab.press("escape")
+  walk_on(tab)
+  expect report(tab)[1]
+    == "It's only a shoulder. You can get higher without dropping more than 91 m."
+  walk_on(tab)
+  tab.press("c")
+  expect tab.is_visible("Your cairn stands at 305 m")
+  tab.click("Name it")
+  walk_on(tab)
+  finish(tab)
+  expect tab.is_visible("At 397 m, nothing on the island stood above you.")
+  expect tab.texts(css("aside dd")) == ["10:19", "1.3", "488 m", "1 of 3"]
+  expect tab.texts(css("td:nth-child(3)")) == ["397 m", "107 m", "152 m"]
+  expect tab.has_text(css("aside"), "A peak needs more than 91 m.")
+}
+
+// She switches to Metres and back at each stage, if `is_fickle`.
+fn screens_of_a_day(is_fickle: Bool) -> List<Text> {
+  tab = set_out()
+  var screens = List<Text>()
+  for keys in ["c l", "g", "l", "g", "c enter l"] {
+    for key in keys.words() { tab.press(key) }
+    while tab.is_visible("Stop") { wait(2s) }
+    if is_fickle {
+      for units in ["Metres", "Feet"] { choose_units(tab, units) }
+    }
+
+    tab.press("n")
+    screens.push(tab.texts(css("dialog tbody tr, dialog p, .dial, .report")).join("\n"))
+    tab.press("escape")
+  }
+
+  finish(tab)
+  if is_fickle {
+    for units in ["Metres", "Feet", "Metres", "Feet"] { tab.click(units) }
+  }
+
+  screens.push(tab.screen())
+  tab.close()
+  screens
+}
+
+test "a day on which she keeps switching back to Feet reads just as one on which she never does" {
+  set_time_limit(3m)
+  steady = screens_of_a_day(false)
+  expect steady[1].contains("without dropping more than 300 ft.")
+  expect steady[4].contains("Ben Nearly 1,000 ft, climbed")
+  expect screens_of_a_day(true) == steady
+}
+
+test "both switches work by the keys and by touch" {
+  set_time_limit(3m)
+  tab = set_out()
+  for key in ["?", "shift+tab", "space"] { tab.press(key) }
+  expect chosen(tab) == ["Metres"]
+  tab.tap("Feet")
+  expect chosen(tab) == ["Feet"]
+  tab.click("Set out")
+
+  finish(tab)
+  for key in ["tab", "tab", "tab", "tab", "enter"] { tab.press(key) }
+  expect chosen(tab) == ["Metres"] and tab.is_focused("Metres")
+  tab.tap("Feet")
+  expect chosen(tab) == ["Feet"]
+}
+
+test "a cairn's label is drawn again at once, though the view is still" {
+  set_time_limit(3m)
+  tab = set_out()
+  tab.key_down("up")
+  wait(5s)
+  tab.key_up("up")
+  tab.press("c")
+  turn_about(tab)
+  walk_on(tab)
+  turn_about(tab)
+  wait(3s)
+  top = List.filled_by(90, n => F64(150 + 3 * n)).first_where(y => ink_at(tab, 412.0, y) != "none")
+    else panic("the cairn has no label")
+  in_feet = lettering(tab, 410.0, top + 12.0)
+  choose_units(tab, "Metres")
+  expect lettering(tab, 410.0, top + 12.0) != in_feet
+  choose_units(tab, "Feet")
+  expect lettering(tab, 410.0, top + 12.0) == in_feet
+}
