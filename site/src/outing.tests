@@ -69,7 +69,7 @@ pub fn finish(tab: BrowserTab) {
 }
 
 // Chooses "Feet" or "Metres" in the help.
-pub fn choose_units(tab: BrowserTab, units: Str) {
+pub fn switch_to(tab: BrowserTab, units: Str) {
   tab.press("?")
   tab.click(units)
   tab.press("escape")

@@ -1,4 +1,5 @@
 // The units that she reads her figures in. All the other rules go by whole feet.
+import json { Json }
 import ./range { peak_threshold }
 
 const feet_in_a_mile = 5280.0
@@ -11,6 +12,8 @@ pub table Units | label: Str | symbol: Str | distance_symbol: Str | distance_hea
   feet          | "Feet"     | "ft"        | "miles"              | "Miles"
   metres        | "Metres"   | "m"         | "km"                 | "Kilometres"
 }
+
+pub Units is Json
 
 // A height in feet, to the nearest whole one of these units.
 pub fn Units.whole(self, feet: Int) -> Int {

@@ -1,7 +1,7 @@
 import test_tabs { BrowserTab, css, wait }
 import ../island/geology { Geology }
 import ../outing {
-  FourHills, altimeter, choose_units, finish, ink_at, report, set_out, turn_about, walk_on, watch,
+  FourHills, altimeter, switch_to, finish, ink_at, report, set_out, turn_about, walk_on, watch,
 }
 
 with test_tabs, Geology = FourHills {}
@@ -56,7 +56,7 @@ fn screens_of_a_day(is_fickle: Bool) -> List<Text> {
     for key in keys.words() { tab.press(key) }
     while tab.is_visible("Stop") { wait(2s) }
     if is_fickle {
-      for units in ["Metres", "Feet"] { choose_units(tab, units) }
+      for units in ["Metres", "Feet"] { switch_to(tab, units) }
     }
 
     tab.press("n")
@@ -112,8 +112,8 @@ test "a cairn's label is drawn again at once, though the view is still" {
   top = List.filled_by(90, n => F64(150 + 3 * n)).first_where(y => ink_at(tab, 412.0, y) != "none")
     else panic("the cairn has no label")
   in_feet = lettering(tab, 410.0, top + 12.0)
-  choose_units(tab, "Metres")
+  switch_to(tab, "Metres")
   expect lettering(tab, 410.0, top + 12.0) != in_feet
-  choose_units(tab, "Feet")
+  switch_to(tab, "Feet")
   expect lettering(tab, 410.0, top + 12.0) == in_feet
 }
