@@ -37,6 +37,35 @@ pub fn Units.height(self, feet: Int) -> Text {
   "{@whole(feet).with_commas()} {@symbol}"
 }
 
+// Whether two different heights would read the same, as they can in metres.
+pub fn Units.confuses(self, one: Int, other: Int) -> Bool {
+  claim if result { self == :metres }
+
+  one != other and @whole(one) == @whole(other)
+}
+
+// A height, with a decimal if without one it would read the same as one of its rivals.
+pub fn Units.height_among(self, feet: Int, rivals: [Int]) -> Text {
+  claim if self == :feet { result == "{feet.with_commas()} ft" }
+
+  if rivals.any(rival => @confuses(feet, rival)) { finely(feet) } else { @height(feet) }
+}
+
+// How far the summit is above her. A foot never reads as nothing.
+pub fn Units.shortfall(self, feet: Int, summit: Int) -> Text {
+  claim if self == :feet { result == "{(summit - feet).with_commas()} ft" }
+
+  if @confuses(feet, summit) { finely(summit - feet) } else { @height_among(summit - feet, [0]) }
+}
+
+fn finely(feet: Int) -> Text { "{(tenths(feet) / 10).with_commas()}.{tenths(feet) % 10} m" }
+
+fn tenths(feet: Int) -> Int {
+  claim -500 < 1000 * result - 3048 * feet <= 500
+
+  nearest(feet, microns_in_a_metre / 10)
+}
+
 // In miles or kilometres, without the unit.
 pub fn Units.distance(self, feet: F64) -> Text {
   far = match self {
@@ -50,6 +79,11 @@ pub fn Units.distance(self, feet: F64) -> Text {
 // Lower ground never reads higher, so no top's height reads as being outside its limits.
 pub proof fn rounding_keeps_order(units: Units, lower: Int, higher: Int) {
   claim if lower <= higher { units.whole(lower) <= units.whole(higher) }
+}
+
+// One decimal is enough to tell any two heights apart.
+pub proof fn tenths_differ(lower: Int, higher: Int) {
+  claim if lower < higher { tenths(lower) < tenths(higher) }
 }
 
 // A peak's prominence reads as more than the stated threshold, and a shoulder's doesn't.

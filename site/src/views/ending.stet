@@ -53,5 +53,6 @@ fn outcome(day: Day, units: Units) -> Text {
       else "a shoulder"
   }
 
-  "You ended on {place}, at {units.height(day.height())}. The summit is {units.height(highest - day.height())} higher."
+  "You ended on {place}, at {units.height_among(day.height(), [highest])}. "
+    + "The summit is {units.shortfall(day.height(), highest)} higher."
 }

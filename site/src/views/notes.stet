@@ -5,6 +5,7 @@ import widgets/dialog { Sheet }
 import ../game
 import ../preferences
 import ../rules/day { Day }
+import ../rules/notebook { Notebook }
 import ../rules/units { Units }
 import ../rules/way { Way }
 import ../words
@@ -31,9 +32,7 @@ pub view Notes(day: Day) {
       <h2>"Notebook"</h2>
       <button class="end" on.click={game.close_panel()}>"Close"</button>
     </header>
-    <p class="muted">
-      "You know of ground that reaches {preferences.units.height(day.notebook.best_height)}, so anything lower is ruled out."
-    </p>
+    <p class="muted">{summary(day.notebook, preferences.units)}</p>
     <data_table.Table
       table={@table}
       label="Tops"
@@ -79,6 +78,19 @@ view Directions(entry: Entry) {
       </button>
     </div>
   }
+}
+
+fn summary(notebook: Notebook, units: Units) -> Text {
+  best = units.height(notebook.best_height)
+  rule = "You know of ground that reaches {best}, so anything lower is ruled out."
+  seems_wrong = notebook.notes.any((id, note) => {
+    notebook.rules_out(id)
+      and note.at_most is some(most)
+      and units.confuses(most, notebook.best_height)
+  })
+
+  if not seems_wrong { return rule }
+  "{rule} Heights are rounded, so a top can read {best} and still be lower."
 }
 
 fn entries(day: Day, units: Units) -> List<Entry> {

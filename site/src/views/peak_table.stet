@@ -25,7 +25,7 @@ pub view PeakTable(day: Day) {
   <data_table.Table table={@table} label="Peaks" cards={false}>
     view cell(peak, field) {
       match field {
-        "height" => "{preferences.units.height(peak.height)}"
+        "height" => "{height_of(day, peak, preferences.units)}"
         "prominence" => "{preferences.units.height(peak.prominence)}"
         else => <PeakButton peak={peak} is_chosen={@flooded == peak.id}/>
       }
@@ -58,6 +58,12 @@ fn peaks_of(day: Day) -> List<Peak> {
   }
 
   peaks
+}
+
+// No other peak may read as high as the summit.
+fn height_of(day: Day, peak: Peak, units: Units) -> Text {
+  rivals = if peak.id == day.range.summit { day.range.peaks() } else { [day.range.summit] }
+  units.height_among(peak.height, rivals.map(id => day.range.tops[id].height))
 }
 
 fn caption(day: Day, flooded: Size?, units: Units) -> Text {

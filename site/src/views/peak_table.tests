@@ -1,6 +1,8 @@
 import test_tabs { css }
 import ../island/geology { Geology }
+import ../island/island { Plan, Seed }
 import ../outing { FourHills, finish, set_out, walk_on }
+import ../rules/samples { along_ridge, ridge }
 
 with test_tabs, Geology = FourHills {}
 
@@ -22,4 +24,27 @@ test "the table has every peak and no shoulder, and says where each one's col is
   expect tab.has_text(css("aside"), "With the sea at 650 ft,")
   tab.click(css("td button", text: "2nd Ben Nearly"))
   expect not tab.has_text(css("aside"), "With the sea at")
+}
+
+// She starts on a peak of 2,715 feet. The summit is 2,717, and two more are 2,000 and 2,001.
+data CloseRivals {}
+
+CloseRivals is Geology {
+  fn raise(self, _seed: Seed) -> Geology.raise {
+    var heights = List.filled(510, u16(0))
+    for n, height in [2715, 2716, 2000, 2001] { heights[40 * n] = u16(height) }
+    :ok(Plan { land: ridge(heights), start: along_ridge(0), bearing: 90.0 })
+  }
+}
+
+test "a peak that rounds to the summit's metre is still seen to be lower"
+    with Geology = CloseRivals {} {
+  set_time_limit(3m)
+  tab = set_out()
+  finish(tab)
+  expect tab.texts(css("td:nth-child(2)")) == ["2,717 ft", "2,715 ft", "2,001 ft", "2,000 ft"]
+  expect tab.has_text(css("aside"), "2nd highest peak, at 2,715 ft. The summit is 2 ft higher.")
+  tab.click("Metres")
+  expect tab.texts(css("td:nth-child(2)")) == ["828.1 m", "827.5 m", "610 m", "610 m"]
+  expect tab.has_text(css("aside"), "2nd highest peak, at 827.5 m. The summit is 0.6 m higher.")
 }

@@ -30,12 +30,16 @@ test "with Metres chosen, the help, the cards, the notebook and the naming dialo
   tab.press("n")
   expect tab.texts(css("dialog tbody tr"))
     == ["Top 1 183 to 198 m Could be E, 0.2 km, at least 19 min Walk there"]
-  expect tab.has_text(css("dialog"), "ground that reaches 183 m,")
+  expect tab.is_visible("You know of ground that reaches 183 m, so anything lower is ruled out.")
 
   tab.press("escape")
   walk_on(tab)
   expect report(tab)[1]
     == "It's only a shoulder. You can get higher without dropping more than 91 m."
+  tab.press("n")
+  expect tab.texts(css("dialog td")) == ["Top 1", "183 m, climbed", "No", "Here"]
+  expect tab.has_text(css("dialog"), "so a top can read 183 m and still be lower.")
+  tab.press("escape")
   walk_on(tab)
   tab.press("c")
   expect tab.is_visible("Your cairn stands at 305 m")
