@@ -1,6 +1,7 @@
 import test_tabs { BrowserTab, css, open_tab, wait }
 import ./island/island { generate }
-import ./outing { finish, ink_at, report }
+import ./outing { finish, ink_at, report, wait_for_halt }
+import ./overlay/ink { amber, chalk }
 import ./rules/compass { turn_between }
 
 test "a generated island opens on hills under a blue sky" with test_tabs {
@@ -58,24 +59,68 @@ test "on a phone, no label runs off the top of the closing panorama" with test_t
   expect List.filled_by(360, x => ink_at(tab, F64(x), 0.0)).count(ink => ink != "none") == 0
 }
 
-test "on a phone, all nine of island 7's labels are within the closing panorama" with test_tabs {
-  set_time_limit(3m)
+fn land_on_island_7() -> BrowserTab {
   tab = open_tab("/?island=7")
   tab.resize(360, 640)
   tab.set_frame_rate(4)
   wait(1s)
+  tab
+}
+
+// Through the level at this size, it takes 4,825 pixels to go right round.
+fn sweep(tab: BrowserTab) {
+  tab.press("l")
+  for _ in 0..17 {
+    tab.point_at(css(".stage"), 330.0, 250.0)
+    tab.pointer_down()
+    tab.point_at(css(".stage"), 30.0, 250.0)
+    tab.pointer_up()
+  }
+}
+
+fn walk_to_first_row(tab: BrowserTab) {
+  tab.click(css("dialog tbody tr:first-child button"))
+  wait_for_halt(tab)
+}
+
+test "from island 7's summit on a phone, all nine labels are in the view, and clear of every tip"
+    with test_tabs {
+  set_time_limit(5m)
+  tab = land_on_island_7()
   tab.click("Set out")
+  for _ in 0..2 {
+    tab.press("c")
+    if tab.is_visible("Name it") { tab.click("Name it") }
+    sweep(tab)
+    tab.press("n")
+    walk_to_first_row(tab)
+  }
+
   finish(tab)
   wait(5s)
+  expect tab.is_visible("The true summit")
 
-  // These are the labels' middles, by rank. The corners of a box that's too wide for the prominence
-  // alone are all inked.
-  for (x, y) in [
-    (296.0, 87.0), (157.0, 87.0), (198.0, 61.0), (60.0, 61.0), (255.0, 35.0),
-    (306.0, 113.0), (243.0, 139.0), (112.0, 35.0), (53.0, 113.0),
+  // These go by rank. Each label's middle is at one of `middles` across, and one of `rows` down.
+  rows = [50.0, 13.0, 50.0, 50.0, 13.0, 87.0, 87.0, 87.0, 13.0]
+  tips = [
+    (296.0, 142.0), (157.0, 124.0), (198.0, 140.0), (57.0, 134.0), (255.0, 127.0),
+    (323.0, 160.0), (243.0, 163.0), (112.0, 173.0), (33.0, 170.0),
+  ]
+  for (units, middles) in [
+    ("Feet", [300.0, 163.0, 186.0, 60.0, 273.0, 307.0, 198.0, 90.0, 53.0]),
+    ("Metres", [307.0, 166.0, 197.0, 57.0, 278.0, 306.0, 196.0, 85.0, 54.0]),
   ] {
-    for (across, down) in [(-46.0, -9.0), (46.0, -9.0), (-46.0, 9.0), (46.0, 9.0)] {
-      expect ink_at(tab, x + across, y + down) != "none"
+    tab.click(units)
+    wait(1s)
+    for rank, (x, y) in tips {
+      // The corners of a box that's too wide for the prominence alone are all inked.
+      for (across, down) in [(-46.0, -9.0), (46.0, -9.0), (-46.0, 9.0), (46.0, 9.0)] {
+        expect ink_at(tab, middles[rank] + across, rows[rank] + down) != "none"
+      }
+
+      // Nothing dims the tip, and its stalk ends in a dot on its own label.
+      color = if rank == 0 { amber } else { chalk }
+      expect ink_at(tab, x, y) == color and ink_at(tab, x, rows[rank] + 12.0) == color
     }
   }
 }

@@ -1,34 +1,47 @@
 // Labels on stalks, which are moved until they're clear of each other.
 import browser
-import ./ink { Pen, line, slate, width_of, write }
+import ./ink { Pen, line, ring, slate, width_of, write }
 
 const line_height = 16.0
 const shortest_stalk = 20.0
 const padding = 7.0
 const top_margin = 2.0
+const gap = 2.0
+const corner = 5.0
 
 // The stalk stands at x and y.
 pub data Tag { x: F64, y: F64, lines: List<Text>, color: Text }
 
 data Frame { left: F64, top: F64, width: F64, height: F64 }
 
-// The earlier tags get the shorter stalks, and no label comes lower than `floor` while there's room
-// above it.
+// The earlier tags get the shorter stalks. If that would bring a label lower than `floor`, they're
+// all set out in rows.
 pub fn draw_tags(pen: Pen, tags: [Tag], view_width: F64, floor: F64 = F64.infinity()) {
-  frames = arrange(tags.map(tag => frame_for(pen, tag, view_width, floor)))
+  var frames = arrange(tags.map(tag => frame_for(pen, tag, view_width, floor)))
+  is_crowded = frames.any(frame => frame.top > floor - frame.height)
+  if is_crowded {
+    frames = in_rows(frames, tags.map(tag => tag.x), view_width, floor)
+  }
+
   for i, tag in tags {
-    line(pen, (tag.x, tag.y - 3.0), (tag.x, frames[i].top + frames[i].height), tag.color)
+    line(pen, (tag.x, tag.y - 3.0), frames[i].joint(tag.x), tag.color)
   }
 
   for i, tag in tags {
     frame = frames[i]
     pen.fill_style = slate
     pen.begin_path()
-    pen.round_rect(frame.left, frame.top, frame.width, frame.height, 5)
+    pen.round_rect(frame.left, frame.top, frame.width, frame.height, corner)
     pen.fill()
     for n, words in tag.lines {
       y = frame.top + padding / 2.0 + line_height * (F64(n) + 0.55)
       write(pen, words, frame.left + frame.width / 2.0, y, tag.color)
+    }
+
+    // In a crowd, stalks pass behind other labels, so a dot shows where each one ends.
+    if is_crowded {
+      (x, y) = frame.joint(tag.x)
+      ring(pen, x, y, 1.5, tag.color, 3.0)
     }
   }
 }
@@ -58,8 +71,50 @@ fn arrange(wanted: [Frame]) -> List<Frame> {
   placed
 }
 
+// Deals the labels into rows, in the order of their stalks from left to right. There are as many
+// rows as fit above `floor`, or more if the labels need them.
+fn in_rows(take frames: List<Frame>, stalks: [F64], view_width: F64, floor: F64) -> List<Frame> {
+  order = List.filled_by(frames.size, i => i).sorted_by(i => stalks[i])
+  height = frames.map(frame => frame.height).max() else 0.0
+  room = floor - top_margin - height
+  var rows = deal(order, (1.0 + room / (height + gap)).floor().to_int_clamped(1, frames.size))
+  while rows.size < frames.size
+      and rows.any(row => row.sum(i => frames[i].width + gap) > view_width + gap) {
+    rows = deal(order, rows.size + 1)
+  }
+
+  pitch = max(room / F64(max(rows.size - 1, 1)), height + gap)
+  for n, row in rows {
+    // Each makes way for the one on its left, and then for the edge or the one on its right.
+    var edge = 0.0
+    for i in row {
+      frames[i].top = top_margin + F64(n) * pitch
+      frames[i].left = max(frames[i].left, edge)
+      edge = frames[i].left + frames[i].width + gap
+    }
+
+    edge = view_width
+    for i in reverse row {
+      frames[i].left = min(frames[i].left, edge - frames[i].width)
+      edge = frames[i].left - gap
+    }
+  }
+
+  frames
+}
+
+fn deal(cards: [Int], hands: Int) -> List<List<Int>> {
+  var dealt = List.filled(hands, List<Int>())
+  for n, card in cards { dealt[n % hands].push(card) }
+  dealt
+}
+
+// Where a stalk meets its label. It leans if the label isn't above its foot.
+fn Frame.joint(self, stalk: F64) -> (F64, F64) {
+  (stalk.clamp(@left + corner, @left + @width - corner), @top + @height)
+}
+
 fn Frame.touches(self, other: Frame) -> Bool {
-  gap = 2.0
   -@width - gap < @left - other.left < other.width + gap
     and -@height - gap < @top - other.top < other.height + gap
 }
