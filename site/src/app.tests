@@ -1,6 +1,6 @@
 import test_tabs { BrowserTab, css, open_tab, wait }
 import ./island/island { generate }
-import ./outing { finish, ink_at, report, wait_for_halt }
+import ./outing { altimeter, finish, ink_at, report, wait_for_halt, watch }
 import ./overlay/ink { amber, chalk }
 import ./rules/compass { turn_between }
 
@@ -123,4 +123,59 @@ test "from island 7's summit on a phone, all nine labels are in the view, and cl
       expect ink_at(tab, x, y) == color and ink_at(tab, x, rows[rank] + 12.0) == color
     }
   }
+}
+
+fn sea_colors(tab: BrowserTab) -> List<Int> {
+  wait(3s)
+  List.filled_by(12, n => tab.color_at(css("#landscape"), 15.0 + 30.0 * F64(n), 200.0).b)
+}
+
+test "a day on island 7 in metres, with a look at the flooded col in feet" with test_tabs {
+  set_time_limit(5m)
+  tab = land_on_island_7()
+  expect altimeter(tab)[0] == "400 ft"
+  tab.click("Metres")
+  tab.click("Set out")
+  expect altimeter(tab)[0] == "122 m" and watch(tab)[0] == "08:30"
+
+  tab.press("c")
+  sweep(tab)
+  tab.press("n")
+  expect tab.texts(css("dialog tbody tr"))
+    == ["Top 1 777 to 792 m Could be NE, 3.2 km, at least 2 h 31 min Walk there"]
+  walk_to_first_row(tab)
+  tab.press("n")
+  expect tab.texts(css("dialog td")) == ["Top 1", "789 m, climbed", "Could be", "Here"]
+  for key in ["escape", "c"] { tab.press(key) }
+  expect tab.is_visible("Your cairn stands at 789 m")
+  tab.click("Name it")
+
+  finish(tab)
+  wait(5s)
+  expect tab.is_visible("You ended on the 6th highest peak, at 789 m. The summit is 39 m higher.")
+  expect tab.texts(css("aside dl div"))[1] == "Kilometres 3.2"
+  expect tab.texts(css("td:nth-child(2)"))
+    == ["828 m", "817 m", "814 m", "811 m", "805 m", "789 m", "746 m", "682 m", "585 m"]
+  dry = sea_colors(tab)
+  tab.click(css("td button", text: "2nd Unsighted"))
+  expect tab.has_text(css("aside"), "With the sea at 594 m,")
+  expect tab.has_text(css("aside"), "That's 223 m below its top.")
+  flooded = sea_colors(tab)
+
+  tab.click("Feet")
+  expect tab.has_text(css("aside"), "With the sea at 1,949 ft,")
+  expect tab.has_text(css("aside"), "That's 732 ft below its top.")
+  expect tab.has_text(css("aside"), "The summit is 127 ft higher.")
+  expect tab.texts(css("aside dl div"))[1] == "Miles 2.0"
+  expect sea_colors(tab) == flooded and flooded != dry
+
+  tab.click("Metres")
+  tab.reload()
+  wait(1s)
+  tab.click("Set out")
+  expect altimeter(tab)[0] == "122 m" and watch(tab)[0] == "08:30"
+  finish(tab)
+  tab.click("Another island")
+  wait(1s)
+  expect tab.address() != "/?island=7" and altimeter(tab)[0].ends_with(" m")
 }

@@ -61,6 +61,16 @@ test "on a phone, each of island 7's nine labels has its rank and its prominence
     "1st  ↓ 2,716 ft", "2nd  ↓ 732 ft", "3rd  ↓ 477 ft", "4th  ↓ 1,222 ft", "5th  ↓ 362 ft",
     "6th  ↓ 476 ft", "7th  ↓ 414 ft", "8th  ↓ 427 ft", "9th  ↓ 359 ft",
   ]
+
+  labels.clear()
+  for i, id in day.range.peaks() {
+    labels.append(label(day, day.range.tops[id], i + 1, 360.0, :metres))
+  }
+
+  expect labels == [
+    "1st  ↓ 828 m", "2nd  ↓ 223 m", "3rd  ↓ 145 m", "4th  ↓ 372 m", "5th  ↓ 110 m",
+    "6th  ↓ 145 m", "7th  ↓ 126 m", "8th  ↓ 130 m", "9th  ↓ 109 m",
+  ]
 }
 
 test "her route is drawn as far as she went" {

@@ -1,8 +1,10 @@
 import test_tabs { BrowserTab, css, wait }
 import ../island/geology { Geology }
+import ../island/island { Plan, Seed }
 import ../outing {
   FourHills, altimeter, switch_to, finish, ink_at, report, set_out, turn_about, walk_on, watch,
 }
+import ../rules/samples { along_ridge, ridge }
 
 with test_tabs, Geology = FourHills {}
 
@@ -120,4 +122,33 @@ test "a cairn's label is drawn again at once, though the view is still" {
   expect lettering(tab, 410.0, top + 12.0) != in_feet
   switch_to(tab, "Feet")
   expect lettering(tab, 410.0, top + 12.0) == in_feet
+}
+
+// She's on a stack of 200 feet, and 13,000 feet to the east is a top of 1,275.
+data FarTop {}
+
+FarTop is Geology {
+  fn raise(self, _seed: Seed) -> Geology.raise {
+    var heights = List.filled(510, u16(0))
+    (heights[0], heights[260]) = (200, 1274)
+    :ok(Plan { land: ridge(heights), start: along_ridge(0), bearing: 90.0 })
+  }
+}
+
+test "a measured top's limits and distance follow a switch in the middle of the day"
+    with Geology = FarTop {} {
+  set_time_limit(3m)
+  tab = set_out()
+  for key in ["c", "l"] { tab.press(key) }
+  for (units, limits, far) in [
+    ("Metres", "381 to 396 m", "4.0 km"),
+    ("Feet", "1,250 to 1,299 ft", "2.5 miles"),
+  ] {
+    switch_to(tab, units)
+    expect report(tab)[1] == limits and watch(tab)[0] == "08:40"
+    tab.press("n")
+    expect tab.texts(css("dialog tbody tr"))[0]
+      == "Top 2 {limits} Could be E, {far}, at least 2 h 15 min Walk there"
+    tab.press("escape")
+  }
 }
