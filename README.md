@@ -65,7 +65,7 @@ A top that could still be the highest has an amber label. One that's ruled out h
 
 **The closing panorama**
 
-- Each peak's label is in the sky, on a stalk. If they don't all find room straight above their peaks, they're set out in rows, and moved aside to fit.
+- Each peak's label is in the sky, on a stalk. If they don't all find room straight above their peaks, they're set out in rows and moved aside to fit, and a dot shows where each stalk ends.
 
 ## Limits
 
@@ -73,7 +73,8 @@ A top that could still be the highest has an amber label. One that's ruled out h
 - **The notebook doesn't reason from ties.** A top that's dead level with you can't be the highest, since no other ground is as high as the summit. It stays in the running until you know of higher ground, and until then the card says that it could be the highest.
 - **The picture doesn't hide all that the level does.** The painter can skip a thin crest, and so draw a top that the level rightly says is hidden. That's about one top for every 90 in sight.
 - **The skyline isn't read exactly.** It's searched for in steps of 20 ft, so about one reading in 5,000 calls it level or below you when its crest is a few feet above. No top is missed that way.
-- **A phone's panorama is crowded.** A label that finds no room in the sky goes lower, where it may cover a peak's tip.
+- **A phone's panorama is crowded.** At 360 by 640 the sky holds four rows of labels. If they need more, as they may on a smaller screen, the last rows can cover a peak's tip.
+- **Whole metres are coarser than feet.** A top that stands a foot or two above you can read the same as your altimeter, and two lesser peaks can read the same in the closing table. The level's verdict and the ranks are still right.
 
 ## What's proved
 
@@ -116,6 +117,12 @@ These are claims in site/src/rules, and hold for any land, whenever the call ret
 - Every name belongs to a peak. Naming changes just the cairn that you stand by, and always does if that's on a peak and the day isn't over.
 - The day is won exactly when it ends on the highest peak before dark.
 
+**Feet and metres**
+
+- A height in feet is written as it is, and one in whole metres is the nearest to it, at 0.3048 m a foot.
+- Rounding to whole metres never puts two heights in the wrong order. A peak's prominence reads as more than the threshold does, and a shoulder's never does.
+- Rounded to one decimal, any two heights differ. When that decimal is shown is only tested.
+
 ## What's only tested
 
 - Some of the geometry that the claims are stated in: bearings, and which ones a turn passes. It's proved that the ground meets the grid's points and is flat triangles between them, which points are neighbors, and that a stride's steps are within half a foot of its line each way. Prominence, sight lines, the angle between two of them, the notebook's limits and whether the card tells of a top in sight are also compared with slow models.
@@ -123,6 +130,8 @@ These are claims in site/src/rules, and hold for any land, whenever the call ret
 - A way's compass point, miles, least time and "Not before dark", that "Walk there" gets you there, and when you're told to sight again. One day of measuring on island 7 is played through.
 - That you move when you walk, the extra time for a slope, the pull of a top, and the day's totals. Your pace goes by the ten feet ahead, so on random walks the clock is only held to within 2% and half a minute of the rule. The ascent leaves out dips of 2 ft or less.
 - That generated islands have enough peaks and a dry start, and can be won in the daylight, which is tried on a few. Nothing guarantees that each can be won. In one run over islands 1 to 100, a simple player that walks straight to whatever looks highest, and builds no cairns, won 96. In another, each of the 1,095 daily islands from number 20831 had a dry route to its summit that takes under six hours. Two islands are pinned, so that a change to the generator is noticed.
+- Miles and kilometres, that each part of the page follows the switch, that switching leaves your day as it was, and that the browser remembers it. One day on island 7 is played in metres.
+- That the panorama's labels clear the peaks' tips, which is tried on island 7 at 360 by 640, and on random rows of labels.
 - All that the page shows, and how keys and drags reach the rules. Most page tests walk over four hills whose figures were worked out by hand, and read back the words, the tables and some pixels of the drawings. The painter samples the ground more coarsely than the level does, so the two can differ where a sight line grazes a ridge.
 
 ## What's checked at run time
@@ -133,13 +142,14 @@ A generated island has a peak, your bearing is from 0° to 360°, and no stride 
 
 | In site/src | What it holds |
 |-|-|
-| rules/ | The ground, prominence, sight lines, the level, its bands, the way to a top and the day, with no vars or views |
+| rules/ | The ground, prominence, sight lines, the level, its bands, the way to a top, the day and the units, with no vars or views |
 | island/ | The generator, which lays out ridges, roughens them and rains on them |
 | paint/ | The painter of the landscape, which runs as Wasm, and paints coarsely while the view moves |
 | overlay/ | The labels, cairns, eyepiece and bars that are drawn over it |
 | views/ | The markup |
 | game.stet, steering.stet, commands.stet | The page's state and its input |
+| preferences.stet | Her choice of units, which is all that the browser keeps |
 | card.stet, words.stet | What the level's card says, and how figures are worded |
 | gaze.stet, flight.stet | The camera, during the day and at its end |
 
-It uses Stet's look, icons, dialogs, toasts, shortcuts, gestures and data tables. The keys that walk and turn don't go through widgets/shortcuts, which hears a press but not a release, and nor do those that look up and down, which are kept with them. The notebook's table has its own two-line rows and not the data table's cards, which fit half as many on a phone, and it draws them all so that Tab reaches each. The view uses extra/gestures and not extra/zoomable, since it isn't a picture with edges. There are no tooltips, since each button shows its name.
+It uses Stet's look, icons, dialogs, toasts, shortcuts, gestures and data tables. The keys that walk and turn don't go through widgets/shortcuts, which hears a press but not a release, and nor do those that look up and down, which are kept with them. The notebook's table has its own two-line rows and not the data table's cards, which fit half as many on a phone, and it draws them all so that Tab reaches each. The view uses extra/gestures and not extra/zoomable, since it isn't a picture with edges. The switch of units is the look's segmented buttons, and not radio buttons, since on the closing page the arrow keys turn the view. There are no tooltips, since each button shows its name.
