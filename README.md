@@ -78,18 +78,18 @@ A top that could still be the highest has an amber label. One that's ruled out h
 
 ## What's proved
 
-These are claims in site/src/rules, and hold for any land, whenever the call returns.
+These are claims in site/src/rules. They hold for any land, unless the code panics. They cover the rules and not the page: how your keys reach the rules, and which figures and words are then shown, is only tested.
 
 **The peaks**
 
-- One top is a peak and is at least a foot higher than every other top, and no ground anywhere is higher.
-- Each top's prominence is right: some walk reaches taller ground with that drop, or else the drop is to the sea, and no walk does with less. No top is missed. A walk here goes along the edges of the ground's triangles, between points of a 50 ft grid.
+- The summit is a peak, and is at least a foot higher than every other top. No ground anywhere is higher.
+- No top is missed, and each one's prominence is right: it's the least drop on any walk to taller ground, or else the drop to the sea. A walk here goes between neighboring points of the ground's 50 ft grid.
 - The list of peaks has just the tops whose prominence is more than 300 ft, from the highest down.
 - No two tops are of one height, and any walk from a peak to a higher one goes more than 300 ft below them both. The survey changes the land only by raising tops. How far it raises them is only tested.
 
 **The level**
 
-- Any reading is of ground that's in sight from where you now stand, and says truly whether it's above or below you. In sight means that no ground is above the straight line from your eyes, at any point along it. Your place is taken to the nearest foot, and nothing else in that is rounded.
+- Any reading is of ground that's in sight from where you now stand, and says truly whether it's above or below you, in whole feet. In sight means that no ground rises above the straight line from your eyes. That's worked out exactly, from your place to the nearest foot.
 - Aimed within 2° of a top in sight, it reads that top, or one as near to your aim, or some ground above you. Aimed straight at a higher top, even a hidden one, it shows ground above you.
 - Turning with the level raised notes every top in sight that you pass, and whether it's above you. Any run of turns to one side, large or small, that brings you right round misses none.
 - After such a sweep from a top, the notebook rules that top out, unless it's the summit. The card only shows the reading where each turn ends, so a quick sweep may not show you which way the higher ground lies.
@@ -97,15 +97,17 @@ These are claims in site/src/rules, and hold for any land, whenever the call ret
 **The notebook**
 
 - Each top's height is within the limits in the notebook, which forgets nothing, and never rules out the highest peak.
-- It rules out every shoulder that you've stood on. Noting where you stand changes no other top's note. It adds ground at most a foot above you on a shoulder, and none above you anywhere else. A walk measures nothing, and changes no note without marking it climbed. That it notes just the places where you stood is only tested.
-- Looking changes no hidden top's note, and tells you of no height that the ground in sight doesn't reach. It tells you no more of a top than above, level or below, and the top's band if it's measured.
+- It rules out every shoulder that you've stood on.
+- Standing somewhere tells you nothing of any other top. It tells you of no ground above you, except for one foot on a shoulder.
+- A walk measures nothing, and only changes the notes of tops that are then marked as climbed. That you really stood on those is only tested.
+- Looking changes no hidden top's note, and never tells you of ground higher than any that's in sight. All that it tells you of a top is above, level or below, and its band if it's measured.
 - It gives a way to just the tops that are measured or climbed, and says "Here" of just the one that you're on. The way's figures are only tested.
 
 **Measuring**
 
 - A top is measured only from a cairn that you're standing by, and only if it's in sight from there. Building a cairn leaves the notebook as it was.
 - From a cairn, each top that the level reads is measured, and so is each one in sight that a sweep passes.
-- A measured top's limits are within its 50 ft band, and within its 10 ft band once two of its cairns cross well. Measuring strikes out no height that's in the band. That crossing well means 15° to 165° is only tested.
+- A measured top's limits are within its 50 ft band, and within its 10 ft band once two of its cairns cross well. Measuring tells you no more than the band. That crossing well means 15° to 165° is only tested.
 - Each top's lower limit counts as ground that you know of.
 
 **The day**
@@ -120,8 +122,11 @@ These are claims in site/src/rules, and hold for any land, whenever the call ret
 **Feet and metres**
 
 - A height in feet is written as it is, and one in whole metres is the nearest to it, at 0.3048 m a foot.
-- Rounding to whole metres never puts two heights in the wrong order. A peak's prominence reads as more than the threshold does, and a shoulder's never does.
-- Rounded to one decimal, any two heights differ. When that decimal is shown is only tested.
+- Rounding to whole metres never makes lower ground read higher, though two heights can read the same.
+- In either unit, a peak's prominence reads as more than the stated 300 ft or 91 m, and a shoulder's never does.
+- One decimal of a metre is enough to tell any two heights apart.
+
+Three of the closing page's figures are only tested in metres, with or without a decimal: the table's heights, the height where you ended, and how much higher the summit is. So it's tested, and not proved, that the summit never looks level with lower ground there.
 
 ## What's only tested
 
