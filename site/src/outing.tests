@@ -32,6 +32,17 @@ pub fn set_out() -> BrowserTab {
   tab
 }
 
+// Opens an island on a touch screen, where the words and the buttons are larger.
+pub fn open_on_phone(island: Int, width: Int, height: Int) -> BrowserTab {
+  tab = open_blank_tab()
+  tab.add_touch_screen()
+  tab.resize(width, height)
+  tab.set_frame_rate(4)
+  tab.visit("/?island={island}")
+  wait(1s)
+  tab
+}
+
 pub fn watch(tab: BrowserTab) -> List<Text> { tab.texts(css(".watch :is(strong, small)")) }
 pub fn altimeter(tab: BrowserTab) -> List<Text> { tab.texts(css(".altimeter :is(strong, small)")) }
 pub fn report(tab: BrowserTab) -> List<Text> { tab.texts(css(".report :is(h2, p)")) }

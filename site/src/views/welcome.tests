@@ -1,6 +1,6 @@
-import test_tabs { css, wait }
+import test_tabs { BrowserTab, css, wait }
 import ../island/geology { Geology }
-import ../outing { FourHills, finish, set_out, watch }
+import ../outing { FourHills, finish, open_on_phone, set_out, watch }
 
 with test_tabs, Geology = FourHills {}
 
@@ -36,6 +36,41 @@ test "the help fits a small phone, from its first line to its button" {
   expect button.y + button.height <= dialog.y + dialog.height <= 640.0
   choice = tab.bounding_box(units)
   expect choice.width >= 44.0 and choice.height >= 44.0 and not choice.overlaps(button)
+}
+
+// Whether all of something is within the dialog's frame, and so needs no scrolling to.
+fn is_in_view(tab: BrowserTab, target: Str) -> Bool {
+  (dialog, box) = (tab.bounding_box(css("dialog")), tab.bounding_box(target))
+  dialog.y <= box.y and box.y + box.height <= dialog.y + dialog.height
+}
+
+fn expect_first_lines(tab: BrowserTab, button: Str) {
+  for target in ["Island 7", css("h1"), css(".aim"), "Feet", "Metres", button] {
+    expect is_in_view(tab, target)
+  }
+}
+
+test "on a phone, the help opens at its first line, and Enter sets out" {
+  set_time_limit(3m)
+  (width, height) = each((320, 568), (360, 640), (640, 360), (844, 390))
+  tab = open_on_phone(7, width, height)
+  expect_first_lines(tab, "Set out")
+  tab.press("enter")
+  expect tab.count(css("dialog")) == 0
+}
+
+test "the help opens at its first line again, though she left it at its end" {
+  set_time_limit(3m)
+  tab = open_on_phone(7, 640, 360)
+  for button in ["Set out", "Walk"] { tab.tap(button) }
+  wait(1s)
+  tab.tap("Help")
+  tab.scroll_by(css("dialog"), 0.0, 2000.0)
+  wait(1s)
+  expect not is_in_view(tab, "Island 7")
+  for button in ["Carry on", "Help"] { tab.tap(button) }
+  wait(1s)
+  expect_first_lines(tab, "Carry on")
 }
 
 test "the controls and the ending fit a phone" {
