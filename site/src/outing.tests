@@ -32,6 +32,12 @@ pub fn set_out() -> BrowserTab {
   tab
 }
 
+// The smallest phones each way up, some common ones, the longest and the squarest, and tablets.
+pub const phones: List<(Int, Int)> = [
+  (320, 568), (320, 720), (360, 568), (360, 640), (390, 673), (412, 915), (540, 568), (768, 1024),
+  (640, 360), (640, 480), (740, 360), (844, 390), (932, 360), (1200, 360), (700, 673), (1180, 820),
+]
+
 // Opens an island on a touch screen, where the words and the buttons are larger.
 pub fn open_on_phone(island: Int, width: Int, height: Int) -> BrowserTab {
   tab = open_blank_tab()

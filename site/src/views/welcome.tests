@@ -1,6 +1,6 @@
 import test_tabs { BrowserTab, css, wait }
 import ../island/geology { Geology }
-import ../outing { FourHills, finish, open_on_phone, set_out, watch }
+import ../outing { FourHills, finish, open_on_phone, phones, set_out, walk_on, watch }
 
 with test_tabs, Geology = FourHills {}
 
@@ -71,6 +71,28 @@ test "the help opens at its first line again, though she left it at its end" {
   for button in ["Carry on", "Help"] { tab.tap(button) }
   wait(1s)
   expect_first_lines(tab, "Carry on")
+}
+
+test "on any phone, each dialog opens with its first words and the way on in view" {
+  set_time_limit(3m)
+  tab = open_on_phone(7, 360, 640)
+  tab.tap("Set out")
+  walk_on(tab, times: 2)
+  for key in ["c", "enter", "l", "l"] { tab.press(key) }
+  for (width, height) in phones {
+    tab.resize(width, height)
+    for (key, targets) in [
+      ("?", ["Island 7", css(".aim"), "Metres", "Carry on"].list()),
+      ("n", [css("dialog h2"), "Close"].list()),
+      ("c", [css("dialog h2"), "Name it"].list()),
+      ("f", [css("dialog h2"), "Finish here"].list()),
+    ] {
+      tab.press(key)
+      wait(250ms)
+      for target in targets { expect is_in_view(tab, target) }
+      tab.press("escape")
+    }
+  }
 }
 
 test "the controls and the ending fit a phone" {
