@@ -63,6 +63,12 @@ A top that could still be the highest has an amber label. One that's ruled out h
 - Rounding never makes the summit look level with lower ground. If another peak would read the same in the closing table, both get a decimal, as in "828.1 m" and "827.5 m". So does the height where you ended, if it would read as the summit's, and so does the difference then, or if it would read "0 m".
 - Limits that round to the same metre are given as one figure. If a top that's ruled out reads the same as the highest ground that you know of, the notebook says that heights are rounded.
 
+**On a phone**
+
+A phone is a touch screen from 320 by 568 up when it's upright, and from 640 by 360 up when it's sideways.
+
+- Help always opens at its first line, with the aim, the switch and "Set out" or "Carry on" in view. If the rest doesn't fit, it says "Scroll for more".
+
 **The closing panorama**
 
 - Each peak's label is in the sky, on a stalk. If they don't all find room straight above their peaks, they're set out in rows and moved aside to fit, and a dot shows where each stalk ends.

@@ -1,4 +1,6 @@
 // The page's first words, which the Help button brings back.
+import browser
+import icons { Icon }
 import router
 import widgets/dialog { Dialog }
 import widgets/shortcuts
@@ -13,6 +15,12 @@ import ../words
 import ./unit_switch { UnitSwitch }
 
 pub view Welcome(has_begun: Bool) {
+  var has_more = false
+
+  fn watch_last_line(mark: HTMLElement) {
+    IntersectionObserver(seen => @has_more = seen.last()?.is_intersecting == false).observe(mark)
+  }
+
   units = preferences.units
 
   <Dialog class="welcome" aria-label="How to play" on.close={game.close_panel()}>
@@ -48,12 +56,16 @@ pub view Welcome(has_begun: Bool) {
       <p>"The arrows, or W, A, S and D, walk and turn. Page Up and Page Down look up and down."</p>
       <shortcuts.Sheet commands={commands.listed}/>
     </details>
-    <div class="row">
+    <div class="row choices" class.has-more={@has_more}>
+      if @has_more {
+        <small aria-hidden="true">"Scroll for more"<Icon name={icons.chevron_down}/></small>
+      }
       <UnitSwitch/>
       <button class="primary" autofocus on.click={game.close_panel()}>
         if has_begun { "Carry on" } else { "Set out" }
       </button>
     </div>
+    <div class="last-line" on.mount={watch_last_line(element)}></div>
   </Dialog>
 }
 

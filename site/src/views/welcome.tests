@@ -1,4 +1,4 @@
-import test_tabs { BrowserTab, css, wait }
+import test_tabs { BrowserTab, becomes_true, css, wait }
 import ../island/geology { Geology }
 import ../outing { FourHills, finish, open_on_phone, phones, set_out, walk_on, watch }
 
@@ -71,6 +71,37 @@ test "the help opens at its first line again, though she left it at its end" {
   for button in ["Carry on", "Help"] { tab.tap(button) }
   wait(1s)
   expect_first_lines(tab, "Carry on")
+}
+
+test "the help says when there's more, and she can scroll to all of it" {
+  set_time_limit(3m)
+  (width, height) = each((320, 568), (360, 640), (640, 360), (844, 390))
+  tab = open_on_phone(7, width, height)
+  expect becomes_true(5s, () => tab.is_visible("Scroll for more"))
+  expect not tab.bounding_box(css(".aim")).overlaps(tab.bounding_box(css(".choices small")))
+
+  scroll_to_end(tab)
+  expect_above_choices(tab, css("dialog > ul > li:last-child"))
+  tab.tap(css("summary"))
+  expect becomes_true(5s, () => tab.is_visible("Scroll for more"))
+  scroll_to_end(tab)
+  expect tab.is_visible("Show this help")
+  expect_above_choices(tab, css("details kbd kbd", text: "?"))
+
+  tab.resize(1280, 1400)
+  tab.scroll_by(css("dialog"), 0.0, -2000.0)
+  expect becomes_true(5s, () => is_in_view(tab, "Island 7"))
+  expect not tab.is_visible("Scroll for more")
+}
+
+fn scroll_to_end(tab: BrowserTab) {
+  tab.scroll_by(css("dialog"), 0.0, 2000.0)
+  expect becomes_true(5s, () => not tab.is_visible("Scroll for more"))
+}
+
+fn expect_above_choices(tab: BrowserTab, target: Str) {
+  box = tab.bounding_box(target)
+  expect is_in_view(tab, target) and box.y + box.height <= tab.bounding_box(css(".choices")).y
 }
 
 test "on any phone, each dialog opens with its first words and the way on in view" {
