@@ -80,6 +80,7 @@ A phone is a touch screen from 320 by 568 up when it's upright, and from 640 by 
 - **The picture doesn't hide all that the level does.** The painter can skip a thin crest, and so draw a top that the level rightly says is hidden. That's about one top for every 90 in sight.
 - **The skyline isn't read exactly.** It's searched for in steps of 20 ft, so about one reading in 5,000 calls it level or below you when its crest is a few feet above. No top is missed that way.
 - **A phone's panorama is crowded.** At 360 by 640 the sky holds four rows of labels. If they need more, as they may on a smaller screen, the last rows can cover a peak's tip.
+- **The letter commands need a Latin keyboard layout.** Each has a button too. W, A, S and D go by their places, so they work in any layout.
 - **Whole metres are coarser than feet.** A top that stands a foot or two above you can read the same as your altimeter, and two lesser peaks can read the same in the closing table. The level's verdict and the ranks are still right.
 
 ## What's proved
