@@ -1,0 +1,100 @@
+import test_tabs { BoundingBox, BrowserTab, css, wait }
+import ../island/island { generate }
+import ../outing { altimeter, ink_at, open_on_phone, report, wait_for_halt }
+import ../rules/compass { bearing_to, point_of, turn_between }
+import ../rules/level
+import ../rules/sight { can_see }
+
+with test_tabs
+
+// Through the level, the view moves this many pixels for each degree.
+fn pixels_a_degree(tab: BrowserTab) -> F64 {
+  stage = tab.bounding_box(css(".stage"))
+  max(stage.width * 1.32, stage.height * 1.2) * 1.0.to_radians()
+}
+
+fn turn_level(tab: BrowserTab, degrees: F64) {
+  pixels = degrees * pixels_a_degree(tab)
+  drags = 1 + (pixels.abs() / 150.0).to_int_clamped()
+  for _ in 0..drags {
+    tab.point_at(css(".stage"), 160.0, 30.0)
+    tab.pointer_down()
+    tab.point_at(css(".stage"), 160.0 - pixels / F64(drags), 30.0)
+    tab.pointer_up()
+  }
+}
+
+// Finds the ring by its ink, once the view has settled. It's `degrees` to the right of her aim.
+fn expect_ring_in_full_view(tab: BrowserTab, degrees: F64, size: F64, color: Str) -> (F64, F64) {
+  wait(1s)
+  stage = tab.bounding_box(css(".stage"))
+  x = stage.width / 2.0 + degrees * pixels_a_degree(tab)
+  rows = List.filled_by(120, n => stage.height / 2.0 + 120.0 - 2.0 * F64(n))
+  y = rows.first_where(row => {
+    [(size, 0.0), (-size, 0.0), (0.0, size), (0.0, -size)].all(((across, down)) => {
+      ink_at(tab, x + across, row + down) == color
+    })
+  }) else panic("there's no whole ring")
+
+  reach = size + 3.0
+  ring = BoundingBox { x: x - reach, y: y - reach, width: 2.0 * reach, height: 2.0 * reach }
+  for cover in tab.bounding_boxes(css(".report, .toolbar, .dial, .toast")) {
+    expect not cover.overlaps(ring)
+  }
+
+  (x, y)
+}
+
+// Nothing but the level's hairs is drawn over the ground that's read.
+fn expect_bare_ground(tab: BrowserTab, x: F64, y: F64, size: F64) {
+  probes = if size == 5.0 { [(-7.0, 7.0), (7.0, 7.0)] } else { [(-3.0, 2.0), (3.0, 2.0)] }
+  for (across, down) in probes {
+    ink = tab.color_at(css("#overlay"), x + across, y + down)
+    expect ink.a == 0 or (ink.r > 150 and ink.g < 60)
+  }
+}
+
+test "from island 7's Top 1 on a phone, every ring is in full view" {
+  set_time_limit(8m)
+  tab = open_on_phone(7, 844, 390)
+  for button in ["Set out", "Cairn", "Level"] { tab.tap(button) }
+  wait(1s)
+  turn_level(tab, 361.0)
+  for target in ["Notes", css("dialog tbody tr:first-child button")] { tab.tap(target) }
+  wait_for_halt(tab)
+  expect altimeter(tab)[0] == "2,589 ft"
+  for button in ["Cairn", "Name it", "Level"] { tab.tap(button) }
+
+  island = generate(7)
+  range = island.range
+  here = range.tops.first_where(top => top.height == 2589)?.spot else panic("Top 1 is there")
+  in_sight = range.tops.filter(top => top.spot != here and can_see(range.land, here, top.spot))
+  stops =
+    in_sight.map(top => bearing_to(point_of(here), top.spot)) + List.filled_by(12, n => F64(30 * n))
+  var bearing = bearing_to(point_of(island.start), here)
+  for (width, height) in [(844, 390), (640, 360), (360, 640)] {
+    tab.resize(width, height)
+    wait(1s)
+    var cards = List<Text>()
+    for stop in stops.sorted_by(stop => stop) {
+      turn_level(tab, turn_between(bearing, stop))
+      bearing = stop
+      reading = level.read(range, here, bearing) else continue
+      size = if reading.top is none { 5.0 } else { 14.0 }
+      (x, y) = expect_ring_in_full_view(
+        tab,
+        turn_between(bearing, bearing_to(point_of(here), reading.spot)),
+        size,
+        color_of(reading.verdict),
+      )
+      expect_bare_ground(tab, x, y, size)
+      cards.push("{altimeter(tab)[1]}: {report(tab).join(", ")}")
+    }
+
+    expect cards.has("Facing E: The skyline is below you, No top is in sight this way.")
+    expect cards.any(card => {
+      card.starts_with("Facing W: ")
+        and card.ends_with("2,150 to 2,199 ft, It can't be the highest.")
+    })
+  }
+}
