@@ -1,8 +1,12 @@
 import test_tabs { BoundingBox, BrowserTab, css, wait }
-import ../island/island { generate }
-import ../outing { altimeter, ink_at, open_on_phone, report, wait_for_halt }
+import ../island/geology { Geology }
+import ../island/island { Plan, Seed, generate }
+import ../outing {
+  FourHills, altimeter, ink_at, open_on_phone, phones, report, wait_for_halt, walk_on,
+}
 import ../rules/compass { bearing_to, point_of, turn_between }
 import ../rules/level
+import ../rules/samples { along_ridge, ridge }
 import ../rules/sight { can_see }
 
 with test_tabs
@@ -97,4 +101,78 @@ test "from island 7's Top 1 on a phone, every ring is in full view" {
         and card.ends_with("2,150 to 2,199 ft, It can't be the highest.")
     })
   }
+}
+
+test "on any phone, the ring is clear of the tallest card" with Geology = FourHills {} {
+  set_time_limit(5m)
+  tab = open_on_phone(5, 640, 360)
+  tab.tap("Set out")
+  walk_on(tab, times: 2)
+  tab.press("c")
+  tab.type("What's this peak called?", "W".repeat(24))
+  tab.tap("Name it")
+  walk_on(tab)
+  for button in ["Cairn", "Name it", "Level"] { tab.tap(button) }
+  wait(1s)
+  turn_level(tab, 180.0)
+  for (width, height) in phones {
+    tab.resize(width, height)
+    expect report(tab)
+      == ["{"W".repeat(24)} is below you", "1,000 ft, climbed", "It can't be the highest."]
+    _ = expect_ring_in_full_view(tab, 0.0, 14.0, ice)
+  }
+}
+
+test "on any phone, neither her cairn nor its notice covers what she reads from it"
+    with Geology = FourHills {} {
+  set_time_limit(5m)
+  tab = open_on_phone(5, 640, 360)
+  for button in ["Set out", "Level"] { tab.tap(button) }
+  wait(1s)
+
+  // This puts the stones between her and the first top.
+  turn_level(tab, -25.0)
+  for button in ["Cairn", "Level"] { tab.tap(button) }
+  turn_level(tab, 25.0)
+  for (width, height) in phones {
+    tab.resize(width, height)
+    tab.press("c")
+    expect tab.is_visible("There's a cairn here already.")
+    tab.press("l")
+    (x, y) = expect_ring_in_full_view(tab, 0.0, 14.0, amber)
+    expect_bare_ground(tab, x, y, 14.0)
+  }
+}
+
+// She stands at 200 feet and looks east, over a top of this height, to one of 746.
+data TopInFront { height: u16 }
+
+TopInFront is Geology {
+  fn raise(self, _seed: Seed) -> Geology.raise {
+    var heights = List.filled(510, u16(0))
+    for (n, height) in [(0, 200), (40, @height), (80, 745)] { heights[n] = u16(height) }
+    :ok(Plan { land: ridge(heights), start: along_ridge(0), bearing: 90.0 })
+  }
+}
+
+// She notes the nearer top, and then aims just to the right, for the higher.
+fn expect_bare_top_behind(buttons: [Str]) {
+  tab = open_on_phone(5, 844, 390)
+  for button in buttons { tab.tap(button) }
+  wait(1s)
+  for degrees in [-1.0, 1.1] { turn_level(tab, degrees) }
+  (x, y) = expect_ring_in_full_view(tab, -0.1, 14.0, amber)
+  expect_bare_ground(tab, x, y, 14.0)
+}
+
+test "a top's label doesn't cover the top behind it that she's reading"
+    with Geology = TopInFront { height: 420 } {
+  set_time_limit(3m)
+  expect_bare_top_behind(["Set out", "Level"])
+}
+
+test "a top's cross doesn't cover the top behind it that she's reading"
+    with Geology = TopInFront { height: 458 } {
+  set_time_limit(3m)
+  expect_bare_top_behind(["Set out", "Cairn", "Level"])
 }
