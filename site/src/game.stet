@@ -3,7 +3,7 @@ import router
 import widgets/dialog
 import widgets/toasts
 import ./flight { Flight }
-import ./gaze { Gaze }
+import ./gaze { Gaze, Viewport }
 import ./island/geology { Geology }
 import ./island/island { Island, Seed }
 import ./paint/painter { Scene }
@@ -65,7 +65,7 @@ pub fn scene(width: F64, height: F64) -> Scene? {
   @panorama?.scene(seen) else seen
 }
 
-pub fn advance(seconds: F64, steering: F64) {
+pub fn advance(seconds: F64, steering: F64, viewport: Viewport) {
   if @panorama is not none {
     @panorama?.advance(seconds)
     @panorama?.circle(-steering * seconds * 50.0)
@@ -74,7 +74,7 @@ pub fn advance(seconds: F64, steering: F64) {
 
   if @hiker?.advance(seconds, steering) == :at_the_sea { toasts.show("There's water in the way.") }
   her = @hiker else return
-  @head?.follow(her, seconds)
+  @head?.follow(her, seconds, viewport)
   if her.day.is_over { take_off() }
 }
 

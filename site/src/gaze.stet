@@ -1,6 +1,7 @@
 // Where the walker is looking. Her head follows the skyline by itself, so the keys only have to
 // steer, and a drag can add to that.
 import vectors { vec2 }
+import ./overlay/eyepiece { ring_center, ring_reach, window_radius }
 import ./paint/camera { Camera }
 import ./rules/compass { Point, direction, distance_to, nearest_spot, point_of }
 import ./rules/land { Land, Spot, parts_per_foot }
@@ -9,15 +10,24 @@ import ./rules/walker { Walker }
 
 const magnification = 2.0
 
-// `level_raised` runs from 0, with the level in her pocket, to 1 with it at her eye.
-pub type Gaze { tilt: F64, nod: F64 = 0.0, pub readonly level_raised: F64 = 0.0 }
+// She sees at least this many pixels of ground between a reading and the card.
+const ground_above_card = 40.0
+
+// The size of the view, and how far down it the card begins, in the page's pixels.
+pub data Viewport { width: F64, height: F64, card_top: F64 }
+
+// `swing` is how far the view is to the right of her aim, in radians. `level_raised` runs from 0,
+// with the level in her pocket, to 1 with it at her eye.
+pub type Gaze { tilt: F64, swing: F64 = 0.0, nod: F64 = 0.0, pub readonly level_raised: F64 = 0.0 }
 
 pub fn Gaze.new(walker: Walker) -> Gaze { Gaze { tilt: natural_tilt(walker) } }
 
 pub fn Gaze.look_up(edit self, slope: F64) { @nod = (@nod + slope).clamp(-0.6, 0.6) }
 
-pub fn Gaze.follow(edit self, walker: Walker, seconds: F64) {
-  @tilt = ease(@tilt, natural_tilt(walker), 4.0 * seconds)
+pub fn Gaze.follow(edit self, walker: Walker, seconds: F64, viewport: Viewport) {
+  wanted = on_reading(walker, viewport) else Gaze(walker)
+  @tilt = ease(@tilt, wanted.tilt, 4.0 * seconds)
+  @swing = ease(@swing, wanted.swing, 4.0 * seconds)
   @level_raised =
     ease(@level_raised, if walker.gait == :sighting { 1.0 } else { 0.0 }, 12.0 * seconds)
   if walker.gait != :standing {
@@ -29,7 +39,7 @@ pub fn Gaze.camera(self, walker: Walker, width: F64, height: F64) -> Camera {
   Camera {
     position: walker.day.position,
     altitude: ground_under(walker.day.range.land, walker.day.position) + F64(eye_height),
-    bearing: walker.bearing,
+    bearing: walker.bearing + @swing.to_degrees(),
     tilt: @tilt + @nod,
     focal: max(width * 0.66, height * 0.6) * (1.0 + (magnification - 1.0) * @level_raised),
     width,
@@ -43,14 +53,25 @@ fn ease(from: F64, to: F64, rate: F64) -> F64 {
   if (to - from).abs() <= step { to } else { from + step.copysign(to - from) }
 }
 
-// This puts the skyline a little above the middle of the view. The level stays as near to the
-// horizontal as it can while showing what it's reading.
-fn natural_tilt(walker: Walker) -> F64 {
-  if walker.reading is some(reading) {
-    slope = slope_to(walker, reading.spot)
-    return slope - slope.clamp(-0.08, 0.08)
-  }
+// The level stays as near to the horizontal and to her aim as it can, while the ring is inside the
+// eyepiece and above the card.
+fn on_reading(walker: Walker, viewport: Viewport) -> Gaze? {
+  camera = Gaze { tilt: 0.0, level_raised: 1.0 }.camera(walker, viewport.width, viewport.height)
+  at = try ring_center(camera, walker)
+  (middle_x, middle_y) = (camera.width / 2.0, camera.height / 2.0)
 
+  // The ring keeps to a box whose corners are just inside the round window.
+  reach = max(window_radius(camera) - ring_reach - 3.0, 0.0)
+  (across, up) = (0.6 * reach, 0.8 * reach)
+  band = min(0.08 * camera.focal, up)
+  x = at.x.clamp(middle_x - across, middle_x + across)
+  lowest = max(viewport.card_top - ground_above_card, middle_y - up)
+  y = min(at.y.clamp(middle_y - band, middle_y + band), lowest)
+  Gaze { tilt: (y - at.y) / camera.focal, swing: (at.x - x) / camera.focal }
+}
+
+// This puts the skyline a little above the middle of the view.
+fn natural_tilt(walker: Walker) -> F64 {
   var steepest = -1.0
   for n in 2..30 {
     distance = F64(20 * n * n)

@@ -18,7 +18,10 @@ fn expect_ring_in_full_view(walker: Walker, width: F64, height: F64, card_top: F
   spot = walker.reading?.spot else return
   var gaze = Gaze(walker)
   gaze.look_up(0.5)
-  for _ in 0..20 { gaze.follow(walker, 0.1) }
+  for _ in 0..20 {
+    gaze.follow(walker, 0.1, Viewport { width, height, card_top })
+  }
+
   at = gaze.camera(walker, width, height)
     .project(point_of(spot), F64(walker.day.range.land.height(spot)))
   expect vec2(at.x - width / 2.0, at.y - height / 2.0).length() + 17.0

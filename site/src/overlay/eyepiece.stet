@@ -2,7 +2,7 @@
 // ground that's being read.
 import browser
 import math { tau }
-import ../paint/camera { Camera }
+import ../paint/camera { Camera, Projected }
 import ../rules/compass { point_of }
 import ../rules/level { Verdict }
 import ../rules/walker { Walker }
@@ -10,17 +10,28 @@ import ./ink { Pen, amber, chalk, ice, line, ring, slate }
 
 const hair = "rgb(200 30 20 / 0.9)"
 
+// No part of the ring is further than this from the ground that it marks.
+pub const ring_reach = 17.0
+
 table color_of(verdict: Verdict) -> Str {
   :above => amber
   :level => chalk
   :below => ice
 }
 
+pub fn window_radius(camera: Camera) -> F64 { min(camera.width * 0.48, camera.height * 0.39) }
+
+// Where the ground that she's reading is.
+pub fn ring_center(camera: Camera, walker: Walker) -> Projected? {
+  spot = try walker.reading?.spot
+  camera.project(point_of(spot), F64(walker.day.range.land.height(spot)))
+}
+
 // The window closes in as `raised` goes from 0 to 1.
 pub fn draw_eyepiece(pen: Pen, camera: Camera, walker: Walker, raised: F64) {
   if raised == 0.0 { return }
   (x, y) = (camera.width / 2.0, camera.height / 2.0)
-  radius = min(camera.width * 0.48, camera.height * 0.39) * (2.0 - raised)
+  radius = window_radius(camera) * (2.0 - raised)
   pen.save()
   pen.global_alpha = raised
   pen.fill_style = "rgb(8 12 20 / 0.66)"
@@ -36,8 +47,7 @@ pub fn draw_eyepiece(pen: Pen, camera: Camera, walker: Walker, raised: F64) {
   pen.clip()
   line(pen, (x, 0.0), (x, camera.height), "rgb(16 22 34 / 0.4)")
   line(pen, (0.0, camera.horizon()), (camera.width, camera.horizon()), hair, width: 1.5)
-  if walker.reading is some(reading) {
-    at = camera.project(point_of(reading.spot), F64(walker.day.range.land.height(reading.spot)))
+  if walker.reading is some(reading) and ring_center(camera, walker) is some(at) {
     size = if reading.top is none { 5.0 } else { 14.0 }
     ring(pen, at.x, at.y, size, slate, 6.0)
     ring(pen, at.x, at.y, size, color_of(reading.verdict), 3.5)

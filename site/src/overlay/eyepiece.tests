@@ -33,12 +33,17 @@ fn expect_ring_in_full_view(tab: BrowserTab, degrees: F64, size: F64, color: Str
   wait(1s)
   stage = tab.bounding_box(css(".stage"))
   x = stage.width / 2.0 + degrees * pixels_a_degree(tab)
-  rows = List.filled_by(120, n => stage.height / 2.0 + 120.0 - 2.0 * F64(n))
-  y = rows.first_where(row => {
-    [(size, 0.0), (-size, 0.0), (0.0, size), (0.0, -size)].all(((across, down)) => {
+
+  // A coarse search finds its right side, and a fine one its middle.
+  side = List
+      .filled_by(60, n => (stage.height / 2.0).floor() + 120.0 - 4.0 * F64(n))
+      .first_where(row => ink_at(tab, x + size, row) == color)
+    else panic("there's no ring")
+  y = List.filled_by(12, n => side + 3.0 - F64(n)).first_where(row => {
+    [(0.0, -size), (0.0, size), (-size, 0.0)].all(((across, down)) => {
       ink_at(tab, x + across, row + down) == color
     })
-  }) else panic("there's no whole ring")
+  }) else panic("the ring isn't whole")
 
   reach = size + 3.0
   ring = BoundingBox { x: x - reach, y: y - reach, width: 2.0 * reach, height: 2.0 * reach }

@@ -3,6 +3,7 @@
 import browser
 import ../flight { Flight }
 import ../game
+import ../gaze { Viewport }
 import ../overlay/compass_strip { draw_compass }
 import ../overlay/eyepiece { draw_eyepiece }
 import ../overlay/ink { Pen }
@@ -46,8 +47,9 @@ fn animate(stage: HTMLElement) {
 
     // A hidden tab gets no frames, and that mustn't cost her any daylight.
     seconds = min(now - last_frame, 250.0) / 1000.0
-    game.advance(seconds, steering.turning(seconds))
     (width, height) = (F64(max(stage.client_width, 1)), F64(max(stage.client_height, 1)))
+    card_top = document.query_selector(".controls")?.get_bounding_client_rect().top else height
+    game.advance(seconds, steering.turning(seconds), Viewport { width, height, card_top })
     scene = game.scene(width, height) else return
 
     scale = min(window.device_pixel_ratio, (most_landscape_pixels / (width * height)).sqrt())
