@@ -68,6 +68,8 @@ A top that could still be the highest has an amber label. One that's ruled out h
 A phone is a touch screen from 320 by 568 up when it's upright, and from 640 by 360 up when it's sideways.
 
 - Help always opens at its first line, with the aim, the switch and "Set out" or "Carry on" in view. If the rest doesn't fit, it says "Scroll for more".
+- Once the view has settled, the level's whole ring is inside the eyepiece, and clear of the card, the buttons, the watch and the altimeter. The view tilts to keep it there, and swings a little aside for ground that's only a few feet away.
+- Nothing covers the ground that the level is reading, but for its own small cross or cairn. Labels move up, a cross or a cairn that's in the way is left out, and notices are hidden while the level is raised.
 
 **The closing panorama**
 

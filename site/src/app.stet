@@ -26,6 +26,7 @@ view Page() {
   <main
     class="dark"
     class.ended={game.panorama is not none}
+    class.sighting={game.hiker?.gait == :sighting}
     on.keydown={commands.press_key(event)}
     on.keyup={steering.release_key(event)}
   >

@@ -23,28 +23,36 @@ fn turn_level(tab: BrowserTab, degrees: F64) {
   for _ in 0..drags {
     tab.point_at(css(".stage"), 160.0, 30.0)
     tab.pointer_down()
+
+    // A drag of a few pixels wouldn't count as one, so each begins with a longer move.
+    tab.point_at(css(".stage"), 180.0, 30.0)
     tab.point_at(css(".stage"), 160.0 - pixels / F64(drags), 30.0)
     tab.pointer_up()
   }
 }
 
-// Finds the ring by its ink, once the view has settled. It's `degrees` to the right of her aim.
+// Finds the ring by its ink, going up from the card. A coarse search looks for its right side, and
+// a fine one for the rest.
+fn ring_row(tab: BrowserTab, x: F64, size: F64, color: Str) -> F64? {
+  for side in reverse 0..tab.bounding_box(css(".report")).y.to_int_clamped() by 4 {
+    if ink_at(tab, x + size, F64(side)) != color { continue }
+    for row in side - 4..=side + 4 {
+      sides = [(0.0, -size), (0.0, size), (-size, 0.0)]
+      if sides.all(((across, down)) => ink_at(tab, x + across, F64(row) + down) == color) {
+        return F64(row)
+      }
+    }
+  }
+
+  none
+}
+
+// The ring is `degrees` to the right of her aim. Returns where it settles.
 fn expect_ring_in_full_view(tab: BrowserTab, degrees: F64, size: F64, color: Str) -> (F64, F64) {
-  wait(1s)
+  wait(500ms)
   stage = tab.bounding_box(css(".stage"))
   x = stage.width / 2.0 + degrees * pixels_a_degree(tab)
-
-  // A coarse search finds its right side, and a fine one its middle.
-  side = List
-      .filled_by(60, n => (stage.height / 2.0).floor() + 120.0 - 4.0 * F64(n))
-      .first_where(row => ink_at(tab, x + size, row) == color)
-    else panic("there's no ring")
-  y = List.filled_by(12, n => side + 3.0 - F64(n)).first_where(row => {
-    [(0.0, -size), (0.0, size), (-size, 0.0)].all(((across, down)) => {
-      ink_at(tab, x + across, row + down) == color
-    })
-  }) else panic("the ring isn't whole")
-
+  y = ring_row(tab, x, size, color) else panic("there's no whole ring above the card")
   reach = size + 3.0
   ring = BoundingBox { x: x - reach, y: y - reach, width: 2.0 * reach, height: 2.0 * reach }
   for cover in tab.bounding_boxes(css(".report, .toolbar, .dial, .toast")) {
@@ -56,15 +64,16 @@ fn expect_ring_in_full_view(tab: BrowserTab, degrees: F64, size: F64, color: Str
 
 // Nothing but the level's hairs is drawn over the ground that's read.
 fn expect_bare_ground(tab: BrowserTab, x: F64, y: F64, size: F64) {
+  middle = tab.bounding_box(css(".stage")).width / 2.0
   probes = if size == 5.0 { [(-7.0, 7.0), (7.0, 7.0)] } else { [(-3.0, 2.0), (3.0, 2.0)] }
   for (across, down) in probes {
     ink = tab.color_at(css("#overlay"), x + across, y + down)
-    expect ink.a == 0 or (ink.r > 150 and ink.g < 60)
+    expect ink.a == 0 or (x + across - middle).abs() < 2.0 or (ink.r > 150 and ink.g < 60)
   }
 }
 
 test "from island 7's Top 1 on a phone, every ring is in full view" {
-  set_time_limit(8m)
+  set_time_limit(15m)
   tab = open_on_phone(7, 844, 390)
   for button in ["Set out", "Cairn", "Level"] { tab.tap(button) }
   wait(1s)

@@ -9,21 +9,39 @@ import ../rules/day { Day, daylight_minutes }
 import ../rules/land { Spot }
 import ../rules/sight { can_see }
 import ../rules/units { Units }
+import ../rules/walker { Walker }
 import ../words
+import ./eyepiece { ring_center, ring_reach }
 import ./ink { Pen, amber, chalk, ice, line, slate }
-import ./tags { Tag, draw_tags }
+import ./tags { Frame, Tag, draw_tags }
 
 const cairn_feet = 8.0
 const courses = 7
 
-pub fn draw_landmarks(pen: Pen, camera: Camera, day: Day, units: Units) {
+// The ground that the level is reading, and the ring round it. Nothing may be drawn over that,
+// except for its own small marks.
+data Sighted { spot: Spot, ring: Frame }
+
+fn Sighted.of(camera: Camera, walker: Walker) -> Sighted? {
+  at = try ring_center(camera, walker)
+  Sighted { spot: try walker.reading?.spot, ring: Frame.around(at.x, at.y, ring_reach) }
+}
+
+fn Sighted.is_hidden_by(self, mark: Frame, marked: Spot) -> Bool {
+  mark.touches(@ring) and (marked != @spot or mark.height > ring_reach)
+}
+
+pub fn draw_landmarks(pen: Pen, camera: Camera, walker: Walker, units: Units) {
+  day = walker.day
+  sighted = Sighted.of(camera, walker)
   var tags = List<Tag>()
   for id, _ in day.notebook.notes {
     spot = day.range.tops[id].spot
     at = in_view(camera, day, spot) else continue
     is_ruled_out = day.notebook.rules_out(id)
     if is_ruled_out and day.cairn_at(spot) is none {
-      draw_cross(pen, at.x, at.y - 9.0)
+      cross = Frame.around(at.x, at.y - 9.0, 6.0)
+      if sighted?.is_hidden_by(cross, spot) != true { draw_cross(pen, at.x, at.y - 9.0) }
     } else {
       color = if is_ruled_out { ice } else { amber }
       tags.push(Tag { x: at.x, y: at.y, lines: [words.name_of(day, id)], color })
@@ -31,14 +49,19 @@ pub fn draw_landmarks(pen: Pen, camera: Camera, day: Day, units: Units) {
   }
 
   for cairn in day.cairns {
-    draw_cairn(pen, camera, day, cairn)
+    draw_cairn(pen, camera, day, cairn, sighted)
     if day.range.top_at(cairn.spot) is none and in_view(camera, day, cairn.spot) is some(at) {
       height = units.height(day.range.land.height(cairn.spot))
       tags.push(Tag { x: at.x, y: at.y, lines: ["Cairn, {height}"], color: chalk })
     }
   }
 
-  draw_tags(pen, tags, camera.width)
+  draw_tags(
+    pen,
+    tags,
+    camera.width,
+    kept_clear: if sighted is some(ground) { [ground.ring] } else { [] },
+  )
 }
 
 fn in_view(camera: Camera, day: Day, spot: Spot) -> Projected? {
@@ -54,12 +77,15 @@ fn draw_cross(pen: Pen, x: F64, y: F64) {
   }
 }
 
-fn draw_cairn(pen: Pen, camera: Camera, day: Day, cairn: Cairn) {
+fn draw_cairn(pen: Pen, camera: Camera, day: Day, cairn: Cairn, sighted: Sighted?) {
   at = camera.project(point_of(cairn.stones()), F64(day.range.land.height(cairn.stones())))
   if not -200.0 < at.x < camera.width + 200.0 { return }
   if not can_see(day.range.land, day.spot(), cairn.spot) { return }
 
   stone = max(cairn_feet * camera.focal / max(at.distance, 6.0), 8.0) / F64(courses)
+  pile = Frame.around(at.x, at.y - stone * 2.5, stone * 3.5)
+  if sighted?.is_hidden_by(pile, cairn.spot) == true { return }
+
   pen.fill_style = "rgb(16 22 34 / 0.3)"
   pen.begin_path()
   pen.ellipse(at.x, at.y + stone * 0.2, stone * 3.5, stone * 0.7, 0, 0, tau)

@@ -12,12 +12,23 @@ const corner = 5.0
 // The stalk stands at x and y.
 pub data Tag { x: F64, y: F64, lines: List<Text>, color: Text }
 
-data Frame { left: F64, top: F64, width: F64, height: F64 }
+pub data Frame { left: F64, top: F64, width: F64, height: F64 }
 
-// The earlier tags get the shorter stalks. If that would bring a label lower than `floor`, they're
-// all set out in rows.
-pub fn draw_tags(pen: Pen, tags: [Tag], view_width: F64, floor: F64 = F64.infinity()) {
-  var frames = arrange(tags.map(tag => frame_for(pen, tag, view_width, floor)))
+pub fn Frame.around(x: F64, y: F64, reach: F64) -> Frame {
+  Frame { left: x - reach, top: y - reach, width: 2.0 * reach, height: 2.0 * reach }
+}
+
+// The earlier tags get the shorter stalks, and none covers a frame that's to be `kept_clear`. If
+// that would bring a label lower than `floor`, they're all set out in rows.
+pub fn draw_tags(
+  pen: Pen,
+  tags: [Tag],
+  view_width: F64,
+  kept_clear: [Frame] = [],
+  floor: F64 = F64.infinity(),
+) {
+  var frames =
+    arrange(tags.map(tag => frame_for(pen, tag, view_width, floor)), kept_clear: kept_clear)
   is_crowded = frames.any(frame => frame.top > floor - frame.height)
   if is_crowded {
     frames = in_rows(frames, tags.map(tag => tag.x), view_width, floor)
@@ -53,8 +64,8 @@ fn frame_for(pen: Pen, tag: Tag, view_width: F64, floor: F64) -> Frame {
   Frame { left, top: min(tag.y - shortest_stalk, floor) - height, width, height }
 }
 
-fn arrange(wanted: [Frame]) -> List<Frame> {
-  var placed = List<Frame>()
+fn arrange(wanted: [Frame], kept_clear: [Frame] = []) -> List<Frame> {
+  var placed = kept_clear.list()
   for first_choice in wanted {
     var frame = first_choice
     while placed.any(other => other.touches(frame)) { frame.top -= 2.0 }
@@ -68,7 +79,7 @@ fn arrange(wanted: [Frame]) -> List<Frame> {
     placed.push(frame)
   }
 
-  placed
+  placed[kept_clear.size..].list()
 }
 
 // Deals the labels into rows, in the order of their stalks from left to right. There are as many
@@ -114,7 +125,7 @@ fn Frame.joint(self, stalk: F64) -> (F64, F64) {
   (stalk.clamp(@left + corner, @left + @width - corner), @top + @height)
 }
 
-fn Frame.touches(self, other: Frame) -> Bool {
+pub fn Frame.touches(self, other: Frame) -> Bool {
   -@width - gap < @left - other.left < other.width + gap
     and -@height - gap < @top - other.top < other.height + gap
 }

@@ -96,7 +96,7 @@ fn draw_overlay(pen: Pen, camera: Camera) {
     return
   }
 
-  draw_landmarks(pen, camera, walker.day, preferences.units)
+  draw_landmarks(pen, camera, walker, preferences.units)
   draw_eyepiece(pen, camera, walker, game.head?.level_raised else 0.0)
   draw_compass(pen, camera)
 }
