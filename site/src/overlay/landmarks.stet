@@ -12,8 +12,8 @@ import ../rules/units { Units }
 import ../rules/walker { Walker }
 import ../words
 import ./eyepiece { ring_center, ring_reach }
-import ./ink { Pen, amber, chalk, ice, line, slate }
-import ./tags { Frame, Tag, draw_tags }
+import ./ink { Pen, amber, chalk, ice, line, slate, width_of }
+import ./tags { Frame, Tag, lay_out }
 
 const cairn_feet = 8.0
 const courses = 7
@@ -56,12 +56,8 @@ pub fn draw_landmarks(pen: Pen, camera: Camera, walker: Walker, units: Units) {
     }
   }
 
-  draw_tags(
-    pen,
-    tags,
-    camera.width,
-    kept_clear: if sighted is some(ground) { [ground.ring] } else { [] },
-  )
+  ring: List<Frame> = if sighted is some(ground) { [ground.ring] } else { [] }
+  lay_out(tags, camera.width, text => width_of(pen, text), kept_clear: ring).draw(pen)
 }
 
 fn in_view(camera: Camera, day: Day, spot: Spot) -> Projected? {

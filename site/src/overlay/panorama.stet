@@ -6,8 +6,8 @@ import ../rules/day { Day }
 import ../rules/range { Top }
 import ../rules/units { Units }
 import ../words
-import ./ink { Pen, amber, chalk, line, ring, slate }
-import ./tags { Tag, draw_tags }
+import ./ink { Pen, amber, chalk, line, ring, slate, width_of }
+import ./tags { Layout, Tag, lay_out }
 
 const route_red = "#ff4f42"
 
@@ -17,19 +17,42 @@ const roomy_width = 700.0
 // If a peak is chosen, that's the only one that's marked.
 pub fn draw_panorama(pen: Pen, camera: Camera, day: Day, chosen: Size?, units: Units) {
   if chosen is none { draw_route(pen, camera, day) }
+  for id in day.range.peaks() {
+    if id == (chosen else id) {
+      draw_bar(pen, camera, day.range.tops[id], color_of(day, id, chosen))
+    }
+  }
+
+  lay_out_labels(camera, day, chosen, units, text => width_of(pen, text)).draw(pen)
+}
+
+fn color_of(day: Day, id: Size, chosen: Size?) -> Str {
+  if id == (chosen else day.range.summit) { amber } else { chalk }
+}
+
+fn tip_of(camera: Camera, top: Top) -> Projected {
+  camera.project(point_of(top.spot), F64(top.height))
+}
+
+fn lay_out_labels(
+  camera: Camera,
+  day: Day,
+  chosen: Size?,
+  units: Units,
+  measure: fn(Str) -> F64,
+) -> Layout {
   var tags = List<Tag>()
   for rank, id in day.range.peaks() {
     if id != (chosen else id) { continue }
     top = day.range.tops[id]
-    color = if id == (chosen else day.range.summit) { amber } else { chalk }
-    tip = draw_bar(pen, camera, top, color)
+    tip = tip_of(camera, top)
     lines = label(day, top, rank + 1, camera.width, units)
-    tags.push(Tag { x: tip.x, y: tip.y, lines, color })
+    tags.push(Tag { x: tip.x, y: tip.y, lines, color: color_of(day, id, chosen) })
   }
 
   // The labels all go above the skyline, where they hide no mountain.
-  skyline = tags.map(tag => tag.y).min() else return
-  draw_tags(pen, tags, camera.width, floor: skyline - 24.0)
+  skyline = tags.map(tag => tag.y).min() else panic("the summit is a peak")
+  lay_out(tags, camera.width, measure, floor: skyline - 24.0)
 }
 
 fn label(day: Day, top: Top, rank: Int, view_width: F64, units: Units) -> List<Text> {
@@ -38,16 +61,13 @@ fn label(day: Day, top: Top, rank: Int, view_width: F64, units: Units) -> List<T
   if day.cairn_at(top.spot)?.name is some(name) { [name, figures] } else { [figures] }
 }
 
-// Returns where the peak is.
-fn draw_bar(pen: Pen, camera: Camera, top: Top, color: Str) -> Projected {
-  tip = camera.project(point_of(top.spot), F64(top.height))
+fn draw_bar(pen: Pen, camera: Camera, top: Top, color: Str) {
+  tip = tip_of(camera, top)
   col = camera.project(point_of(top.spot), F64(top.col()))
   for (shade, extra) in [(slate, 2.5), (color, 0.0)] {
     line(pen, (tip.x, tip.y), (col.x, col.y), shade, width: 3.0 + extra)
     line(pen, (col.x - 6.0, col.y), (col.x + 6.0, col.y), shade, width: 1.5 + extra)
   }
-
-  tip
 }
 
 fn draw_route(pen: Pen, camera: Camera, day: Day) {

@@ -1,6 +1,6 @@
 // Labels on stalks, which are moved until they're clear of each other.
 import browser
-import ./ink { Pen, line, ring, slate, width_of, write }
+import ./ink { Pen, line, ring, slate, write }
 
 const line_height = 16.0
 const shortest_stalk = 20.0
@@ -18,28 +18,35 @@ pub fn Frame.around(x: F64, y: F64, reach: F64) -> Frame {
   Frame { left: x - reach, top: y - reach, width: 2.0 * reach, height: 2.0 * reach }
 }
 
+// Each tag, and the frame that its label is drawn in.
+pub data Layout { tags: List<Tag>, frames: List<Frame>, is_crowded: Bool }
+
 // The earlier tags get the shorter stalks, and none covers a frame that's to be `kept_clear`. If
 // that would bring a label lower than `floor`, they're all set out in rows.
-pub fn draw_tags(
-  pen: Pen,
+pub fn lay_out(
   tags: [Tag],
   view_width: F64,
+  width_of: fn(Str) -> F64,
   kept_clear: [Frame] = [],
   floor: F64 = F64.infinity(),
-) {
+) -> Layout {
   var frames =
-    arrange(tags.map(tag => frame_for(pen, tag, view_width, floor)), kept_clear: kept_clear)
+    arrange(tags.map(tag => frame_for(tag, view_width, floor, width_of)), kept_clear: kept_clear)
   is_crowded = frames.any(frame => frame.top > floor - frame.height)
   if is_crowded {
     frames = in_rows(frames, tags.map(tag => tag.x), view_width, floor)
   }
 
-  for i, tag in tags {
-    line(pen, (tag.x, tag.y - 3.0), frames[i].joint(tag.x), tag.color)
+  Layout { tags: tags.list(), frames, is_crowded }
+}
+
+pub fn Layout.draw(self, pen: Pen) {
+  for i, tag in @tags {
+    line(pen, (tag.x, tag.y - 3.0), @frames[i].joint(tag.x), tag.color)
   }
 
-  for i, tag in tags {
-    frame = frames[i]
+  for i, tag in @tags {
+    frame = @frames[i]
     pen.fill_style = slate
     pen.begin_path()
     pen.round_rect(frame.left, frame.top, frame.width, frame.height, corner)
@@ -50,15 +57,15 @@ pub fn draw_tags(
     }
 
     // In a crowd, stalks pass behind other labels, so a dot shows where each one ends.
-    if is_crowded {
+    if @is_crowded {
       (x, y) = frame.joint(tag.x)
       ring(pen, x, y, 1.5, tag.color, 3.0)
     }
   }
 }
 
-fn frame_for(pen: Pen, tag: Tag, view_width: F64, floor: F64) -> Frame {
-  width = (tag.lines.map(words => width_of(pen, words)).max() else 0.0) + 2.0 * padding
+fn frame_for(tag: Tag, view_width: F64, floor: F64, width_of: fn(Str) -> F64) -> Frame {
+  width = (tag.lines.map(words => width_of(words)).max() else 0.0) + 2.0 * padding
   height = line_height * F64(tag.lines.size) + padding
   left = max(min(tag.x - width / 2.0, view_width - width), 0.0)
   Frame { left, top: min(tag.y - shortest_stalk, floor) - height, width, height }
