@@ -1,8 +1,10 @@
 import test_tabs { css, wait }
+import ../flight { Flight }
 import ../island/geology { Geology }
 import ../island/island { generate }
-import ../outing { FourHills, finish, ink_at, set_out, walk_on }
+import ../outing { FourHills, finish, ink_at, phones, set_out, walk_on }
 import ../rules/samples { along_ridge, ridge, surveyed }
+import ./closing { arrived, closing_camera, day_on, tips_of }
 import ./ink { amber, chalk }
 
 with test_tabs, Geology = FourHills {}
@@ -82,4 +84,78 @@ test "her route is drawn as far as she went" {
 
   // These are on the ridge, 400 feet before the peak where she finished and 400 feet after it.
   expect ink_at(tab, 42.0, 331.0) == route_red and ink_at(tab, 89.0, 331.0) == "none"
+}
+
+// The panorama's share of the screen, as style.css gives it.
+fn view_on(phone: (Int, Int)) -> (F64, F64) {
+  (width, height) = (F64(phone.0), F64(phone.1))
+  if width <= height { (width, 0.45 * height) } else { (max(width - 432.0, 0.52 * width), height) }
+}
+
+// Returns the words of each label, having checked that they're all in the view and cover nothing.
+// Each letter is `letter` pixels wide, which is about 7.3 in a wide font.
+fn clear_labels(
+  day: Day,
+  flight: Flight,
+  phone: (Int, Int),
+  units: Units,
+  letter: F64,
+) -> List<Text> {
+  (width, height) = view_on(phone)
+  camera = closing_camera(flight, width, height)
+  layout =
+    lay_out_labels(camera, day, flight.flooded, units, text => letter * F64(text.char_count()))
+  tips = tips_of(day, camera)
+  for i, frame in layout.frames {
+    (right, bottom) = (frame.left + frame.width, frame.top + frame.height)
+    expect frame.left > -0.01 and frame.top >= 0.0 and right < width + 0.01 and bottom <= height
+    expect not tips.any(tip => {
+      frame.left - 2.0 < tip.x < right + 2.0 and frame.top - 2.0 < tip.y < bottom + 2.0
+    })
+
+    expect not layout.frames[..i].any(other => {
+      other.left < right
+        and frame.left < other.left + other.width
+        and other.top < bottom
+        and frame.top < other.top + other.height
+    })
+  }
+
+  expect layout.tags.all(tag => 0.0 < tag.x < width and 0.0 < tag.y < height)
+  layout.tags.map(tag => tag.lines.join(", "))
+}
+
+test "on any phone and from any side, every peak has its whole label, which covers nothing" {
+  set_time_limit(5m)
+  day = day_on(each(7, 20_831, 20_836))
+  var flight = arrived(day)
+  for _ in 0..36 {
+    for phone in phones {
+      for (units, letter) in [(Units.feet, 7.3), (Units.metres, 7.3), (Units.feet, 6.0)] {
+        labels = clear_labels(day, flight, phone, units, letter)
+        expect labels.size == day.range.peaks().size
+        for rank, text in labels { expect text.starts_with("{words.ordinal(rank + 1)}  ↓ ") }
+      }
+    }
+
+    flight.circle(10.0)
+  }
+}
+
+test "a chosen peak's label covers no other peak's tip" {
+  set_time_limit(5m)
+  day = day_on(each(7, 20_836))
+  for id in day.range.peaks() {
+    var flight = arrived(day)
+    flight.toggle_flood(day.range, id)
+    flight.advance(1.0)
+    for _ in 0..36 {
+      for phone in phones {
+        labels = clear_labels(day, flight, phone, :feet, 7.3)
+        expect labels.size == 1 and labels[0].ends_with(" ft")
+      }
+
+      flight.circle(10.0)
+    }
+  }
 }
