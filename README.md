@@ -74,6 +74,7 @@ A phone is a touch screen from 320 by 568 up when it's upright, and from 640 by 
 **The closing panorama**
 
 - Each peak's label is in the sky, on a stalk. If they don't all find room straight above their peaks, they're set out in rows and moved aside to fit, and a dot shows where each stalk ends.
+- In either unit, every label is within the view, and covers no tip and no other label. To make room, the range sits lower, and then shrinks, to no less than 60% of its size. On a phone, notices are hidden too.
 
 ## Limits
 
@@ -81,7 +82,6 @@ A phone is a touch screen from 320 by 568 up when it's upright, and from 640 by 
 - **The notebook doesn't reason from ties.** A top that's dead level with you can't be the highest, since no other ground is as high as the summit. It stays in the running until you know of higher ground, and until then the card says that it could be the highest.
 - **The picture doesn't hide all that the level does.** The painter can skip a thin crest, and so draw a top that the level rightly says is hidden. That's about one top for every 90 in sight.
 - **The skyline isn't read exactly.** It's searched for in steps of 20 ft, so about one reading in 5,000 calls it level or below you when its crest is a few feet above. No top is missed that way.
-- **A phone's panorama is crowded.** At 360 by 640 the sky holds four rows of labels. If they need more, as they may on a smaller screen, the last rows can cover a peak's tip.
 - **The letter commands need a Latin keyboard layout.** Each has a button too. W, A, S and D go by their places, so they work in any layout.
 - **Whole metres are coarser than feet.** A top that stands a foot or two above you can read the same as your altimeter, and two lesser peaks can read the same in the closing table. The level's verdict and the ranks are still right.
 

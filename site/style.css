@@ -32,9 +32,9 @@ dialog h2 { font-size: 1.5rem }
 .loading { position: absolute; inset: 0; display: grid; place-content: center; color: var(--faint) }
 .toasts { --toasts-inset: 7.5rem var(--margin) auto auto }
 
-/* A notice that's left over from before mustn't cover what the level is reading. */
+/* A notice that's left over from before mustn't cover what the level is reading, or a peak. */
 @media (any-pointer: coarse), (max-width: 52rem) {
-  .sighting .toasts { visibility: hidden }
+  :is(.sighting, .ended) .toasts { visibility: hidden }
 }
 
 .controls {

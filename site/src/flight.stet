@@ -11,10 +11,16 @@ const flight_seconds = 4.0
 // The island is shown in the last of the sun.
 const golden_hour = 0.79
 
+// To make room for its labels, the range shrinks to no less than this share of its size.
+const least_zoom = 0.6
+
 // The view circles a point, `aim` feet above the sea, and takes in this radius round it. `dip` is
-// how steeply it looks down.
-data Orbit { x: F64, y: F64, aim: F64, radius: F64, dip: F64, sea_level: F64 }
+// how steeply it looks down. `overview` is 1 if it's of the whole island, and 0 if of one peak.
+data Orbit { x: F64, y: F64, aim: F64, radius: F64, dip: F64, sea_level: F64, overview: F64 }
 Orbit is vector
+
+fn Orbit.distance(self) -> F64 { 3.0 * @radius }
+fn Orbit.altitude(self) -> F64 { @aim + @dip * @distance() }
 
 fn Orbit.of_island(range: Range) -> Orbit {
   spots = range.peaks().map(id => range.tops[id].spot)
@@ -34,6 +40,7 @@ fn Orbit.of_island(range: Range) -> Orbit {
     radius,
     dip: 0.2,
     sea_level: 0.0,
+    overview: 1.0,
   }
 }
 
@@ -46,7 +53,36 @@ fn Orbit.of_peak(range: Range, id: Size) -> Orbit {
     radius: 4200.0,
     dip: 0.36,
     sea_level: F64(top.col()),
+    overview: 0.0,
   }
+}
+
+// From whichever side she looks, the peaks' tips and cols are all between these slopes, which are
+// measured up from the middle of the view.
+data Span { highest: F64, lowest: F64 }
+
+fn Span.of(range: Range, orbit: Orbit) -> Span {
+  var highest = -F64.infinity(), lowest = F64.infinity()
+  for id in range.peaks() {
+    top = range.tops[id]
+    out = distance_to(vec2(orbit.x, orbit.y), top.spot)
+    highest = max(highest, (F64(top.height) - orbit.altitude()) / (orbit.distance() + out))
+    lowest = min(lowest, (F64(top.col()) - orbit.altitude()) / (orbit.distance() - out))
+  }
+
+  Span { highest: highest + orbit.dip, lowest: lowest + orbit.dip }
+}
+
+// The zoom and the upward tilt that leave `sky` pixels above the range, or as many as they can with
+// each peak's bar still in view.
+fn Span.make_room(self, sky: F64, height: F64, focal: F64) -> (F64, F64) {
+  skyline = height / 2.0 - @highest * focal
+  if sky <= skyline { return (1.0, 0.0) }
+
+  (bottom, depth) = (height - 4.0, (@highest - @lowest) * focal)
+  zoom = ((bottom - sky) / depth).clamp(least_zoom, 1.0)
+  lowered = min(sky, bottom - depth * zoom)
+  (zoom, @highest + (lowered - height / 2.0) / (focal * zoom))
 }
 
 // While a peak is `flooded`, the view closes in on it, and the sea rises to its col. `progress` is
@@ -58,13 +94,14 @@ pub type Flight {
   last_orbit: Orbit,
   next_orbit: Orbit,
   shift: F64 = 1.0,
+  span: Span,
   is_instant: Bool,
   pub readonly flooded: Size? = none,
 }
 
 pub fn Flight.new(range: Range, is_instant: Bool) -> Flight {
   orbit = Orbit.of_island(range)
-  Flight { last_orbit: orbit, next_orbit: orbit, is_instant }
+  Flight { last_orbit: orbit, next_orbit: orbit, span: Span.of(range, orbit), is_instant }
 }
 
 pub fn Flight.has_arrived(self) -> Bool { @progress == 1.0 }
@@ -86,19 +123,21 @@ pub fn Flight.advance(edit self, seconds: F64) {
 
 fn Flight.orbit(self) -> Orbit { @last_orbit + (@next_orbit - @last_orbit) * smooth(@shift) }
 
-pub fn Flight.scene(self, start: Scene) -> Scene {
+// `sky` is how many pixels the peaks' labels need, above the whole range.
+pub fn Flight.scene(self, start: Scene, sky: F64 = 0.0) -> Scene {
   (from, orbit, share) = (start.camera, @orbit(), smooth(@progress))
-  distance = 3.0 * orbit.radius
-  offshore = vec2(orbit.x, orbit.y) - direction(@bearing) * distance
+  offshore = vec2(orbit.x, orbit.y) - direction(@bearing) * orbit.distance()
+  focal = 1.5 * min(from.width, from.height * 1.7)
+  (zoom, lift) = @span.make_room(sky, from.height, focal)
 
   // It climbs before it travels, so that it doesn't pass through a mountain.
   camera = Camera {
     ..from,
     position: from.position.mix(offshore, share.powi(3)),
-    altitude: mix(from.altitude, orbit.aim + orbit.dip * distance, share),
+    altitude: mix(from.altitude, orbit.altitude(), share),
     bearing: from.bearing + turn_between(from.bearing, @bearing) * share,
-    tilt: mix(from.tilt, -orbit.dip, share),
-    focal: mix(from.focal, 1.5 * min(from.width, from.height * 1.7), share),
+    tilt: mix(from.tilt, lift * orbit.overview - orbit.dip, share),
+    focal: mix(from.focal, focal * mix(1.0, zoom, orbit.overview), share),
   }
 
   Scene {

@@ -55,14 +55,15 @@ pub fn sail_on() {
   router.push("?island={(@seed + Random.below(9998)) % 9999 + 1}")
 }
 
-pub fn scene(width: F64, height: F64) -> Scene? {
+// `sky` is how many pixels the closing panorama's labels need.
+pub fn scene(width: F64, height: F64, sky: F64 = 0.0) -> Scene? {
   her = try @hiker
   seen = Scene {
     camera: try @head?.camera(her, width, height),
     day_gone: her.day.minutes / daylight_minutes,
   }
 
-  @panorama?.scene(seen) else seen
+  @panorama?.scene(seen, sky: sky) else seen
 }
 
 pub fn advance(seconds: F64, steering: F64, viewport: Viewport) {

@@ -10,7 +10,7 @@ import ../rules/compass { point_of }
 import ../rules/day { Day }
 import ./ink { amber, chalk }
 
-pub fn closing_camera(flight: Flight, width: F64, height: F64) -> Camera {
+pub fn closing_camera(flight: Flight, width: F64, height: F64, sky: F64) -> Camera {
   camera = Camera {
     position: vec2(0.0, 0.0),
     altitude: 0.0,
@@ -21,7 +21,7 @@ pub fn closing_camera(flight: Flight, width: F64, height: F64) -> Camera {
     height,
   }
 
-  flight.scene(Scene { camera, day_gone: 0.0 }).camera
+  flight.scene(Scene { camera, day_gone: 0.0 }, sky: sky).camera
 }
 
 pub fn tips_of(day: Day, camera: Camera) -> List<Projected> {
@@ -44,11 +44,18 @@ test "on a phone, no label dims a tip on island 20836, 20831 or 7" with test_tab
   set_time_limit(5m)
   (seed, width, height) = each((20_836, 360, 640), (20_831, 360, 640), (7, 320, 568))
   tab = open_on_phone(seed, width, height)
-  tab.tap("Set out")
+  tab.set_reduced_motion(true)
+  for button in ["Set out", "Cairn"] { tab.tap(button) }
+
+  // The cairn's notice would lie across the range.
+  expect tab.is_visible(css(".toast"))
   finish(tab)
-  wait(5s)
+  wait(1s)
+  expect not tab.is_visible(css(".toast"))
   (day, stage) = (day_on(seed), tab.bounding_box(css(".stage")))
-  tips = tips_of(day, closing_camera(arrived(day), stage.width, stage.height.round()))
+
+  // Each of these needs five rows of labels, which take 149 pixels of sky.
+  tips = tips_of(day, closing_camera(arrived(day), stage.width, stage.height.round(), 149.0))
   for units in ["Feet", "Metres"] {
     tab.tap(units)
     wait(1s)

@@ -7,12 +7,15 @@ import ../rules/range { Top }
 import ../rules/units { Units }
 import ../words
 import ./ink { Pen, amber, chalk, line, ring, slate, width_of }
-import ./tags { Layout, Tag, lay_out }
+import ./tags { Frame, Layout, Tag, depth_of_rows, lay_out }
 
 const route_red = "#ff4f42"
 
 // A view that's narrower than this has no room for the peaks' names.
 const roomy_width = 700.0
+
+// The pixels that are left between the labels and the highest tip.
+const headroom = 24.0
 
 // If a peak is chosen, that's the only one that's marked.
 pub fn draw_panorama(pen: Pen, camera: Camera, day: Day, chosen: Size?, units: Units) {
@@ -41,18 +44,40 @@ fn lay_out_labels(
   units: Units,
   measure: fn(Str) -> F64,
 ) -> Layout {
+  peaks = day.range.peaks()
+  tips = peaks.map(id => tip_of(camera, day.range.tops[id]))
   var tags = List<Tag>()
-  for rank, id in day.range.peaks() {
+  for rank, id in peaks {
     if id != (chosen else id) { continue }
-    top = day.range.tops[id]
-    tip = tip_of(camera, top)
-    lines = label(day, top, rank + 1, camera.width, units)
-    tags.push(Tag { x: tip.x, y: tip.y, lines, color: color_of(day, id, chosen) })
+    lines = label(day, day.range.tops[id], rank + 1, camera.width, units)
+    tags.push(Tag { x: tips[rank].x, y: tips[rank].y, lines, color: color_of(day, id, chosen) })
+  }
+
+  // From close by there may be no sky in view, so a chosen peak's label goes between the tips.
+  if chosen is not none {
+    clear = tips.map(tip => Frame.around(tip.x, tip.y, 2.0))
+    return lay_out(tags, camera.width, measure, kept_clear: clear)
   }
 
   // The labels all go above the skyline, where they hide no mountain.
-  skyline = tags.map(tag => tag.y).min() else panic("the summit is a peak")
-  lay_out(tags, camera.width, measure, floor: skyline - 24.0)
+  skyline = tips.map(tip => tip.y).min() else panic("the summit is a peak")
+  lay_out(tags, camera.width, measure, floor: skyline - headroom)
+}
+
+// How many pixels of sky the labels need. It's enough for either unit, so that the range doesn't
+// move when she switches.
+pub fn sky_for_labels(day: Day, view_width: F64, measure: fn(Str) -> F64) -> F64 {
+  var depth = 0.0
+  for units in Units.all {
+    var labels = List<List<Text>>()
+    for rank, id in day.range.peaks() {
+      labels.push(label(day, day.range.tops[id], rank + 1, view_width, units))
+    }
+
+    depth = max(depth, depth_of_rows(labels, view_width, measure))
+  }
+
+  depth + headroom
 }
 
 fn label(day: Day, top: Top, rank: Int, view_width: F64, units: Units) -> List<Text> {

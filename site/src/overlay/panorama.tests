@@ -102,7 +102,8 @@ fn clear_labels(
   letter: F64,
 ) -> List<Text> {
   (width, height) = view_on(phone)
-  camera = closing_camera(flight, width, height)
+  sky = sky_for_labels(day, width, text => letter * F64(text.char_count()))
+  camera = closing_camera(flight, width, height, sky)
   layout =
     lay_out_labels(camera, day, flight.flooded, units, text => letter * F64(text.char_count()))
   tips = tips_of(day, camera)

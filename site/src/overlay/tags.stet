@@ -40,6 +40,19 @@ pub fn lay_out(
   Layout { tags: tags.list(), frames, is_crowded }
 }
 
+// How far down the view these labels' rows can reach, in whatever order their stalks stand.
+pub fn depth_of_rows(labels: [List<Text>], view_width: F64, width_of: fn(Str) -> F64) -> F64 {
+  sizes = labels.map(lines => size_of(lines, width_of)).sorted_by(size => -size.0)
+  var in_a_row = 1
+  while in_a_row < sizes.size
+      and sizes[..in_a_row + 1].sum(size => size.0 + gap) <= view_width + gap {
+    in_a_row += 1
+  }
+
+  height = sizes.map(size => size.1).max() else 0.0
+  top_margin + F64(sizes.size.ceil_div(in_a_row)) * (height + gap) - gap
+}
+
 pub fn Layout.draw(self, pen: Pen) {
   for i, tag in @tags {
     line(pen, (tag.x, tag.y - 3.0), @frames[i].joint(tag.x), tag.color)
@@ -64,9 +77,13 @@ pub fn Layout.draw(self, pen: Pen) {
   }
 }
 
+fn size_of(lines: [Text], width_of: fn(Str) -> F64) -> (F64, F64) {
+  widest = lines.map(words => width_of(words)).max() else 0.0
+  (widest + 2.0 * padding, line_height * F64(lines.size) + padding)
+}
+
 fn frame_for(tag: Tag, view_width: F64, floor: F64, width_of: fn(Str) -> F64) -> Frame {
-  width = (tag.lines.map(words => width_of(words)).max() else 0.0) + 2.0 * padding
-  height = line_height * F64(tag.lines.size) + padding
+  (width, height) = size_of(tag.lines, width_of)
   left = max(min(tag.x - width / 2.0, view_width - width), 0.0)
   Frame { left, top: min(tag.y - shortest_stalk, floor) - height, width, height }
 }

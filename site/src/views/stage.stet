@@ -6,9 +6,9 @@ import ../game
 import ../gaze { Viewport }
 import ../overlay/compass_strip { draw_compass }
 import ../overlay/eyepiece { draw_eyepiece }
-import ../overlay/ink { Pen }
+import ../overlay/ink { Pen, width_of }
 import ../overlay/landmarks { draw_landmarks }
-import ../overlay/panorama { draw_panorama }
+import ../overlay/panorama { draw_panorama, sky_for_labels }
 import ../paint/camera { Camera }
 import ../paint/easel { Easel }
 import ../paint/painter { Scene }
@@ -50,7 +50,7 @@ fn animate(stage: HTMLElement) {
     (width, height) = (F64(max(stage.client_width, 1)), F64(max(stage.client_height, 1)))
     card_top = document.query_selector(".controls")?.get_bounding_client_rect().top else height
     game.advance(seconds, steering.turning(seconds), Viewport { width, height, card_top })
-    scene = game.scene(width, height) else return
+    scene = game.scene(width, height, sky: sky_needed(overlay, width)) else return
 
     scale = min(window.device_pixel_ratio, (most_landscape_pixels / (width * height)).sqrt())
     fit(landscape.canvas, scene.camera.scaled(scale))
@@ -60,6 +60,11 @@ fn animate(stage: HTMLElement) {
     last_marks = marks
     last_frame = now
   }
+}
+
+fn sky_needed(pen: Pen, width: F64) -> F64 {
+  if game.panorama is none { return 0.0 }
+  sky_for_labels(game.hiker?.day else return 0.0, width, text => width_of(pen, text))
 }
 
 // Each label needs a sight line traced, so the overlay is only drawn again when one of these
