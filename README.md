@@ -75,6 +75,7 @@ A phone is a touch screen from 320 by 568 up when it's upright, and from 640 by 
 
 - Each peak's label is in the sky, on a stalk. If they don't all find room straight above their peaks, they're set out in rows and moved aside to fit, and a dot shows where each stalk ends.
 - In either unit, every label is within the view, and covers no tip and no other label. To make room, the range sits lower, and then shrinks, to no less than 60% of its size. On a phone, notices are hidden too.
+- Only if there's still no room do labels give their rank alone, starting with the lowest peak's. If even the ranks don't fit, as for a moment while the view draws back from a chosen peak, no labels are drawn.
 
 ## Limits
 

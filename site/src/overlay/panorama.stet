@@ -14,8 +14,9 @@ const route_red = "#ff4f42"
 // A view that's narrower than this has no room for the peaks' names.
 const roomy_width = 700.0
 
-// The pixels that are left between the labels and the highest tip.
+// The pixels that are left between the labels and the highest tip, and the fewest that will do.
 const headroom = 24.0
+const least_headroom = 4.0
 
 // If a peak is chosen, that's the only one that's marked.
 pub fn draw_panorama(pen: Pen, camera: Camera, day: Day, chosen: Size?, units: Units) {
@@ -59,9 +60,19 @@ fn lay_out_labels(
     return lay_out(tags, camera.width, measure, kept_clear: clear)
   }
 
-  // The labels all go above the skyline, where they hide no mountain.
+  // The labels all go above the skyline, where they hide no mountain. While there's no room for
+  // that, one more of them gives its rank alone.
   skyline = tips.map(tip => tip.y).min() else panic("the summit is a peak")
-  lay_out(tags, camera.width, measure, floor: skyline - headroom)
+  for whole in reverse 0..=tags.size {
+    if whole < tags.size { tags[whole].lines = [words.ordinal(whole + 1)] }
+    layout = lay_out(tags, camera.width, measure, floor: skyline - headroom)
+    if layout.frames.all(frame => frame.top + frame.height <= skyline - least_headroom) {
+      return layout
+    }
+  }
+
+  // There's no sky at all, as there may not be while the view draws back from a chosen peak.
+  Layout { tags: [], frames: [], is_crowded: false }
 }
 
 // How many pixels of sky the labels need. It's enough for either unit, so that the range doesn't

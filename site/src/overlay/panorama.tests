@@ -100,6 +100,7 @@ fn clear_labels(
   phone: (Int, Int),
   units: Units,
   letter: F64,
+  is_moving: Bool = false,
 ) -> List<Text> {
   (width, height) = view_on(phone)
   sky = sky_for_labels(day, width, text => letter * F64(text.char_count()))
@@ -122,7 +123,8 @@ fn clear_labels(
     })
   }
 
-  expect layout.tags.all(tag => 0.0 < tag.x < width and 0.0 < tag.y < height)
+  // Once the view is still, the peaks that are labeled are in it too.
+  expect is_moving or layout.tags.all(tag => 0.0 < tag.x < width and 0.0 < tag.y < height)
   layout.tags.map(tag => tag.lines.join(", "))
 }
 
@@ -158,5 +160,68 @@ test "a chosen peak's label covers no other peak's tip" {
 
       flight.circle(10.0)
     }
+  }
+}
+
+test "no label covers a tip while the view draws back from a chosen peak" {
+  set_time_limit(5m)
+  day = day_on(20_836)
+  for id in day.range.peaks() {
+    var flight = Flight(day.range, false)
+    for _ in 0..2 {
+      flight.advance(4.0)
+      flight.toggle_flood(day.range, id)
+    }
+
+    for _ in 0..20 {
+      for phone in phones {
+        _ = clear_labels(day, flight, phone, :feet, 7.3, is_moving: true)
+      }
+
+      flight.advance(0.1)
+    }
+  }
+}
+
+// Its peaks are in a row, and the first is the lowest.
+fn crowded_day(peaks: Int) -> Day {
+  var heights = List.filled(12 * peaks, u16(600))
+  for n in 0..peaks { heights[12 * n] = u16(1000 + 10 * n) }
+  Day(Frozen.of(surveyed(ridge(heights))), along_ridge(0))
+}
+
+test "where there's still no room, labels give their rank alone, from the lowest peak's up" {
+  set_time_limit(5m)
+  day = crowded_day(each(11, 16, 20))
+  var flight = arrived(day)
+  for _ in 0..12 {
+    for phone in phones {
+      labels = clear_labels(day, flight, phone, :feet, 7.3)
+      whole = labels.count(text => text.contains("↓"))
+      expect labels.size == day.range.peaks().size and whole > 0
+      for rank in whole..labels.size { expect labels[rank] == words.ordinal(rank + 1) }
+
+      // The smallest phone has room for six rows of two, and a larger one for them all.
+      if labels.size <= 12 or phone.1 > 900 { expect whole == labels.size }
+      if labels.size == 20 and phone == (320, 568) { expect whole < 20 }
+    }
+
+    flight.circle(30.0)
+  }
+}
+
+test "labels with the longest names cover nothing either" {
+  set_time_limit(5m)
+  var day = crowded_day(10)
+  for n in 0..10 {
+    day.walk(point_of(along_ridge(12 * n)), 60.0)
+    day.build_cairn(0.0)
+    day.name_peak("W".repeat(24))
+  }
+
+  expect day.cairns.count(cairn => cairn.name is not none) == 10
+
+  for phone in phones {
+    expect clear_labels(day, arrived(day), phone, :feet, 14.0).size == 10
   }
 }
