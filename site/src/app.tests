@@ -1,6 +1,6 @@
 import test_tabs { BrowserTab, css, open_tab, wait }
 import ./island/island { generate }
-import ./outing { altimeter, finish, ink_at, report, wait_for_halt, watch }
+import ./outing { altimeter, finish, ink_at, open_on_phone, report, wait_for_halt, watch }
 import ./overlay/ink { amber, chalk }
 import ./rules/compass { turn_between }
 
@@ -178,4 +178,21 @@ test "a day on island 7 in metres, with a look at the flooded col in feet" with 
   tab.click("Another island")
   wait(1s)
   expect tab.address() != "/?island=7" and altimeter(tab)[0].ends_with(" m")
+}
+
+test "island 43's summit has one height in metres, and so have island 16's and island 7's"
+    with test_tabs {
+  set_time_limit(5m)
+  (seed, metres, feet) =
+    each((43, "863.5 m", "2,833 ft"), (16, "857.4 m", "2,813 ft"), (7, "828 m", "2,716 ft"))
+  tab = open_on_phone(seed, 360, 640)
+  for button in ["Metres", "Set out"] { tab.tap(button) }
+  finish(tab)
+  expect tab.texts(css("tbody tr"))[0] == "1st Unsighted {metres} {metres}"
+  if seed == 43 {
+    expect tab.texts(css("tbody tr"))[1] == "2nd Unsighted 862.9 m 220 m"
+  }
+
+  tab.tap("Feet")
+  expect tab.texts(css("tbody tr"))[0] == "1st Unsighted {feet} {feet}"
 }

@@ -225,3 +225,9 @@ test "labels with the longest names cover nothing either" {
     expect clear_labels(day, arrived(day), phone, :feet, 14.0).size == 10
   }
 }
+
+test "island 43's summit is labeled with the height that the table gives it" {
+  set_time_limit(3m)
+  day = day_on(43)
+  expect label(day, day.range.highest(), 1, 360.0, :metres) == ["1st  ↓ 863.5 m"]
+}

@@ -1,5 +1,6 @@
 import test_tabs { BrowserTab, css, wait }
 import ../island/geology { Geology }
+import ../island/island { generate }
 import ../outing { FourHills, altimeter, finish, set_out, turn_about, walk_on, watch }
 import ../rules/compass { point_of }
 import ../rules/samples { along_ridge, ridge, surveyed }
@@ -125,4 +126,12 @@ test "on either side of the dark, the ending says that the summit is higher just
       expect (headline(day) == "The true summit") == (summit + stretch <= 14_488)
     }
   }
+}
+
+test "a win on island 43 gives the summit the height that the table gives it" {
+  set_time_limit(3m)
+  range = generate(43).range
+  var day = Day(Frozen.of(range), range.highest().spot)
+  day.finish()
+  expect outcome(day, :metres) == "At 863.5 m, nothing on the island stood above you."
 }
