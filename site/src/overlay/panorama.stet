@@ -3,6 +3,7 @@ import browser
 import ../paint/camera { Camera, Projected }
 import ../rules/compass { Point, nearest_spot, point_of }
 import ../rules/day { Day }
+import ../rules/figures { prominence_of }
 import ../rules/range { Top }
 import ../rules/units { Units }
 import ../words
@@ -92,7 +93,7 @@ pub fn sky_for_labels(day: Day, view_width: F64, measure: fn(Str) -> F64) -> F64
 }
 
 fn label(day: Day, top: Top, rank: Int, view_width: F64, units: Units) -> List<Text> {
-  figures = "{words.ordinal(rank)}  ↓ {units.height(top.prominence)}"
+  figures = "{words.ordinal(rank)}  ↓ {prominence_of(day.range.value, top, units)}"
   if view_width < roomy_width { return [figures] }
   if day.cairn_at(top.spot)?.name is some(name) { [name, figures] } else { [figures] }
 }

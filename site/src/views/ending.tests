@@ -3,6 +3,7 @@ import ../island/geology { Geology }
 import ../island/island { generate }
 import ../outing { FourHills, altimeter, finish, set_out, turn_about, walk_on, watch }
 import ../rules/compass { point_of }
+import ../rules/figures
 import ../rules/samples { along_ridge, ridge, surveyed }
 
 with test_tabs, Geology = FourHills {}
@@ -134,4 +135,23 @@ test "a win on island 43 gives the summit the height that the table gives it" {
   var day = Day(Frozen.of(range), range.highest().spot)
   day.finish()
   expect outcome(day, :metres) == "At 863.5 m, nothing on the island stood above you."
+}
+
+test "whenever she's told that she reached the summit, its height is the table's" {
+  var sentences = List<Text>()
+  for summit in 14_485..14_501 {
+    // A rival that's two feet lower stands beyond it.
+    range = surveyed(ridge([100, u16(summit - 1), 0, u16(summit - 2)]))
+    var day = Day(Frozen.of(range), along_ridge(0))
+    day.walk(point_of(along_ridge(1)), 1000.0)
+    day.finish()
+    if day.top_here() != range.summit { continue }
+    for units in Units.all {
+      expect outcome(day, units).contains(" {figures.height_of(range, range.highest(), units)},")
+      sentences.push(outcome(day, units))
+    }
+  }
+
+  expect sentences.has("At 4,415.3 m, nothing on the island stood above you.")
+  expect sentences.has("You reached the summit, at 4,419.3 m, just as the light went.")
 }

@@ -5,6 +5,7 @@ import extra/data_table { column }
 import ../game
 import ../preferences
 import ../rules/day { Day }
+import ../rules/figures { height_of, prominence_of }
 import ../rules/range { peak_threshold }
 import ../rules/units { Units }
 import ../words
@@ -24,9 +25,10 @@ pub view PeakTable(day: Day) {
   <p role="status">{caption(day, @flooded, preferences.units)}</p>
   <data_table.Table table={@table} label="Peaks" cards={false}>
     view cell(peak, field) {
+      top = day.range.tops[peak.id]
       match field {
-        "height" => "{height_of(day, peak, preferences.units)}"
-        "prominence" => "{preferences.units.height(peak.prominence)}"
+        "height" => "{height_of(day.range.value, top, preferences.units)}"
+        "prominence" => "{prominence_of(day.range.value, top, preferences.units)}"
         else => <PeakButton peak={peak} is_chosen={@flooded == peak.id}/>
       }
     }
@@ -58,12 +60,6 @@ fn peaks_of(day: Day) -> List<Peak> {
   }
 
   peaks
-}
-
-// No other peak may read as high as the summit.
-fn height_of(day: Day, peak: Peak, units: Units) -> Text {
-  rivals = if peak.id == day.range.summit { day.range.peaks() } else { [day.range.summit] }
-  units.height_among(peak.height, rivals.map(id => day.range.tops[id].height))
 }
 
 fn caption(day: Day, flooded: Size?, units: Units) -> Text {
