@@ -61,6 +61,7 @@ A top that could still be the highest has an amber label. One that's ruled out h
 - It starts at Feet. The browser remembers your choice, and its other tabs follow. If it can't, the choice lasts until you reload.
 - A foot is exactly 0.3048 m. Each height, limit and difference is rounded by itself to the nearest metre, with a half going up, so two figures may add up to a metre more or less than a third. Miles become kilometres, to one decimal.
 - Rounding never makes the summit look level with lower ground. If another peak would read the same in the closing table, both get a decimal, as in "828.1 m" and "827.5 m". So does the height where you ended, if it would read as the summit's, and so does the difference then, or if it would read "0 m".
+- When the table gives the summit's height a decimal, that same figure is its prominence, is on its label, and is in the sentence that says you reached it.
 - Limits that round to the same metre are given as one figure. If a top that's ruled out reads the same as the highest ground that you know of, the notebook says that heights are rounded.
 
 **On a phone**
@@ -135,6 +136,7 @@ These are claims in site/src/rules. They hold for any land, unless the code pani
 - Rounding to whole metres never makes lower ground read higher, though two heights can read the same.
 - In either unit, a peak's prominence reads as more than the stated 300 ft or 91 m, and a shoulder's never does.
 - One decimal of a metre is enough to tell any two heights apart.
+- The closing page's figure for the summit's prominence is the same as that for its height, and any other peak's prominence is rounded by itself. That the table, the labels and the sentences show those figures is only tested.
 
 Three of the closing page's figures are only tested in metres, with or without a decimal: the table's heights, the height where you ended, and how much higher the summit is. So it's tested, and not proved, that the summit never looks level with lower ground there.
 

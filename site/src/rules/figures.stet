@@ -13,7 +13,11 @@ pub fn height_of(range: Range, peak: Top, units: Units) -> Text {
 pub fn prominence_of(range: Range, peak: Top, units: Units) -> Text {
   claim if peak != range.highest() { result == units.height(peak.prominence) }
 
-  units.height(peak.prominence)
+  if peak == range.highest() {
+    height_of(range, peak, units)
+  } else {
+    units.height(peak.prominence)
+  }
 }
 
 // The summit's prominence is its whole height, so the two never read differently.

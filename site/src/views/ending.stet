@@ -2,6 +2,7 @@
 import ../game
 import ../preferences
 import ../rules/day { Day }
+import ../rules/figures { height_of }
 import ../rules/units { Units }
 import ../words
 import ./peak_table { PeakTable }
@@ -39,12 +40,11 @@ fn headline(day: Day) -> Str {
 
 fn outcome(day: Day, units: Units) -> Text {
   highest = day.range.highest().height
-  if day.is_won() {
-    return "At {units.height(highest)}, nothing on the island stood above you."
-  }
+  figure = height_of(day.range.value, day.range.highest(), units)
+  if day.is_won() { return "At {figure}, nothing on the island stood above you." }
 
   if day.top_here() == day.range.summit {
-    return "You reached the summit, at {units.height(highest)}, just as the light went."
+    return "You reached the summit, at {figure}, just as the light went."
   }
 
   place = match day.top_here() {

@@ -3,7 +3,6 @@ import ../island/geology { Geology }
 import ../island/island { generate }
 import ../outing { FourHills, altimeter, finish, set_out, turn_about, walk_on, watch }
 import ../rules/compass { point_of }
-import ../rules/figures
 import ../rules/samples { along_ridge, ridge, surveyed }
 
 with test_tabs, Geology = FourHills {}
@@ -147,7 +146,7 @@ test "whenever she's told that she reached the summit, its height is the table's
     day.finish()
     if day.top_here() != range.summit { continue }
     for units in Units.all {
-      expect outcome(day, units).contains(" {figures.height_of(range, range.highest(), units)},")
+      expect outcome(day, units).contains(" {height_of(range, range.highest(), units)},")
       sentences.push(outcome(day, units))
     }
   }
