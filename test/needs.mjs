@@ -60,7 +60,7 @@ async function wordsOf(setUp, isReady) {
   }
 
   let words = [];
-  for (let tries = 0; tries < 120 && !isReady(words); tries++) {
+  for (let tries = 0; tries < 120 && !isReady(words, tries); tries++) {
     await sleep(500);
     const { nodes } = await call("Accessibility.getFullAXTree", {}, sessionId);
     words = nodes.filter((node) => node.role?.value == "StaticText").map((node) => node.name.value);
@@ -74,7 +74,17 @@ const runFirst = (source) => [["Page.addScriptToEvaluateOnNewDocument", { source
 const hasAny = (words) => words.length > 0;
 
 try {
-  assert.deepEqual(await wordsOf(runFirst("delete window.WebAssembly"), hasAny), [sentence]);
+  for (const lack of [
+    [["Emulation.setScriptExecutionDisabled", { value: true }]],
+    runFirst("delete window.WebAssembly"),
+    runFirst("for (const name of Object.getOwnPropertyNames(WebAssembly)) WebAssembly[name] = null"),
+  ]) {
+    assert.deepEqual(await wordsOf(lack, hasAny), [sentence]);
+  }
+
+  // A browser that can run the game isn't told otherwise, even while the download is held up.
+  const slowly = [["Fetch.enable", { patterns: [{ urlPattern: "*.js" }] }]];
+  assert.deepEqual(await wordsOf(slowly, (_, tries) => tries == 4), []);
 
   const help = await wordsOf([], (words) => words.includes("Set out"));
   assert.ok(help.includes("Set out") && !help.includes(sentence));
