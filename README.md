@@ -4,6 +4,8 @@ A game in a web page. You land on an island with no map and eight hours of dayli
 
 It's written in Stet, and drawn on 2D canvases. Stet's pages are experimental, and this one has only been tried in Chromium.
 
+A player needs a browser with scripts and WebAssembly turned on. Without them, the page says so.
+
     stet run        # serves it at http://127.0.0.1:8080
     stet prove      # proves the claims
     stet test       # runs the tests, which need Node 22.15 or later and Chromium

@@ -9,5 +9,12 @@
   %SCRIPTS%
   %STYLES%
 </head>
-<body></body>
+<body>
+  <p id="needs">This game needs a browser with scripts and WebAssembly turned on.</p>
+  <script>
+    // These bytes are an empty module. A browser that can't compile it stops here.
+    new WebAssembly.Module(new Uint8Array([0, 97, 115, 109, 1, 0, 0, 0]));
+    document.getElementById("needs").remove();
+  </script>
+</body>
 </html>
