@@ -30,7 +30,7 @@ h1, h2 { font-family: var(--font-heading); font-weight: 400; letter-spacing: 0 }
 
 dialog h2 { font-size: 1.5rem }
 .loading { position: absolute; inset: 0; display: grid; place-content: center; color: var(--faint) }
-#needs { margin: 40vh 1.5rem 0; color: #fbf7ee; font-size: 1.2rem; text-align: center }
+#needs { display: grid; place-content: center; min-height: 100dvh; margin: 0; padding: 1.5rem; color: #fbf7ee; font-size: 1.2rem; text-align: center }
 .toasts { --toasts-inset: 7.5rem var(--margin) auto auto }
 
 /* A notice that's left over from before mustn't cover what the level is reading, or a peak. */
