@@ -150,7 +150,10 @@ Three of the closing page's figures are only tested in metres, with or without a
 - That you move when you walk, the extra time for a slope, the pull of a top, and the day's totals. Your pace goes by the ten feet ahead, so on random walks the clock is only held to within 2% and half a minute of the rule. The ascent leaves out dips of 2 ft or less.
 - That generated islands have enough peaks and a dry start, and can be won in the daylight, which is tried on a few. Nothing guarantees that each can be won. In one run over islands 1 to 100, a simple player that walks straight to whatever looks highest, and builds no cairns, won 96. In another, each of the 1,095 daily islands from number 20831 had a dry route to its summit that takes under six hours. Two islands are pinned, so that a change to the generator is noticed.
 - Miles and kilometres, that each part of the page follows the switch, that switching leaves your day as it was, and that the browser remembers it. One day on island 7 is played in metres.
-- That the panorama's labels clear the peaks' tips, which is tried on island 7 at 360 by 640, and on random rows of labels.
+- That the panorama's labels are in the view and cover nothing. Their layout is tried on three islands, at 16 sizes of phone and from 36 sides, and on made-up ranges with up to 20 peaks, with letters of a fixed width. The page's pixels are read at 320 by 568 and 360 by 640.
+- That nothing hides what the level reads. Where the ring settles is tried from 400 places on one island, at those 16 sizes. The page's pixels are read right round island 7's Top 1 at three sizes, and under the tallest card at all 16.
+- That Help and the other dialogs open at their first lines, at those sizes, and that the size of the screen changes nothing about a day, which is played at three. Touch is only emulated.
+- That a browser without scripts or WebAssembly is told what it needs, and that an ordinary one isn't. `stet test --scripts` tries that on the built site.
 - All that the page shows, and how keys and drags reach the rules. Most page tests walk over four hills whose figures were worked out by hand, and read back the words, the tables and some pixels of the drawings. The painter samples the ground more coarsely than the level does, so the two can differ where a sight line grazes a ridge.
 
 ## What's checked at run time
@@ -161,7 +164,7 @@ A generated island has a peak, your bearing is from 0° to 360°, and no stride 
 
 | In site/src | What it holds |
 |-|-|
-| rules/ | The ground, prominence, sight lines, the level, its bands, the way to a top, the day and the units, with no vars or views |
+| rules/ | The ground, prominence, sight lines, the level, its bands, the way to a top, the day, the units and the closing figures, with no vars or views |
 | island/ | The generator, which lays out ridges, roughens them and rains on them |
 | paint/ | The painter of the landscape, which runs as Wasm, and paints coarsely while the view moves |
 | overlay/ | The labels, cairns, eyepiece and bars that are drawn over it |

@@ -145,6 +145,14 @@ test "on any phone and from any side, every peak has its whole label, which cove
   }
 }
 
+test "at 360 by 640, islands 20836 and 20831 have ten labels each, the summit's first" {
+  set_time_limit(3m)
+  (seed, summit) = each((20_836, "1st  ↓ 2,803 ft"), (20_831, "1st  ↓ 2,641 ft"))
+  day = day_on(seed)
+  labels = clear_labels(day, arrived(day), (360, 640), :feet, 7.3)
+  expect labels.size == 10 and labels[0] == summit
+}
+
 test "a chosen peak's label covers no other peak's tip" {
   set_time_limit(5m)
   day = day_on(each(7, 20_836))
