@@ -72,7 +72,7 @@ A phone is a touch screen from 320 by 568 up when it's upright, and from 640 by 
 
 - Help always opens at its first line, with the aim, the switch and "Set out" or "Carry on" in view. If the rest doesn't fit, it says "Scroll for more".
 - Once the view has settled, the level's whole ring is inside the eyepiece, and clear of the card, the buttons, the watch and the altimeter. The view tilts to keep it there, and swings a little aside for ground that's only a few feet away.
-- Nothing covers the ground that the level is reading, but for its own small cross or cairn. Labels move up, a cross or a cairn that's in the way is left out, and notices are hidden while the level is raised.
+- Nothing covers the ground that the level is reading, but for its own small cross or cairn, and perhaps a label's thin stalk. Labels move up, a cross or a cairn that's in the way is left out, and notices are hidden while the level is raised.
 
 **The closing panorama**
 
@@ -140,7 +140,7 @@ These are claims in site/src/rules. They hold for any land, unless the code pani
 - One decimal of a metre is enough to tell any two heights apart.
 - The closing page's figure for the summit's prominence is the same as that for its height, and any other peak's prominence is rounded by itself. That the table, the labels and the sentences show those figures is only tested.
 
-Three of the closing page's figures are only tested in metres, with or without a decimal: the table's heights, the height where you ended, and how much higher the summit is. So it's tested, and not proved, that the summit never looks level with lower ground there.
+Some of the closing page's figures are only tested in metres, with or without a decimal: the table's heights, the summit's prominence, the height where you ended, and how much higher the summit is. So it's tested, and not proved, that the summit never looks level with lower ground there.
 
 ## What's only tested
 
