@@ -3,13 +3,12 @@ import random
 import vectors { vec2 }
 import extra/perlin { Noise }
 import ../rules/compass { Point, bearing_to, direction, nearest_spot, point_of }
-import ../rules/land { Land, Spot, spacing }
+import ../rules/land { Land, Spot, island_side, spacing }
 import ../rules/range { Range }
 import ./erosion { erode, soften }
 import ./ridges { Crest, Skeleton, skeleton }
 
-const side = 512
-const radius = F64(side * spacing / 2)
+const radius = F64(island_side * spacing / 2)
 const middle = vec2(radius, radius)
 
 // A mountain's flanks level out toward this depth under the sea.
@@ -32,14 +31,18 @@ pub fn Island.of(plan: Plan) -> Island {
 export fn raise_land(seed: Seed) -> Plan {
   var rng = random.new(seed)
   bones = skeleton(edit rng)
-  var heights = List.filled_by(side * side, post => {
-    place = vec2(F64(post % side), F64(post / side)) * F64(spacing) - middle
+  var heights = List.filled_by(island_side * island_side, post => {
+    place = vec2(F64(post % island_side), F64(post / island_side)) * F64(spacing) - middle
     raw_height(bones.crests, place, u64(seed) * 8)
   })
 
-  erode(edit heights, side, 50_000, edit rng)
-  soften(edit heights, side, 0.3)
-  land = Land { side, heights: heights.map(height => u16(height.to_int_clamped(0, 9999))) }
+  erode(edit heights, island_side, 50_000, edit rng)
+  soften(edit heights, island_side, 0.3)
+  land = Land {
+    side: island_side,
+    heights: heights.map(height => u16(height.to_int_clamped(0, 9999))),
+  }
+
   start = landing(land, bones.foot + middle, bones.first_peak + middle)
   Plan {
     land,

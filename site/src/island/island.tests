@@ -6,6 +6,8 @@ test "an island has peaks and shoulders, no twins, sea all round and a low, dry 
   expect tops.count(top => not top.is_peak()) >= 10
   expect Set.of(tops.map(top => top.height)).size == tops.size
   expect 0 < land.height(island.start) < 600
+  side = land.side
+  expect side == island_side
   for i in 0..side {
     expect [i, i * side, i * side + side - 1, side * (side - 1) + i].all(
       rim => land.heights[rim] == 0

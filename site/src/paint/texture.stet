@@ -1,9 +1,10 @@
 // Grids of numbers that can be read between their points.
 import shading { Vec2, floor, mix, vec2 }
 import extra/perlin { Noise }
+import ../rules/land { island_side }
 
-// A texture repeats after this many points, which is also the side of an island's grid.
-pub const side = 512
+// A texture has a point for each of an island's posts, and then repeats.
+pub const side = island_side
 
 // Four numbers, as an array so that one vector instruction works on them all.
 pub type Texel = [F32; 4]

@@ -9,6 +9,10 @@ pub const parts_per_foot = spacing
 
 pub const max_side = 1024
 
+// The posts along each side of an island. The rules take land of any size, but the generator makes
+// this one, and the painter can paint no other.
+pub const island_side = 512
+
 pub type Side = Int where 2 <= it <= max_side
 pub type Coordinate = Int where 0 <= it <= max_side * spacing
 

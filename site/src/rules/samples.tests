@@ -1,5 +1,5 @@
 // Small islands for the tests, whose answers can be worked out by hand.
-import ./land { Land, Spot, spacing }
+import ./land { Land, Spot, island_side, spacing }
 import ./range { Range }
 
 // An island with these rows of heights, and a rim of sea round them.
@@ -25,7 +25,7 @@ pub fn surveyed(land: Land) -> Range { Range.survey(land) else panic("this land 
 // Pointed hills in a row, whose sides fall a foot in two. Each is given as its x and its height,
 // and they all stand at y = 2000.
 pub fn cones(hills: [(Int, Int)]) -> Land {
-  side = 512
+  side = island_side
   heights = List.filled_by(side * side, post => {
     (x, y) = (post % side * spacing, post / side * spacing)
     slopes = hills.map(((at, height)) => height - ((x - at).abs() + (y - 2000).abs()) / 2)
