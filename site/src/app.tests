@@ -1,15 +1,15 @@
 import test_tabs { BrowserTab, css, open_tab, wait }
 import ./island/island { generate }
-import ./outing { altimeter, finish, ink_at, open_on_phone, report, wait_for_halt, watch }
+import ./outing {
+  altimeter, finish, ink_at, open_island, open_on_phone, report, set_out, turn, turn_level,
+  wait_for_halt, watch,
+}
 import ./overlay/ink { amber, chalk }
 import ./rules/compass { turn_between }
 
 test "a generated island opens on hills under a blue sky" with test_tabs {
   set_time_limit(120s)
-  tab = open_tab("/?island=1")
-  tab.resize(800, 600)
-  wait(300ms)
-  tab.click("Set out")
+  tab = set_out(island: 1)
   island = generate(1)
   expect tab.texts(css(".altimeter strong")) == ["{island.range.land.height(island.start)} ft"]
 
@@ -25,32 +25,15 @@ fn blue_pixels(tab: BrowserTab, y: F64) -> Int {
 
 test "the card reads a peak in plain view of the landing" with test_tabs {
   set_time_limit(3m)
-  tab = open_tab("/?island=139")
-  tab.resize(800, 600)
-  tab.set_frame_rate(4)
-  wait(1s)
-  tab.click("Set out")
-
-  // She drags the view round to 23.6 degrees. At this size, it moves 414.7 pixels for 45.
-  tab.point_at(css(".stage"), 400.0, 250.0)
-  tab.pointer_down()
-  tab.point_at(
-    css(".stage"),
-    400.0 - turn_between(generate(139).bearing, 23.6) * 414.7 / 45.0,
-    250.0,
-  )
-  tab.pointer_up()
+  tab = set_out(island: 139)
+  turn(tab, turn_between(generate(139).bearing, 23.6))
   tab.press("l")
   expect report(tab) == ["Top 1 stands above you", "It could be the highest."]
 }
 
 test "on a phone, no label runs off the top of the closing panorama" with test_tabs {
   set_time_limit(3m)
-  tab = open_tab("/?island=20828")
-  tab.resize(360, 640)
-  tab.set_frame_rate(4)
-  wait(1s)
-  tab.click("Set out")
+  tab = set_out(island: 20_828, width: 360, height: 640)
   finish(tab)
   wait(5s)
 
@@ -59,23 +42,10 @@ test "on a phone, no label runs off the top of the closing panorama" with test_t
   expect List.filled_by(360, x => ink_at(tab, F64(x), 0.0)).count(ink => ink != "none") == 0
 }
 
-fn land_on_island_7() -> BrowserTab {
-  tab = open_tab("/?island=7")
-  tab.resize(360, 640)
-  tab.set_frame_rate(4)
-  wait(1s)
-  tab
-}
-
-// Through the level at this size, it takes 4,825 pixels to go right round.
 fn sweep(tab: BrowserTab) {
   tab.press("l")
-  for _ in 0..17 {
-    tab.point_at(css(".stage"), 330.0, 250.0)
-    tab.pointer_down()
-    tab.point_at(css(".stage"), 30.0, 250.0)
-    tab.pointer_up()
-  }
+  wait(1s)
+  turn_level(tab, 380.0)
 }
 
 fn walk_to_first_row(tab: BrowserTab) {
@@ -86,8 +56,7 @@ fn walk_to_first_row(tab: BrowserTab) {
 test "from island 7's summit on a phone, all nine labels are in the view, and clear of every tip"
     with test_tabs {
   set_time_limit(5m)
-  tab = land_on_island_7()
-  tab.click("Set out")
+  tab = set_out(island: 7, width: 360, height: 640)
   for _ in 0..2 {
     tab.press("c")
     if tab.is_visible("Name it") { tab.click("Name it") }
@@ -132,7 +101,7 @@ fn sea_colors(tab: BrowserTab) -> List<Int> {
 
 test "a day on island 7 in metres, with a look at the flooded col in feet" with test_tabs {
   set_time_limit(5m)
-  tab = land_on_island_7()
+  tab = open_island(7, width: 360, height: 640)
   expect altimeter(tab)[0] == "400 ft"
   tab.click("Metres")
   tab.click("Set out")

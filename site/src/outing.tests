@@ -22,12 +22,28 @@ pub FourHills is Geology {
   }
 }
 
-pub fn set_out() -> BrowserTab {
+// Opens the page, and waits for its island. On a touch screen the words and the buttons are larger.
+pub fn open_island(
+  island: Int,
+  width: Int = 800,
+  height: Int = 600,
+  has_touch: Bool = false,
+) -> BrowserTab {
   tab = open_blank_tab()
-  tab.resize(800, 600)
+  if has_touch { tab.add_touch_screen() }
+  tab.resize(width, height)
   tab.set_frame_rate(4)
-  tab.visit("/?island=5")
+  tab.visit("/?island={island}")
   wait(1s)
+  tab
+}
+
+pub fn open_on_phone(island: Int, width: Int, height: Int) -> BrowserTab {
+  open_island(island, width: width, height: height, has_touch: true)
+}
+
+pub fn set_out(island: Int = 5, width: Int = 800, height: Int = 600) -> BrowserTab {
+  tab = open_island(island, width: width, height: height)
   tab.click("Set out")
   tab
 }
@@ -37,17 +53,6 @@ pub const phones: List<(Int, Int)> = [
   (320, 568), (320, 720), (360, 568), (360, 640), (390, 673), (412, 915), (540, 568), (768, 1024),
   (640, 360), (640, 480), (740, 360), (844, 390), (932, 360), (1200, 360), (700, 673), (1180, 820),
 ]
-
-// Opens an island on a touch screen, where the words and the buttons are larger.
-pub fn open_on_phone(island: Int, width: Int, height: Int) -> BrowserTab {
-  tab = open_blank_tab()
-  tab.add_touch_screen()
-  tab.resize(width, height)
-  tab.set_frame_rate(4)
-  tab.visit("/?island={island}")
-  wait(1s)
-  tab
-}
 
 pub fn watch(tab: BrowserTab) -> List<Text> { tab.texts(css(".watch :is(strong, small)")) }
 pub fn altimeter(tab: BrowserTab) -> List<Text> { tab.texts(css(".altimeter :is(strong, small)")) }
@@ -65,15 +70,37 @@ pub fn wait_for_halt(tab: BrowserTab) {
   while tab.is_visible("Stop") { wait(2s) }
 }
 
-// Drags the view, which at this size moves 415 pixels for 45 degrees.
-pub fn turn_about(tab: BrowserTab) {
-  for _ in 0..4 {
-    tab.point_at(css(".stage"), 200.0, 250.0)
-    tab.pointer_down()
-    tab.point_at(css(".stage"), 614.7, 250.0)
-    tab.pointer_up()
-  }
+// Drags the landscape by so many pixels, from the side that leaves the most room.
+pub fn drag(tab: BrowserTab, right: F64, down: F64 = 0.0) {
+  stage = css(".stage")
+  (x, y) = (if right < 0.0 { tab.bounding_box(stage).width - 30.0 } else { 30.0 }, 110.0)
+  tab.point_at(stage, x, y)
+  tab.pointer_down()
+
+  // A drag of a few pixels wouldn't count as one, so it begins with a longer move.
+  if right.abs() + down.abs() < 10.0 { tab.point_at(stage, x + 20.0, y) }
+  tab.point_at(stage, x + right, y + down)
+  tab.pointer_up()
 }
+
+// The level magnifies by this much, once it has had a moment to reach her eye.
+pub const level_zoom = 2.0
+
+pub fn pixels_a_degree(tab: BrowserTab, zoom: F64 = 1.0) -> F64 {
+  stage = tab.bounding_box(css(".stage"))
+  zoom * max(stage.width * 0.66, stage.height * 0.6) * 1.0.to_radians()
+}
+
+// Turns her to the right by equal drags, which fit the view and are of 45 degrees at most.
+pub fn turn(tab: BrowserTab, degrees: F64, zoom: F64 = 1.0) {
+  pixels = degrees * pixels_a_degree(tab, zoom: zoom)
+  room = tab.bounding_box(css(".stage")).width - 60.0
+  drags = max(degrees.abs() / 45.0, pixels.abs() / room).ceil()
+  for _ in 0..drags.to_int_clamped() { drag(tab, -pixels / drags) }
+}
+
+pub fn turn_about(tab: BrowserTab) { turn(tab, -180.0) }
+pub fn turn_level(tab: BrowserTab, degrees: F64) { turn(tab, degrees, zoom: level_zoom) }
 
 pub fn ink_at(tab: BrowserTab, x: F64, y: F64) -> Text {
   color = tab.color_at(css("#overlay"), x, y)

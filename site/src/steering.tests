@@ -1,6 +1,6 @@
 import test_tabs { BrowserTab, css, wait }
 import ./island/geology { Geology }
-import ./outing { FourHills, altimeter, ink_at, set_out, turn_about, walk_on, watch }
+import ./outing { FourHills, altimeter, drag, ink_at, set_out, turn, turn_about, walk_on, watch }
 
 with test_tabs, Geology = FourHills {}
 
@@ -47,12 +47,9 @@ test "the keys and a drag both turn her" {
   wait(1250ms)
   tab.key_up("left")
   expect altimeter(tab)[1] == "Facing N"
+  turn(tab, -45.0)
 
-  // At this size, 415 pixels are 45 degrees.
-  tab.point_at(css(".stage"), 200.0, 250.0)
-  tab.pointer_down()
-  tab.point_at(css(".stage"), 615.0, 250.0)
-  tab.pointer_up()
+  // Once the button is up, the pointer turns nothing.
   tab.point_at(css(".stage"), 100.0, 250.0)
   expect altimeter(tab)[1] == "Facing NW"
 }
@@ -93,9 +90,6 @@ test "whichever way a drag tilts the view, the keys can put a label in the same 
   wait(3s)
   tab.press("l")
   expect inked_rows(tab, 600) == at_rest
-  tab.point_at(css(".stage"), 200.0, 250.0)
-  tab.pointer_down()
-  tab.point_at(css(".stage"), 200.0, 250.0 + pixels)
-  tab.pointer_up()
+  drag(tab, 0.0, down: pixels)
   expect by_keys == inked_rows(tab, 600) and by_keys != at_rest and by_keys != []
 }

@@ -2,7 +2,8 @@ import test_tabs { BoundingBox, BrowserTab, css, wait }
 import ../island/geology { Geology }
 import ../island/island { Plan, Seed, generate }
 import ../outing {
-  FourHills, altimeter, ink_at, open_on_phone, phones, report, wait_for_halt, walk_on,
+  FourHills, altimeter, ink_at, level_zoom, open_on_phone, phones, pixels_a_degree, report,
+  turn_level, wait_for_halt, walk_on,
 }
 import ../rules/compass { bearing_to, point_of, turn_between }
 import ../rules/level
@@ -10,26 +11,6 @@ import ../rules/samples { along_ridge, ridge }
 import ../rules/sight { can_see }
 
 with test_tabs
-
-// Through the level, the view moves this many pixels for each degree.
-fn pixels_a_degree(tab: BrowserTab) -> F64 {
-  stage = tab.bounding_box(css(".stage"))
-  max(stage.width * 1.32, stage.height * 1.2) * 1.0.to_radians()
-}
-
-fn turn_level(tab: BrowserTab, degrees: F64) {
-  pixels = degrees * pixels_a_degree(tab)
-  drags = 1 + (pixels.abs() / 150.0).to_int_clamped()
-  for _ in 0..drags {
-    tab.point_at(css(".stage"), 160.0, 30.0)
-    tab.pointer_down()
-
-    // A drag of a few pixels wouldn't count as one, so each begins with a longer move.
-    tab.point_at(css(".stage"), 180.0, 30.0)
-    tab.point_at(css(".stage"), 160.0 - pixels / F64(drags), 30.0)
-    tab.pointer_up()
-  }
-}
 
 // Finds the ring by its ink, going up from the card. A coarse search looks for its right side, and
 // a fine one for the rest.
@@ -51,7 +32,7 @@ fn ring_row(tab: BrowserTab, x: F64, size: F64, color: Str) -> F64? {
 fn expect_ring_in_full_view(tab: BrowserTab, degrees: F64, size: F64, color: Str) -> (F64, F64) {
   wait(500ms)
   stage = tab.bounding_box(css(".stage"))
-  x = stage.width / 2.0 + degrees * pixels_a_degree(tab)
+  x = stage.width / 2.0 + degrees * pixels_a_degree(tab, zoom: level_zoom)
   y = ring_row(tab, x, size, color) else panic("there's no whole ring above the card")
   reach = size + 3.0
   ring = BoundingBox { x: x - reach, y: y - reach, width: 2.0 * reach, height: 2.0 * reach }

@@ -2,7 +2,7 @@ import test_tabs { css, wait }
 import ../island/geology { Geology }
 import ../island/island { Plan, Seed }
 import ../outing {
-  FourHills, altimeter, ink_at, report, set_out, turn_about, wait_for_halt, walk_on,
+  FourHills, altimeter, ink_at, report, set_out, turn, turn_about, wait_for_halt, walk_on,
 }
 import ../overlay/ink { amber }
 import ../rules/samples { along_ridge, ridge }
@@ -129,9 +129,6 @@ test "when the level reads past a top in sight, the card says that the top is th
   expect report(tab)
     == ["This ground stands above you", "A top is in sight too. Turn a little to read it."]
 
-  tab.point_at(css(".stage"), 400.0, 250.0)
-  tab.pointer_down()
-  tab.point_at(css(".stage"), 410.0, 250.0)
-  tab.pointer_up()
+  turn(tab, -1.1)
   expect report(tab) == ["Top 2 is below you", "It can't be the highest."]
 }
