@@ -1,7 +1,7 @@
-// The island that the page tests walk on, and the steps that they share.
+// The islands that the page tests walk on, and the steps that they share.
 //
-// Its hills are in a row from west to east, and every slope is one in two. She starts at x = 700,
-// 200 feet up and facing east.
+// Most use four hills in a row from west to east, whose every slope is one in two. She starts at
+// x = 700, 200 feet up and facing east.
 //
 //   x             1500   2900   4900   7700
 //   height         600   1000   1301    900
@@ -10,8 +10,8 @@
 import test_tabs { BrowserTab, becomes_true, css, open_blank_tab, wait }
 import ./island/geology { Geology }
 import ./island/island { Plan, Seed }
-import ./rules/land { Spot }
-import ./rules/samples { cones }
+import ./rules/land { Spot, island_side }
+import ./rules/samples { along_ridge, cones, ridge }
 
 pub data FourHills {}
 
@@ -19,6 +19,22 @@ pub FourHills is Geology {
   fn raise(self, _seed: Seed) -> Geology.raise {
     land = cones([(1500, 600), (2900, 1000), (4900, 1300), (7700, 900)])
     :ok(Plan { land, start: Spot { x: 700, y: 2000 }, bearing: 90.0 })
+  }
+}
+
+// A sample island has a post of sea at each end of its rows. With rows this long, it's of the one
+// size that the painter can paint.
+pub const paintable_row = island_side - 2
+
+// A ridge that's under the sea but for these posts, each given as its number from the west and its
+// height. She starts on post 0, facing east.
+pub data Ridge { posts: List<(Int, u16)> }
+
+pub Ridge is Geology {
+  fn raise(self, _seed: Seed) -> Geology.raise {
+    var heights = List.filled(paintable_row, u16(0))
+    for (n, height) in @posts { heights[n] = height }
+    :ok(Plan { land: ridge(heights), start: along_ridge(0), bearing: 90.0 })
   }
 }
 

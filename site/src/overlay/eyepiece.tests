@@ -1,13 +1,12 @@
 import test_tabs { BoundingBox, BrowserTab, css, wait }
 import ../island/geology { Geology }
-import ../island/island { Plan, Seed, generate }
+import ../island/island { generate }
 import ../outing {
-  FourHills, altimeter, ink_at, level_zoom, open_on_phone, phones, pixels_a_degree, report,
+  FourHills, Ridge, altimeter, ink_at, level_zoom, open_on_phone, phones, pixels_a_degree, report,
   turn_level, wait_for_halt, walk_on,
 }
 import ../rules/compass { bearing_to, point_of, turn_between }
 import ../rules/level
-import ../rules/samples { along_ridge, ridge }
 import ../rules/sight { can_see }
 
 with test_tabs
@@ -140,15 +139,7 @@ test "on any phone, neither her cairn nor its notice covers what she reads from 
 }
 
 // She stands at 200 feet and looks east, over a top of this height, to one of 746.
-data TopInFront { height: u16 }
-
-TopInFront is Geology {
-  fn raise(self, _seed: Seed) -> Geology.raise {
-    var heights = List.filled(510, u16(0))
-    for (n, height) in [(0, 200), (40, @height), (80, 745)] { heights[n] = u16(height) }
-    :ok(Plan { land: ridge(heights), start: along_ridge(0), bearing: 90.0 })
-  }
-}
+fn top_in_front(height: u16) -> Ridge { Ridge { posts: [(0, 200), (40, height), (80, 745)] } }
 
 // She notes the nearer top, and then aims just to the right, for the higher.
 fn expect_bare_top_behind(buttons: [Str]) {
@@ -161,13 +152,13 @@ fn expect_bare_top_behind(buttons: [Str]) {
 }
 
 test "a top's label doesn't cover the top behind it that she's reading"
-    with Geology = TopInFront { height: 420 } {
+    with Geology = top_in_front(420) {
   set_time_limit(3m)
   expect_bare_top_behind(["Set out", "Level"])
 }
 
 test "a top's cross doesn't cover the top behind it that she's reading"
-    with Geology = TopInFront { height: 458 } {
+    with Geology = top_in_front(458) {
   set_time_limit(3m)
   expect_bare_top_behind(["Set out", "Cairn", "Level"])
 }

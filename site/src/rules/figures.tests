@@ -1,8 +1,5 @@
 import ./samples { ridge, surveyed }
-
-fn number_in(figure: Str) -> F64 {
-  figure.cut(' ').0.replace(",", "").to_float() else panic("that isn't a height")
-}
+import ./units { number_in }
 
 type Feet = Int where 400 <= it <= 4000
 type Shortfall = Int where 0 <= it <= 6

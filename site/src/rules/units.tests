@@ -25,17 +25,17 @@ test Units.shortfall {
   Units.metres, 2714, 2715 => "0.3 m"
 }
 
-fn figure(height: Str) -> F64 {
-  height.cut(' ').0.replace(",", "").to_float() else panic("that isn't a height")
+pub fn number_in(figure: Str) -> F64 {
+  figure.cut(' ').0.replace(",", "").to_float() else panic("that isn't a height")
 }
 
 test "lower ground always reads lower than the summit, and by more than nothing" {
   for units in Units.all {
     for summit in 301..4000 {
       for feet in summit - 5..summit {
-        expect figure(units.height_among(feet, [summit]))
-          < figure(units.height_among(summit, [feet]))
-        expect figure(units.shortfall(feet, summit)) > 0.0
+        expect number_in(units.height_among(feet, [summit]))
+          < number_in(units.height_among(summit, [feet]))
+        expect number_in(units.shortfall(feet, summit)) > 0.0
       }
     }
   }

@@ -2,7 +2,7 @@ import test_tabs { BrowserTab, becomes_true, css, in_row, wait }
 import ../island/geology { Geology }
 import ../island/island { Plan, Seed }
 import ../outing {
-  FourHills, altimeter, report, set_out, turn_about, wait_for_halt, walk_on, watch,
+  FourHills, altimeter, paintable_row, report, set_out, turn_about, wait_for_halt, walk_on, watch,
 }
 import ../rules/land { Spot }
 import ../rules/samples
@@ -110,7 +110,7 @@ data Stacks {}
 
 Stacks is Geology {
   fn raise(self, _seed: Seed) -> Geology.raise {
-    var grid = List.filled(107, List.filled(510, u16(0)))
+    var grid = List.filled(107, List.filled(paintable_row, u16(0)))
     for n in 0..99 { grid[0][2 * n] = u16(1000 + 10 * n) }
     (grid[0][200], grid[106][100]) = (15_000, 200)
     :ok(Plan { land: samples.island(grid), start: Spot { x: 5050, y: 5350 }, bearing: 90.0 })

@@ -1,8 +1,6 @@
 import test_tabs { css }
 import ../island/geology { Geology }
-import ../island/island { Plan, Seed }
-import ../outing { FourHills, finish, set_out, walk_on }
-import ../rules/samples { along_ridge, ridge }
+import ../outing { FourHills, Ridge, finish, set_out, walk_on }
 
 with test_tabs, Geology = FourHills {}
 
@@ -27,18 +25,10 @@ test "the table has every peak and no shoulder, and says where each one's col is
 }
 
 // She starts on a peak of 2,715 feet. The summit is 2,717, and two more are 2,000 and 2,001.
-data CloseRivals {}
-
-CloseRivals is Geology {
-  fn raise(self, _seed: Seed) -> Geology.raise {
-    var heights = List.filled(510, u16(0))
-    for n, height in [2715, 2716, 2000, 2001] { heights[40 * n] = u16(height) }
-    :ok(Plan { land: ridge(heights), start: along_ridge(0), bearing: 90.0 })
-  }
-}
+const close_rivals = Ridge { posts: [(0, 2715), (40, 2716), (80, 2000), (120, 2001)] }
 
 test "a peak that rounds to the summit's metre is still seen to be lower"
-    with Geology = CloseRivals {} {
+    with Geology = close_rivals {
   set_time_limit(3m)
   tab = set_out()
   finish(tab)

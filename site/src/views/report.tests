@@ -1,11 +1,9 @@
 import test_tabs { css, wait }
 import ../island/geology { Geology }
-import ../island/island { Plan, Seed }
 import ../outing {
-  FourHills, altimeter, ink_at, report, set_out, turn, turn_about, wait_for_halt, walk_on,
+  FourHills, Ridge, altimeter, ink_at, report, set_out, turn, turn_about, wait_for_halt, walk_on,
 }
 import ../overlay/ink { amber }
-import ../rules/samples { along_ridge, ridge }
 
 with test_tabs, Geology = FourHills {}
 
@@ -111,18 +109,10 @@ test "raising the level stops her, and letting go of the key then doesn't lower 
 }
 
 // She stands at 500 feet and looks east, over a top of 400, to a hill whose brow hides its top.
-data LowTopInFront {}
-
-LowTopInFront is Geology {
-  fn raise(self, _seed: Seed) -> Geology.raise {
-    var heights = List.filled(510, u16(0))
-    for (n, height) in [(0, 500), (40, 400), (80, 899), (81, 900)] { heights[n] = u16(height) }
-    :ok(Plan { land: ridge(heights), start: along_ridge(0), bearing: 90.0 })
-  }
-}
+const low_top_in_front = Ridge { posts: [(0, 500), (40, 400), (80, 899), (81, 900)] }
 
 test "when the level reads past a top in sight, the card says that the top is there"
-    with Geology = LowTopInFront {} {
+    with Geology = low_top_in_front {
   set_time_limit(3m)
   tab = set_out()
   tab.press("l")

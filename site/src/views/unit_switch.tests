@@ -1,10 +1,9 @@
 import test_tabs { BrowserTab, css, wait }
 import ../island/geology { Geology }
-import ../island/island { Plan, Seed }
 import ../outing {
-  FourHills, altimeter, switch_to, finish, ink_at, report, set_out, turn_about, walk_on, watch,
+  FourHills, Ridge, altimeter, finish, ink_at, report, set_out, switch_to, turn_about,
+  wait_for_halt, walk_on, watch,
 }
-import ../rules/samples { along_ridge, ridge }
 
 with test_tabs, Geology = FourHills {}
 
@@ -60,7 +59,7 @@ fn screens_of_a_day(is_fickle: Bool) -> List<Text> {
   var screens = List<Text>()
   for keys in ["c l", "g", "l", "g", "c enter l"] {
     for key in keys.words() { tab.press(key) }
-    while tab.is_visible("Stop") { wait(2s) }
+    wait_for_halt(tab)
     if is_fickle {
       for units in ["Metres", "Feet"] { switch_to(tab, units) }
     }
@@ -125,18 +124,10 @@ test "a cairn's label is drawn again at once, though the view is still" {
 }
 
 // She's on a stack of 200 feet, and 13,000 feet to the east is a top of 1,275.
-data FarTop {}
-
-FarTop is Geology {
-  fn raise(self, _seed: Seed) -> Geology.raise {
-    var heights = List.filled(510, u16(0))
-    (heights[0], heights[260]) = (200, 1274)
-    :ok(Plan { land: ridge(heights), start: along_ridge(0), bearing: 90.0 })
-  }
-}
+const far_top = Ridge { posts: [(0, 200), (260, 1274)] }
 
 test "a measured top's limits and distance follow a switch in the middle of the day"
-    with Geology = FarTop {} {
+    with Geology = far_top {
   set_time_limit(3m)
   tab = set_out()
   for key in ["c", "l"] { tab.press(key) }
