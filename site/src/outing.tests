@@ -118,9 +118,28 @@ pub fn turn(tab: BrowserTab, degrees: F64, zoom: F64 = 1.0) {
 pub fn turn_about(tab: BrowserTab) { turn(tab, -180.0) }
 pub fn turn_level(tab: BrowserTab, degrees: F64) { turn(tab, degrees, zoom: level_zoom) }
 
+// Raises the level, and turns a little more than right round.
+pub fn sweep(tab: BrowserTab) {
+  tab.press("l")
+  wait(1s)
+  turn_level(tab, 380.0)
+}
+
+// Takes "Walk there" in the open notebook's first row.
+pub fn walk_to_first_row(tab: BrowserTab) {
+  tab.click(css("dialog tbody tr:first-child button"))
+  wait_for_halt(tab)
+}
+
 pub fn ink_at(tab: BrowserTab, x: F64, y: F64) -> Text {
   color = tab.color_at(css("#overlay"), x, y)
   if color.a == 0 { "none" } else { "#{color.r.hex(2)}{color.g.hex(2)}{color.b.hex(2)}" }
+}
+
+// Whether all of something is within the dialog's frame, and so needs no scrolling to.
+pub fn is_in_view(tab: BrowserTab, target: Str) -> Bool {
+  (dialog, box) = (tab.bounding_box(css("dialog")), tab.bounding_box(target))
+  dialog.y <= box.y and box.y + box.height <= dialog.y + dialog.height
 }
 
 pub fn finish(tab: BrowserTab) {

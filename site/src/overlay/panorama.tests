@@ -1,15 +1,18 @@
 import test_tabs { css, wait }
+import vectors { vec2 }
 import ../flight { Flight }
 import ../island/geology { Geology }
-import ../island/island { generate }
-import ../outing { FourHills, finish, ink_at, phones, set_out, walk_on }
+import ../island/island { Seed, generate }
+import ../outing {
+  FourHills, finish, ink_at, open_on_phone, phones, set_out, sweep, walk_on, walk_to_first_row,
+}
+import ../paint/painter { Scene }
 import ../rules/samples { along_ridge, ridge, surveyed }
-import ./closing { arrived, closing_camera, day_on, tips_of }
 import ./ink { amber, chalk }
 
-with test_tabs, Geology = FourHills {}
+with test_tabs
 
-test "each peak's bar runs from its top down to its col" {
+test "each peak's bar runs from its top down to its col" with Geology = FourHills {} {
   set_time_limit(3m)
   tab = set_out()
   finish(tab)
@@ -23,7 +26,7 @@ test "each peak's bar runs from its top down to its col" {
   }
 }
 
-test "choosing a peak raises the sea to the foot of its bar" {
+test "choosing a peak raises the sea to the foot of its bar" with Geology = FourHills {} {
   set_time_limit(3m)
   tab = set_out()
   tab.set_reduced_motion(true)
@@ -52,8 +55,7 @@ test "a label gives the peak's rank and prominence, and its name where there's r
 
 test "on a phone, each of island 7's nine labels has its rank and its prominence" {
   set_time_limit(3m)
-  island = generate(7)
-  day = Day(Frozen.of(island.range), island.start)
+  day = day_on(7)
   var labels = List<Text>()
   for i, id in day.range.peaks() {
     labels.append(label(day, day.range.tops[id], i + 1, 360.0, :feet))
@@ -75,7 +77,7 @@ test "on a phone, each of island 7's nine labels has its rank and its prominence
   ]
 }
 
-test "her route is drawn as far as she went" {
+test "her route is drawn as far as she went" with Geology = FourHills {} {
   set_time_limit(3m)
   tab = set_out()
   walk_on(tab, times: 2)
@@ -84,6 +86,36 @@ test "her route is drawn as far as she went" {
 
   // These are on the ridge, 400 feet before the peak where she finished and 400 feet after it.
   expect ink_at(tab, 42.0, 331.0) == route_red and ink_at(tab, 89.0, 331.0) == "none"
+}
+
+fn closing_camera(flight: Flight, width: F64, height: F64, sky: F64) -> Camera {
+  camera = Camera {
+    position: vec2(0.0, 0.0),
+    altitude: 0.0,
+    bearing: 0.0,
+    tilt: 0.0,
+    focal: 1.0,
+    width,
+    height,
+  }
+
+  flight.scene(Scene { camera, day_gone: 0.0 }, sky: sky).camera
+}
+
+fn tips_of(day: Day, camera: Camera) -> List<Projected> {
+  peaks = day.range.peaks().map(id => day.range.tops[id])
+  peaks.map(peak => camera.project(point_of(peak.spot), F64(peak.height)))
+}
+
+fn day_on(seed: Seed) -> Day {
+  island = generate(seed)
+  Day(Frozen.of(island.range), island.start)
+}
+
+fn arrived(day: Day) -> Flight {
+  var flight = Flight(day.range, true)
+  flight.advance(1.0)
+  flight
 }
 
 // The panorama's share of the screen, as style.css gives it.
@@ -238,4 +270,80 @@ test "island 43's summit is labeled with the height that the table gives it" {
   set_time_limit(3m)
   day = day_on(43)
   expect label(day, day.range.highest(), 1, 360.0, :metres) == ["1st  ↓ 863.5 m"]
+}
+
+test "on a phone, no label runs off the top of the closing panorama" {
+  set_time_limit(3m)
+  tab = set_out(island: 20_828, width: 360, height: 640)
+  finish(tab)
+  wait(5s)
+
+  // The summit's label is in its place, and no label or stalk reaches the top row.
+  expect ink_at(tab, 208.0, 79.0) != "none"
+  expect List.filled_by(360, x => ink_at(tab, F64(x), 0.0)).count(ink => ink != "none") == 0
+}
+
+test "from island 7's summit on a phone, all nine labels are in the view, and clear of every tip" {
+  set_time_limit(5m)
+  tab = set_out(island: 7, width: 360, height: 640)
+  for _ in 0..2 {
+    tab.press("c")
+    if tab.is_visible("Name it") { tab.click("Name it") }
+    sweep(tab)
+    tab.press("n")
+    walk_to_first_row(tab)
+  }
+
+  finish(tab)
+  wait(5s)
+  expect tab.is_visible("The true summit")
+
+  // These go by rank. Each label's middle is at one of `middles` across, and one of `rows` down.
+  rows = [50.0, 13.0, 50.0, 50.0, 13.0, 87.0, 87.0, 87.0, 13.0]
+  tips = [
+    (296.0, 142.0), (157.0, 124.0), (198.0, 140.0), (57.0, 134.0), (255.0, 127.0),
+    (323.0, 160.0), (243.0, 163.0), (112.0, 173.0), (33.0, 170.0),
+  ]
+  for (units, middles) in [
+    ("Feet", [300.0, 163.0, 186.0, 60.0, 273.0, 307.0, 198.0, 90.0, 53.0]),
+    ("Metres", [307.0, 166.0, 197.0, 57.0, 278.0, 306.0, 196.0, 85.0, 54.0]),
+  ] {
+    tab.click(units)
+    wait(1s)
+    for rank, (x, y) in tips {
+      // The corners of a box that's too wide for the prominence alone are all inked.
+      for (across, down) in [(-46.0, -9.0), (46.0, -9.0), (-46.0, 9.0), (46.0, 9.0)] {
+        expect ink_at(tab, middles[rank] + across, rows[rank] + down) != "none"
+      }
+
+      // Nothing dims the tip, and its stalk ends in a dot on its own label.
+      color = if rank == 0 { amber } else { chalk }
+      expect ink_at(tab, x, y) == color and ink_at(tab, x, rows[rank] + 12.0) == color
+    }
+  }
+}
+
+test "on a phone, no label dims a tip on island 20836, 20831 or 7" {
+  set_time_limit(5m)
+  (seed, width, height) = each((20_836, 360, 640), (20_831, 360, 640), (7, 320, 568))
+  tab = open_on_phone(seed, width, height)
+  tab.set_reduced_motion(true)
+  for button in ["Set out", "Cairn"] { tab.tap(button) }
+
+  // The cairn's notice would lie across the range.
+  expect tab.is_visible(css(".toast"))
+  finish(tab)
+  wait(1s)
+  expect not tab.is_visible(css(".toast"))
+  (day, stage) = (day_on(seed), tab.bounding_box(css(".stage")))
+
+  // Each of these needs five rows of labels, which take 149 pixels of sky.
+  tips = tips_of(day, closing_camera(arrived(day), stage.width, stage.height.round(), 149.0))
+  for units in ["Feet", "Metres"] {
+    tab.tap(units)
+    wait(1s)
+    for rank, tip in tips {
+      expect ink_at(tab, tip.x, tip.y + 1.0) == if rank == 0 { amber } else { chalk }
+    }
+  }
 }

@@ -1,10 +1,11 @@
 import test_tabs { css }
 import ../island/geology { Geology }
-import ../outing { FourHills, Ridge, finish, set_out, walk_on }
+import ../outing { FourHills, Ridge, finish, open_on_phone, set_out, walk_on }
 
-with test_tabs, Geology = FourHills {}
+with test_tabs
 
-test "the table has every peak and no shoulder, and says where each one's col is" {
+test "the table has every peak and no shoulder, and says where each one's col is"
+    with Geology = FourHills {} {
   set_time_limit(3m)
   tab = set_out()
   walk_on(tab, times: 2)
@@ -37,4 +38,20 @@ test "a peak that rounds to the summit's metre is still seen to be lower"
   tab.click("Metres")
   expect tab.texts(css("td:nth-child(2)")) == ["828.1 m", "827.5 m", "610 m", "610 m"]
   expect tab.has_text(css("aside"), "2nd highest peak, at 827.5 m. The summit is 0.6 m higher.")
+}
+
+test "island 43's summit has one height in metres, and so have island 16's and island 7's" {
+  set_time_limit(5m)
+  (seed, metres, feet) =
+    each((43, "863.5 m", "2,833 ft"), (16, "857.4 m", "2,813 ft"), (7, "828 m", "2,716 ft"))
+  tab = open_on_phone(seed, 360, 640)
+  for button in ["Metres", "Set out"] { tab.tap(button) }
+  finish(tab)
+  expect tab.texts(css("tbody tr"))[0] == "1st Unsighted {metres} {metres}"
+  if seed == 43 {
+    expect tab.texts(css("tbody tr"))[1] == "2nd Unsighted 862.9 m 220 m"
+  }
+
+  tab.tap("Feet")
+  expect tab.texts(css("tbody tr"))[0] == "1st Unsighted {feet} {feet}"
 }

@@ -1,11 +1,11 @@
 import test_tabs { BrowserTab, css, wait }
 import ../island/geology { Geology }
 import ../outing {
-  FourHills, Ridge, altimeter, finish, ink_at, report, set_out, switch_to, turn_about,
-  wait_for_halt, walk_on, watch,
+  FourHills, Ridge, altimeter, finish, ink_at, open_island, report, set_out, sweep, switch_to,
+  turn_about, wait_for_halt, walk_on, walk_to_first_row, watch,
 }
 
-with test_tabs, Geology = FourHills {}
+with test_tabs
 
 fn chosen(tab: BrowserTab) -> List<Text> { tab.texts(css(".segmented [aria-pressed=true]")) }
 
@@ -15,7 +15,8 @@ fn lettering(tab: BrowserTab, from: F64, y: F64) -> List<Text> {
   List.filled_by(30, n => ink_at(tab, from + F64(n), y))
 }
 
-test "with Metres chosen, the help, the cards, the notebook and the naming dialog all follow" {
+test "with Metres chosen, the help, the cards, the notebook and the naming dialog all follow"
+    with Geology = FourHills {} {
   set_time_limit(3m)
   tab = set_out()
   tab.press("?")
@@ -79,7 +80,8 @@ fn screens_of_a_day(is_fickle: Bool) -> List<Text> {
   screens
 }
 
-test "a day on which she keeps switching back to Feet reads just as one on which she never does" {
+test "a day on which she keeps switching back to Feet reads just as one on which she never does"
+    with Geology = FourHills {} {
   set_time_limit(3m)
   steady = screens_of_a_day(false)
   expect steady[1].contains("without dropping more than 300 ft.")
@@ -87,7 +89,7 @@ test "a day on which she keeps switching back to Feet reads just as one on which
   expect screens_of_a_day(true) == steady
 }
 
-test "both switches work by the keys and by touch" {
+test "both switches work by the keys and by touch" with Geology = FourHills {} {
   set_time_limit(3m)
   tab = set_out()
   for key in ["?", "shift+tab", "space"] { tab.press(key) }
@@ -103,7 +105,8 @@ test "both switches work by the keys and by touch" {
   expect chosen(tab) == ["Feet"]
 }
 
-test "a cairn's label is drawn again at once, though the view is still" {
+test "a cairn's label is drawn again at once, though the view is still"
+    with Geology = FourHills {} {
   set_time_limit(3m)
   tab = set_out()
   tab.key_down("up")
@@ -142,4 +145,59 @@ test "a measured top's limits and distance follow a switch in the middle of the 
       == "Top 2 {limits} Could be E, {far}, at least 2 h 15 min Walk there"
     tab.press("escape")
   }
+}
+
+fn sea_colors(tab: BrowserTab) -> List<Int> {
+  wait(3s)
+  List.filled_by(12, n => tab.color_at(css("#landscape"), 15.0 + 30.0 * F64(n), 200.0).b)
+}
+
+test "a day on island 7 in metres, with a look at the flooded col in feet" {
+  set_time_limit(5m)
+  tab = open_island(7, width: 360, height: 640)
+  expect altimeter(tab)[0] == "400 ft"
+  tab.click("Metres")
+  tab.click("Set out")
+  expect altimeter(tab)[0] == "122 m" and watch(tab)[0] == "08:30"
+
+  tab.press("c")
+  sweep(tab)
+  tab.press("n")
+  expect tab.texts(css("dialog tbody tr"))
+    == ["Top 1 777 to 792 m Could be NE, 3.2 km, at least 2 h 31 min Walk there"]
+  walk_to_first_row(tab)
+  tab.press("n")
+  expect tab.texts(css("dialog td")) == ["Top 1", "789 m, climbed", "Could be", "Here"]
+  for key in ["escape", "c"] { tab.press(key) }
+  expect tab.is_visible("Your cairn stands at 789 m")
+  tab.click("Name it")
+
+  finish(tab)
+  wait(5s)
+  expect tab.is_visible("You ended on the 6th highest peak, at 789 m. The summit is 39 m higher.")
+  expect tab.texts(css("aside dl div"))[1] == "Kilometres 3.2"
+  expect tab.texts(css("td:nth-child(2)"))
+    == ["828 m", "817 m", "814 m", "811 m", "805 m", "789 m", "746 m", "682 m", "585 m"]
+  dry = sea_colors(tab)
+  tab.click(css("td button", text: "2nd Unsighted"))
+  expect tab.has_text(css("aside"), "With the sea at 594 m,")
+  expect tab.has_text(css("aside"), "That's 223 m below its top.")
+  flooded = sea_colors(tab)
+
+  tab.click("Feet")
+  expect tab.has_text(css("aside"), "With the sea at 1,949 ft,")
+  expect tab.has_text(css("aside"), "That's 732 ft below its top.")
+  expect tab.has_text(css("aside"), "The summit is 127 ft higher.")
+  expect tab.texts(css("aside dl div"))[1] == "Miles 2.0"
+  expect sea_colors(tab) == flooded and flooded != dry
+
+  tab.click("Metres")
+  tab.reload()
+  wait(1s)
+  tab.click("Set out")
+  expect altimeter(tab)[0] == "122 m" and watch(tab)[0] == "08:30"
+  finish(tab)
+  tab.click("Another island")
+  wait(1s)
+  expect tab.address() != "/?island=7" and altimeter(tab)[0].ends_with(" m")
 }

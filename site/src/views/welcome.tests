@@ -1,6 +1,6 @@
 import test_tabs { BrowserTab, becomes_true, css, wait }
 import ../island/geology { Geology }
-import ../outing { FourHills, finish, open_on_phone, phones, set_out, walk_on, watch }
+import ../outing { FourHills, is_in_view, open_on_phone, set_out, watch }
 
 with test_tabs, Geology = FourHills {}
 
@@ -36,12 +36,6 @@ test "the help fits a small phone, from its first line to its button" {
   expect button.y + button.height <= dialog.y + dialog.height <= 640.0
   choice = tab.bounding_box(units)
   expect choice.width >= 44.0 and choice.height >= 44.0 and not choice.overlaps(button)
-}
-
-// Whether all of something is within the dialog's frame, and so needs no scrolling to.
-fn is_in_view(tab: BrowserTab, target: Str) -> Bool {
-  (dialog, box) = (tab.bounding_box(css("dialog")), tab.bounding_box(target))
-  dialog.y <= box.y and box.y + box.height <= dialog.y + dialog.height
 }
 
 fn expect_first_lines(tab: BrowserTab, button: Str) {
@@ -102,45 +96,4 @@ fn scroll_to_end(tab: BrowserTab) {
 fn expect_above_choices(tab: BrowserTab, target: Str) {
   box = tab.bounding_box(target)
   expect is_in_view(tab, target) and box.y + box.height <= tab.bounding_box(css(".choices")).y
-}
-
-test "on any phone, each dialog opens with its first words and the way on in view" {
-  set_time_limit(3m)
-  tab = open_on_phone(7, 360, 640)
-  tab.tap("Set out")
-  walk_on(tab, times: 2)
-  for key in ["c", "enter", "l", "l"] { tab.press(key) }
-  for (width, height) in phones {
-    tab.resize(width, height)
-    for (key, targets) in [
-      ("?", ["Island 7", css(".aim"), "Metres", "Carry on"].list()),
-      ("n", [css("dialog h2"), "Close"].list()),
-      ("c", [css("dialog h2"), "Name it"].list()),
-      ("f", [css("dialog h2"), "Finish here"].list()),
-    ] {
-      tab.press(key)
-      wait(250ms)
-      for target in targets { expect is_in_view(tab, target) }
-      tab.press("escape")
-    }
-  }
-}
-
-test "the controls and the ending fit a phone" {
-  set_time_limit(3m)
-  tab = set_out()
-  tab.resize(360, 700)
-  tab.click("Level")
-  for box in tab.bounding_boxes(css(".controls button")) {
-    expect 0.0 <= box.x <= 360.0 - box.width
-  }
-
-  finish(tab)
-  expect not tab.overflows_horizontally(css("aside"))
-  for box in tab.bounding_boxes(css("td")) { expect box.x + box.width <= 360.0 }
-}
-
-test "pressing things at random breaks nothing" {
-  set_time_limit(3m)
-  set_out().run_random_steps(60)
 }
