@@ -14,7 +14,7 @@ fn sighting_near(day: Day, bearing: F64) -> Walker {
 }
 
 // The ring is 17 pixels in radius, with its outline.
-fn expect_ring_in_full_view(walker: Walker, width: F64, height: F64, card_top: F64) {
+fn expect_gaze_to_settle_on_ring(walker: Walker, width: F64, height: F64, card_top: F64) {
   spot = walker.reading?.spot else return
   var gaze = Gaze(walker)
   gaze.look_up(0.5)
@@ -55,7 +55,7 @@ test "wherever she stands and aims, the ring settles inside the eyepiece and abo
   for walker in walkers {
     for (width, height) in phones {
       card_top = F64(height - 140 - rng.below(111))
-      expect_ring_in_full_view(walker, F64(width), F64(height), card_top)
+      expect_gaze_to_settle_on_ring(walker, F64(width), F64(height), card_top)
     }
   }
 }

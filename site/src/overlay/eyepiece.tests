@@ -28,7 +28,7 @@ fn ring_row(tab: BrowserTab, x: F64, size: F64, color: Str) -> F64? {
 }
 
 // The ring is `degrees` to the right of her aim. Returns where it settles.
-fn expect_ring_in_full_view(tab: BrowserTab, degrees: F64, size: F64, color: Str) -> (F64, F64) {
+fn expect_ring_drawn_uncovered(tab: BrowserTab, degrees: F64, size: F64, color: Str) -> (F64, F64) {
   wait(500ms)
   stage = tab.bounding_box(css(".stage"))
   x = stage.width / 2.0 + degrees * pixels_a_degree(tab, zoom: level_zoom)
@@ -79,7 +79,7 @@ test "from island 7's Top 1 on a phone, every ring is in full view" {
       bearing = stop
       reading = level.read(range, here, bearing) else continue
       size = if reading.top is none { 5.0 } else { 14.0 }
-      (x, y) = expect_ring_in_full_view(
+      (x, y) = expect_ring_drawn_uncovered(
         tab,
         turn_between(bearing, bearing_to(point_of(here), reading.spot)),
         size,
@@ -113,7 +113,7 @@ test "on any phone, the ring is clear of the tallest card" with Geology = FourHi
     tab.resize(width, height)
     expect report(tab)
       == ["{"W".repeat(24)} is below you", "1,000 ft, climbed", "It can't be the highest."]
-    _ = expect_ring_in_full_view(tab, 0.0, 14.0, ice)
+    _ = expect_ring_drawn_uncovered(tab, 0.0, 14.0, ice)
   }
 }
 
@@ -133,7 +133,7 @@ test "on any phone, neither her cairn nor its notice covers what she reads from 
     tab.press("c")
     expect tab.is_visible("There's a cairn here already.")
     tab.press("l")
-    (x, y) = expect_ring_in_full_view(tab, 0.0, 14.0, amber)
+    (x, y) = expect_ring_drawn_uncovered(tab, 0.0, 14.0, amber)
     expect_bare_ground(tab, x, y, 14.0)
   }
 }
@@ -147,7 +147,7 @@ fn expect_bare_top_behind(buttons: [Str]) {
   for button in buttons { tab.tap(button) }
   wait(1s)
   for degrees in [-1.0, 1.1] { turn_level(tab, degrees) }
-  (x, y) = expect_ring_in_full_view(tab, -0.1, 14.0, amber)
+  (x, y) = expect_ring_drawn_uncovered(tab, -0.1, 14.0, amber)
   expect_bare_ground(tab, x, y, 14.0)
 }
 

@@ -147,11 +147,15 @@ fn clear_labels(
       frame.left - 2.0 < tip.x < right + 2.0 and frame.top - 2.0 < tip.y < bottom + 2.0
     })
 
+    // Only a chosen peak's label may be lower than a tip.
+    expect flight.flooded is not none or (frame.top > 0.0 and tips.all(tip => bottom < tip.y))
+
+    // Two pixels are left between labels, give or take a rounding error.
     expect not layout.frames[..i].any(other => {
-      other.left < right
-        and frame.left < other.left + other.width
-        and other.top < bottom
-        and frame.top < other.top + other.height
+      other.left < right + 1.999
+        and frame.left < other.left + other.width + 1.999
+        and other.top < bottom + 1.999
+        and frame.top < other.top + other.height + 1.999
     })
   }
 
@@ -174,6 +178,16 @@ test "on any phone and from any side, every peak has its whole label, which cove
     }
 
     flight.circle(10.0)
+  }
+}
+
+test "at 360 by 640, island 7's labels are whole at every degree of a turn, in a very wide font" {
+  set_time_limit(3m)
+  day = day_on(7)
+  var flight = arrived(day)
+  for _ in 0..360 {
+    flight.circle(1.0)
+    expect clear_labels(day, flight, (360, 640), :feet, 7.6).count(text => text.contains("↓")) == 9
   }
 }
 

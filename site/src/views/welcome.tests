@@ -1,6 +1,6 @@
 import test_tabs { BrowserTab, becomes_true, css, wait }
 import ../island/geology { Geology }
-import ../outing { FourHills, is_in_view, open_on_phone, set_out, watch }
+import ../outing { FourHills, is_in_view, open_island, open_on_phone, set_out, watch }
 
 with test_tabs, Geology = FourHills {}
 
@@ -23,10 +23,10 @@ test "the help states the rules, and its link to this island doesn't restart the
   expect tab.browser_messages() == []
 }
 
-test "the help fits a small phone, from its first line to its button" {
+test "at 360 by 640, the help's first line and its button are in view, and its switch is easy to tap" {
   set_time_limit(3m)
-  tab = set_out()
-  tab.resize(360, 640)
+  tab = open_island(5, width: 360, height: 640, has_touch: each(false, true))
+  tab.click("Set out")
   tab.press("?")
   units = each("Feet", "Metres")
   tab.tap(units)
