@@ -1,6 +1,6 @@
-import test_tabs { BrowserTab, css }
+import test_tabs { BrowserTab, css, wait }
 import ./island/island { generate }
-import ./outing { FourHills, report, set_out, turn }
+import ./outing { FourHills, altimeter, finish, report, set_out, turn, walk_to_first_row }
 import ./rules/compass { turn_between }
 
 with test_tabs
@@ -27,6 +27,48 @@ test "the card reads a peak in plain view of the landing" {
   turn(tab, turn_between(generate(139).bearing, 23.6))
   tab.press("l")
   expect report(tab) == ["Top 1 stands above you", "It could be the highest."]
+}
+
+// Through the level, a held key takes a little over ten seconds to turn her right round.
+fn sweep_and_walk_on(tab: BrowserTab) {
+  tab.press("l")
+  tab.key_down("right")
+  wait(11s)
+  tab.key_up("right")
+  tab.press("n")
+  walk_to_first_row(tab)
+}
+
+// README.md gives this day as its example.
+test "three cairns lead her to island 7's summit, and finishing is worded alike on either peak" {
+  set_time_limit(5m)
+  tab = set_out(island: 7)
+  tab.press("c")
+  for (height, name) in [("2,589 ft", "Ben Nearly"), ("2,716 ft", "Surely This One")] {
+    sweep_and_walk_on(tab)
+    expect altimeter(tab)[0] == height
+    tab.press("c")
+    expect tab.value("What's this peak called?") == name
+    tab.click("Name it")
+
+    tab.press("f")
+    expect tab.texts(css("dialog :is(h2, p)"))
+      == ["Finish here?", "That ends the day, and you'll see whether this is the highest peak."]
+    tab.click("Keep going")
+  }
+
+  finish(tab)
+  expect tab.texts(css("aside h1")) == ["The true summit"]
+  expect tab.texts(css("aside dl div"))[3] == "Peaks named 2 of 9"
+}
+
+test "the card tells a newcomer how to begin, until she has built a cairn" {
+  set_time_limit(3m)
+  tab = set_out(island: 7)
+  expect report(tab)
+    == ["Drag or use the arrow keys to look around. Raise the level to pick out a top."]
+  tab.press("c")
+  expect report(tab) == []
 }
 
 test "pressing things at random breaks nothing" with Geology = FourHills {} {

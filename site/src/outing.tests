@@ -86,6 +86,21 @@ pub fn wait_for_halt(tab: BrowserTab) {
   while tab.is_visible("Stop") { wait(2s) }
 }
 
+// That's 0.35 minutes of her day.
+pub fn walk_for_a_frame(tab: BrowserTab) {
+  tab.key_down("up")
+  wait(250ms)
+  tab.key_up("up")
+}
+
+// Each round is a cairn and a frame of walking, which take 10.35 minutes.
+pub fn spend_daylight(tab: BrowserTab, rounds: Int) {
+  for _ in 0..rounds {
+    tab.press("c")
+    walk_for_a_frame(tab)
+  }
+}
+
 // Drags the landscape by so many pixels, from the side that leaves the most room.
 pub fn drag(tab: BrowserTab, right: F64, down: F64 = 0.0) {
   stage = css(".stage")

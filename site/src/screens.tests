@@ -2,7 +2,8 @@
 import test_tabs { css, wait }
 import ./island/geology { Geology }
 import ./outing {
-  FourHills, finish, is_in_view, open_on_phone, phones, set_out, wait_for_halt, walk_on,
+  FourHills, finish, is_in_view, open_island, open_on_phone, phones, set_out, wait_for_halt,
+  walk_on,
 }
 
 with test_tabs, Geology = FourHills {}
@@ -80,4 +81,16 @@ test "the controls and the ending fit a phone" {
   finish(tab)
   expect not tab.overflows_horizontally(css("aside"))
   for box in tab.bounding_boxes(css("td")) { expect box.x + box.width <= 360.0 }
+}
+
+test "raising the level hides a cairn's notice just on a touch screen or in a narrow window" {
+  set_time_limit(3m)
+  (width, height, has_touch, stays) =
+    each((1280, 720, false, true), (800, 600, false, false), (1180, 820, true, false))
+  tab = open_island(7, width: width, height: height, has_touch: has_touch)
+  tab.click("Set out")
+  tab.press("c")
+  expect tab.is_visible(css(".toast"))
+  tab.press("l")
+  expect tab.is_visible(css(".toast")) == stays
 }

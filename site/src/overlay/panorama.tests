@@ -1,10 +1,11 @@
-import test_tabs { css, wait }
+import test_tabs { BrowserTab, css, wait }
 import vectors { vec2 }
 import ../flight { Flight }
 import ../island/geology { Geology }
 import ../island/island { Seed, generate }
 import ../outing {
-  FourHills, finish, ink_at, open_on_phone, phones, set_out, sweep, walk_on, walk_to_first_row,
+  FourHills, drag, finish, ink_at, open_on_phone, phones, set_out, sweep, walk_on,
+  walk_to_first_row,
 }
 import ../paint/painter { Scene }
 import ../rules/samples { along_ridge, ridge, surveyed }
@@ -337,6 +338,12 @@ test "from island 7's summit on a phone, all nine labels are in the view, and cl
   }
 }
 
+fn expect_tips_drawn(tab: BrowserTab, tips: [Projected]) {
+  for rank, tip in tips {
+    expect ink_at(tab, tip.x, tip.y + 1.0) == if rank == 0 { amber } else { chalk }
+  }
+}
+
 test "on a phone, no label dims a tip on island 20836, 20831 or 7" {
   set_time_limit(5m)
   (seed, width, height) = each((20_836, 360, 640), (20_831, 360, 640), (7, 320, 568))
@@ -356,8 +363,44 @@ test "on a phone, no label dims a tip on island 20836, 20831 or 7" {
   for units in ["Feet", "Metres"] {
     tab.tap(units)
     wait(1s)
-    for rank, tip in tips {
-      expect ink_at(tab, tip.x, tip.y + 1.0) == if rank == 0 { amber } else { chalk }
-    }
+    expect_tips_drawn(tab, tips)
   }
+}
+
+test "holding an arrow key turns the panorama, and changes none of the words beside it" {
+  set_time_limit(3m)
+  tab = set_out(island: 7)
+  finish(tab)
+  wait(5s)
+  words_before = tab.texts(css("aside"))
+  tab.key_down("right")
+  wait(1s)
+  tab.key_up("right")
+  expect tab.texts(css("aside")) == words_before
+
+  // It turns 50 degrees a second, but for three quarters of that in the first of these four frames.
+  day = day_on(7)
+  var flight = arrived(day)
+  flight.circle(-46.875)
+  expect_tips_drawn(tab, tips_of(day, closing_camera(flight, 416.0, 600.0, 0.0)))
+}
+
+test "a drag turns the panorama no faster for the range's having shrunk" {
+  set_time_limit(3m)
+  tab = open_on_phone(7, 320, 568)
+  tab.set_reduced_motion(true)
+  tab.tap("Set out")
+  finish(tab)
+  wait(1s)
+  drag(tab, 120.0)
+  wait(1s)
+
+  // At its full size, this view has 480 pixels to a radian, and it turns four times as far as a
+  // drag.
+  day = day_on(7)
+  var flight = arrived(day)
+  flight.circle(1.0.to_degrees())
+  camera = closing_camera(flight, 320.0, 256.0, 149.0)
+  expect camera.focal < 440.0
+  expect_tips_drawn(tab, tips_of(day, camera))
 }

@@ -1,7 +1,9 @@
 import test_tabs { BrowserTab, css, wait }
 import ../island/geology { Geology }
 import ../island/island { generate }
-import ../outing { FourHills, altimeter, finish, set_out, turn_about, walk_on, watch }
+import ../outing {
+  FourHills, altimeter, finish, set_out, spend_daylight, turn_about, walk_on, watch,
+}
 import ../rules/compass { point_of }
 import ../rules/samples { along_ridge, ridge, surveyed }
 
@@ -86,15 +88,7 @@ test "another island has its own address, and Back returns to the last" {
 test "the dark ends the day by itself" {
   set_time_limit(3m)
   tab = set_out()
-
-  // Each round takes 10.35 minutes, with its one frame of walking.
-  for _ in 0..46 {
-    tab.press("c")
-    tab.key_down("up")
-    wait(250ms)
-    tab.key_up("up")
-  }
-
+  spend_daylight(tab, 46)
   tab.press("c")
   expect tab.is_visible("There isn't enough light left to build a cairn.")
   expect watch(tab) == ["16:26", "Dark in 4 min"]

@@ -1,4 +1,4 @@
-import test_tabs { css }
+import test_tabs { BrowserTab, css }
 import ../island/geology { Geology }
 import ../outing { FourHills, Ridge, finish, open_on_phone, set_out, walk_on }
 
@@ -54,4 +54,29 @@ test "island 43's summit has one height in metres, and so have island 16's and i
 
   tab.tap("Feet")
   expect tab.texts(css("tbody tr"))[0] == "1st Unsighted {feet} {feet}"
+}
+
+fn ranks(tab: BrowserTab) -> Text { tab.texts(css("td small")).join(" ") }
+
+test "the table sorts by the true prominence, even where two read the same in metres" {
+  set_time_limit(3m)
+  tab = set_out(island: 7)
+  finish(tab)
+  tab.click("Prominence")
+  expect ranks(tab) == "9th 5th 7th 8th 6th 3rd 2nd 4th 1st"
+  tab.click("Metres")
+  expect ranks(tab) == "9th 5th 7th 8th 6th 3rd 2nd 4th 1st"
+  expect tab.texts(css("td:nth-child(3)"))[4..6] == ["145 m", "145 m"]
+  tab.click("Prominence")
+  expect ranks(tab) == "1st 4th 2nd 3rd 6th 8th 7th 5th 9th"
+}
+
+test "choosing the summit says why its prominence is its whole height" {
+  set_time_limit(3m)
+  tab = set_out(island: 7)
+  finish(tab)
+  tab.click(css("td button", text: "1st Unsighted"))
+  expect tab.is_visible(
+    "Nothing is taller than the summit, so its prominence is its whole height above the sea."
+  )
 }
