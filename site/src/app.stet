@@ -25,14 +25,14 @@ const config = site.Config {
 view Page() {
   <main
     class="dark"
-    class.ended={game.panorama is not none}
-    class.sighting={game.hiker?.gait == :sighting}
+    class.ended={game.flight is not none}
+    class.sighting={game.walker?.gait == :sighting}
     on.keydown={commands.press_key(event)}
     on.keyup={steering.release_key(event)}
   >
-    if game.hiker is some(walker) {
+    if game.walker is some(walker) {
       <Stage/>
-      if game.panorama is none { <OnTheHill walker={walker}/> } else { <Ending day={walker.day}/> }
+      if game.flight is none { <OnTheHill walker={walker}/> } else { <Ending day={walker.day}/> }
     } else {
       <p class="loading" role="status">"Raising the mountains…"</p>
     }

@@ -28,7 +28,7 @@ pub fn press_key(event: KeyEvent) {
 }
 
 pub fn run(command: Command) {
-  if game.hiker?.day.is_over != false { return }
+  if game.walker?.day.is_over != false { return }
   match command {
     :level => game.raise_or_lower_level()
     :go => game.walk_to_reading()

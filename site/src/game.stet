@@ -17,11 +17,11 @@ pub live seed: Seed = Seed.of(router.query("island")?.to_int() else 0) else @tod
 
 // These are none while the island is being made.
 var isle: Island? = none
-pub var hiker: Walker? = none
-pub var head: Gaze? = none
+pub var walker: Walker? = none
+pub var gaze: Gaze? = none
 
 // This is none until the day is over.
-pub var panorama: Flight? = none
+pub var flight: Flight? = none
 
 pub type Panel = help | naming | notebook
 
@@ -30,7 +30,7 @@ pub var panel: Panel? = :help
 task raise_island {
   restart on @seed
 
-  (@isle, @hiker, @head, @panorama) = (none, none, none, none)
+  (@isle, @walker, @gaze, @flight) = (none, none, none, none)
   if @panel != :help { close_panel() }
   :ok(plan) = await Geology.raise(@seed) else panic("the island couldn't be made")
   @isle = Island.of(plan)
@@ -38,7 +38,7 @@ task raise_island {
 }
 
 task guard_the_day {
-  run while @hiker?.day is some(today) and today.minutes > 0.0 and not today.is_over
+  run while @walker?.day is some(today) and today.minutes > 0.0 and not today.is_over
 
   await router.ask_before_leaving("Leave this island? Your day isn't saved.")
 }
@@ -46,8 +46,8 @@ task guard_the_day {
 pub fn set_out() {
   Island { range, start, bearing } = @isle else return
   her = Walker(Day(Frozen.of(range), start), bearing)
-  (@head, @panorama) = (Gaze(her), none)
-  @hiker = her
+  (@gaze, @flight) = (Gaze(her), none)
+  @walker = her
 }
 
 // The next island is never this one, and its number is short enough to tell to a friend.
@@ -57,40 +57,40 @@ pub fn sail_on() {
 
 // `sky` is how many pixels the closing panorama's labels need.
 pub fn scene(width: F64, height: F64, sky: F64 = 0.0) -> Scene? {
-  her = try @hiker
+  her = try @walker
   seen = Scene {
-    camera: try @head?.camera(her, width, height),
+    camera: try @gaze?.camera(her, width, height),
     day_gone: her.day.minutes / daylight_minutes,
   }
 
-  @panorama?.scene(seen, sky: sky) else seen
+  @flight?.scene(seen, sky: sky) else seen
 }
 
 pub fn advance(seconds: F64, steering: F64, viewport: Viewport) {
-  if @panorama is not none {
-    @panorama?.advance(seconds)
-    @panorama?.circle(-steering * seconds * 50.0)
+  if @flight is not none {
+    @flight?.advance(seconds)
+    @flight?.circle(-steering * seconds * 50.0)
     return
   }
 
-  if @hiker?.advance(seconds, steering) == :at_the_sea { toasts.show("There's water in the way.") }
-  her = @hiker else return
-  @head?.follow(her, seconds, viewport)
+  if @walker?.advance(seconds, steering) == :at_the_sea { toasts.show("There's water in the way.") }
+  her = @walker else return
+  @gaze?.follow(her, seconds, viewport)
   if her.day.is_over { take_off() }
 }
 
 fn take_off() {
-  @panorama =
+  @flight =
     Flight(@isle?.range else return, Window.matches_media("(prefers-reduced-motion: reduce)"))
 }
 
-pub fn toggle_flood(peak: Size) { @panorama?.toggle_flood(@isle?.range else return, peak) }
+pub fn toggle_flood(peak: Size) { @flight?.toggle_flood(@isle?.range else return, peak) }
 
 pub action finish() {
   skip if running
 
   pause()
-  detail = if @hiker?.day.top_here() is none {
+  detail = if @walker?.day.top_here() is none {
     "You aren't on a top, so this can't be the summit."
   } else {
     "That ends the day, and you'll see whether this is the highest peak."
@@ -102,37 +102,37 @@ pub action finish() {
     accept: "Finish here",
     decline: "Keep going",
   ) {
-    @hiker?.finish()
+    @walker?.finish()
     take_off()
   }
 }
 
-pub fn go(gait: Gait) { @hiker?.go(gait) }
+pub fn go(gait: Gait) { @walker?.go(gait) }
 
 pub fn walk_or_stop() {
-  go(if @hiker?.is_walking() == true { :standing } else { :forward })
+  go(if @walker?.is_walking() == true { :standing } else { :forward })
 }
 
 pub fn raise_or_lower_level() {
-  go(if @hiker?.gait == :sighting { :standing } else { :sighting })
+  go(if @walker?.gait == :sighting { :standing } else { :sighting })
 }
 
-pub fn walk_to_reading() { go(:toward(@hiker?.reading?.spot else return)) }
+pub fn walk_to_reading() { go(:stopping_at_tops(@walker?.reading?.spot else return)) }
 
 pub fn walk_to_top(id: Size) {
   close_panel()
-  go(:to_top(@hiker?.day.range.tops[id].spot else return))
+  go(:passing_over_tops(@walker?.day.range.tops[id].spot else return))
 }
 
 pub fn look(degrees_right: F64, slope_up: F64) {
-  if edit @panorama is some(flying) { return flying.circle(-4.0 * degrees_right) }
-  @hiker?.turn(degrees_right)
-  @head?.look_up(slope_up)
+  if edit @flight is some(flying) { return flying.circle(-4.0 * degrees_right) }
+  @walker?.turn(degrees_right)
+  @gaze?.look_up(slope_up)
 }
 
 // She waits while a dialog is open, so that no daylight is lost behind it.
 fn pause() {
-  if @hiker?.is_walking() == true { go(:standing) }
+  if @walker?.is_walking() == true { go(:standing) }
 }
 
 pub fn open_panel(which: Panel) {
@@ -144,9 +144,9 @@ pub fn close_panel() { @panel = none }
 
 // On a peak this goes on to naming it, or to renaming it if the cairn is already there.
 pub fn build_cairn() {
-  refusal = @hiker?.day.cairn_refusal()
-  @hiker?.build_cairn()
-  if @hiker?.day.can_name() == true { return open_panel(:naming) }
+  refusal = @walker?.day.cairn_refusal()
+  @walker?.build_cairn()
+  if @walker?.day.can_name() == true { return open_panel(:naming) }
   toasts.show(match refusal {
     none => "You build a cairn. Raise the level from it to measure the tops in sight."
     some(:already_built) => "There's a cairn here already."
@@ -155,6 +155,6 @@ pub fn build_cairn() {
 }
 
 pub fn name_peak(name: Name) {
-  @hiker?.name_peak(name)
+  @walker?.name_peak(name)
   close_panel()
 }

@@ -28,7 +28,7 @@ pub fn press_key(event: KeyEvent) {
   if event.in_text_field or event.ctrl or event.meta or event.alt { return }
 
   // Once the day is over, these keys are left to scroll the table of peaks.
-  if tilt_for(event.code) is some(slope) and game.panorama is none {
+  if tilt_for(event.code) is some(slope) and game.flight is none {
     event.prevent_default()
     return game.look(0.0, slope)
   }
@@ -51,7 +51,7 @@ pub fn release_all() {
 fn release(move: Move) {
   if not @held.has(move) { return }
   @held.swap_remove(move)
-  gait = game.hiker?.gait
+  gait = game.walker?.gait
   if (move == :forward and gait == :forward) or (move == :backward and gait == :backward) {
     game.go(:standing)
   }

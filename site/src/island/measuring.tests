@@ -34,7 +34,7 @@ fn sweep(edit walker: Walker) {
 }
 
 fn walk_to(edit walker: Walker, height: Int) {
-  walker.go(:to_top(walker.day.range.tops[top_of(walker.day, height)].spot))
+  walker.go(:passing_over_tops(walker.day.range.tops[top_of(walker.day, height)].spot))
   while walker.is_walking() { _ = walker.advance(1.0 / 60.0, 0.0) }
 }
 

@@ -14,17 +14,17 @@ pub fn cross_well(top: Spot, one: Spot, other: Spot) -> Bool {
 }
 
 // Two of these cairns cross well at the top.
-pub spec fn has_crossing(top: Spot, stations: [Spot]) -> Bool {
-  any later in 0..stations.size {
-    any earlier in 0..later { cross_well(top, stations[earlier], stations[later]) }
+pub spec fn has_crossing(top: Spot, cairns: [Spot]) -> Bool {
+  any later in 0..cairns.size {
+    any earlier in 0..later { cross_well(top, cairns[earlier], cairns[later]) }
   }
 }
 
 // The top could be this many feet high, for all that measuring it from these cairns can tell.
-pub spec fn is_in_band(feet: Int, top: Top, stations: [Spot]) -> Bool {
-  stations.is_empty()
+pub spec fn is_in_band(feet: Int, top: Top, cairns: [Spot]) -> Bool {
+  cairns.is_empty()
     or (shares_band(feet, top.height, 50)
-      and if has_crossing(top.spot, stations) { shares_band(feet, top.height, 10) })
+      and if has_crossing(top.spot, cairns) { shares_band(feet, top.height, 10) })
 }
 
 spec fn shares_band(feet: Int, height: Int, width: Int) -> Bool {

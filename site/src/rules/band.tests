@@ -21,7 +21,7 @@ fn around_spire(bearing: F64) -> Spot {
 }
 
 fn Walker.walk_to(edit self, spot: Spot) {
-  @go(:toward(spot))
+  @go(:stopping_at_tops(spot))
   while @is_walking() { _ = @advance(10.0, 0.0) }
 }
 

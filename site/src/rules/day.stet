@@ -51,9 +51,9 @@ pub type Day {
   }
   // A top is only measured from a cairn that it's in sight of, and is then placed in its band.
   claim every id, note in @notebook.notes {
-    every station in note.stations {
-      is_in_sight(@range.land, station, @range.tops[id].spot)
-        and any cairn in @cairns { cairn.spot == station }
+    every spot in note.measured_from {
+      is_in_sight(@range.land, spot, @range.tops[id].spot)
+        and any cairn in @cairns { cairn.spot == spot }
     }
   }
   claim every id, note in @notebook.notes { note.is_within_band(@range.tops[id]) }
@@ -114,7 +114,7 @@ pub fn Day.finish(edit self) {
 spec fn Day.has_only_climbed(self, earlier: Day) -> Bool {
   every id, _ in @range.tops {
     (now, was) = (@notebook.note_or_blank(id), earlier.notebook.note_or_blank(id))
-    now.stations == was.stations and (now == was or now.is_climbed)
+    now.measured_from == was.measured_from and (now == was or now.is_climbed)
   }
 }
 
@@ -162,14 +162,16 @@ pub spec fn Day.has_only_looked(self, earlier: Day) -> Bool {
 // on the right side of her altimeter and in the top's band.
 spec fn Day.is_fair_look(self, top: Top, was: Note, now: Note) -> Bool {
   now.is_climbed == was.is_climbed
-    and (now.stations == was.stations
+    and (now.measured_from == was.measured_from
       or (@is_by_cairn()
-        and not was.stations.has(@spot())
-        and now.stations == was.stations + [@spot()]))
+        and not was.measured_from.has(@spot())
+        and now.measured_from == was.measured_from + [@spot()]))
     and every feet: Int {
       is_alike = (feet > @height()) == (top.height > @height())
         and (feet < @height()) == (top.height < @height())
-      if was.allows(feet) and is_alike and is_in_band(feet, top, now.stations) { now.allows(feet) }
+      if was.allows(feet) and is_alike and is_in_band(feet, top, now.measured_from) {
+        now.allows(feet)
+      }
     }
 }
 
@@ -177,7 +179,7 @@ spec fn Day.is_fair_look(self, top: Top, was: Note, now: Note) -> Bool {
 // there.
 pub spec fn Day.has_noted(self, id: Size) -> Bool {
   @notebook.places(id, @height())
-    and if @is_by_cairn() { @notebook.note_or_blank(id).stations.has(@spot()) }
+    and if @is_by_cairn() { @notebook.note_or_blank(id).measured_from.has(@spot()) }
 }
 
 // Each top in sight on this arc is noted. If any top there is above her, even a hidden one, then

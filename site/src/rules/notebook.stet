@@ -5,16 +5,16 @@ import ./level { Verdict }
 import ./range { Range, Top }
 
 // A top is from `at_least` to `at_most` feet high. Tops are numbered in the order that she meets
-// them. `stations` has the cairns that she has measured it from.
+// them. `measured_from` has the spots of the cairns that she has measured it from.
 pub data Note {
   number: Int,
   at_least: Int = 0,
   at_most: Int? = none,
   is_climbed: Bool = false,
-  stations: List<Spot> = [],
+  measured_from: List<Spot> = [],
 }
 
-pub fn Note.is_measured(self) -> Bool { not @stations.is_empty() }
+pub fn Note.is_measured(self) -> Bool { not @measured_from.is_empty() }
 
 pub spec fn Note.allows(self, feet: Int) -> Bool {
   @at_least <= feet and if @at_most is some(most) { feet <= most }
@@ -23,29 +23,30 @@ pub spec fn Note.allows(self, feet: Int) -> Bool {
 // A measured top's limits are both in its band.
 pub spec fn Note.is_within_band(self, top: Top) -> Bool {
   if @is_measured() {
-    is_in_band(@at_least, top, @stations)
+    is_in_band(@at_least, top, @measured_from)
       and @at_most is some(most)
-      and is_in_band(most, top, @stations)
+      and is_in_band(most, top, @measured_from)
   }
 }
 
-fn Note.measure(edit self, top: Top, station: Spot) {
+fn Note.measure(edit self, top: Top, cairn: Spot) {
   proved require top.height >= 0 and @allows(top.height) and @is_within_band(top)
-  claim @stations
-    == if old @stations.has(station) { old @stations } else { old @stations + [station] }
+  claim @measured_from
+    == if old @measured_from.has(cairn) { old @measured_from } else { old @measured_from + [cairn] }
+
   claim @allows(top.height) and @is_within_band(top)
 
   // It strikes out just the heights that are outside the band.
   claim every feet: Int {
-    @allows(feet) == ((old self).allows(feet) and is_in_band(feet, top, @stations))
+    @allows(feet) == ((old self).allows(feet) and is_in_band(feet, top, @measured_from))
   }
 
-  if @stations.has(station) { return }
-  is_crossed = @stations.any(earlier => cross_well(top.spot, earlier, station))
+  if @measured_from.has(cairn) { return }
+  is_crossed = @measured_from.any(earlier => cross_well(top.spot, earlier, cairn))
   width = if is_crossed { narrow_band } else { wide_band }
   least = top.height / width * width
   most = least + width - 1
-  @stations.push(station)
+  @measured_from.push(cairn)
   @at_least = max(@at_least, least)
   @at_most = min(@at_most else most, most)
 }
@@ -71,7 +72,7 @@ pub spec fn Notebook.remembers(self, earlier: Notebook) -> Bool {
       and now.at_least >= was.at_least
       and (if was.at_most is some(most) { now.at_most is some(less) and less <= most })
       and (if was.is_climbed { now.is_climbed })
-      and (every station in was.stations { now.stations.has(station) })
+      and (every cairn in was.measured_from { now.measured_from.has(cairn) })
   }
 }
 
@@ -116,13 +117,13 @@ pub fn Notebook.record_sighting(edit self, id: Size, verdict: Verdict, height: I
 }
 
 // Places a top that she has just sighted from a cairn in its band.
-pub fn Notebook.record_measurement(edit self, id: Size, top: Top, station: Spot) {
+pub fn Notebook.record_measurement(edit self, id: Size, top: Top, cairn: Spot) {
   proved require top.height >= 0
   proved require @notes.get(id) is some(note)
     and note.allows(top.height)
     and note.is_within_band(top)
 
-  @notes[id].measure(top, station)
+  @notes[id].measure(top, cairn)
   @record_height(@notes[id].at_least)
 }
 

@@ -19,7 +19,8 @@ pub fn Top.is_peak(self) -> Bool { @prominence > peak_threshold }
 // The height of the lowest point on the best walk to anything taller.
 pub fn Top.col(self) -> Int { @height - @prominence }
 
-pub spec fn is_measured(land: Land, top: Top) -> Bool {
+// The top has the place, the height and the prominence that the land gives it.
+pub spec fn is_rightly_surveyed(land: Land, top: Top) -> Bool {
   is_prominence(land, top.post, top.prominence)
     and top.prominence > top_threshold
     and top.height == land.heights[top.post]
@@ -44,7 +45,7 @@ pub spec fn lists_all(land: Land, tops: [Top], end: Int) -> Bool {
 
 // A top is known by its position in `tops`, and `summit` is the highest one's.
 pub type Range { pub readonly land: Land, pub readonly tops: List<Top>, pub readonly summit: Size }
-  claim every top in @tops { is_measured(@land, top) }
+  claim every top in @tops { is_rightly_surveyed(@land, top) }
   claim lists_all(@land, @tops, @land.heights.size)
   // No two tops are of one height.
   claim every later, top in @tops {
@@ -128,7 +129,7 @@ fn highest_post(heights: [u16]) -> Size? {
 }
 
 fn find_tops(land: Land) -> List<Top> {
-  claim every top in result { is_measured(land, top) }
+  claim every top in result { is_rightly_surveyed(land, top) }
   claim lists_all(land, result, land.heights.size)
   claim every j in 0..result.size {
     every i in 0..j { result[i].post < result[j].post }

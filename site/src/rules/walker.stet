@@ -18,9 +18,15 @@ const sweep_speed = 36.0
 // A top is a single point, so she's drawn onto any that's ahead of her and within this many feet.
 const pull_of_a_top = 220.0
 
-// She has to stand still to use the level. A walk `toward` a spot ends on any top that she comes
-// to, but one `to_top` goes on over the others.
-pub type Gait = standing | sighting | forward | backward | toward(Spot) | to_top(Spot)
+// She has to stand still to use the level. The last two are walks straight to a spot, which differ
+// in what she does at any top that she comes to on the way.
+pub type Gait =
+  | standing
+  | sighting
+  | forward
+  | backward
+  | stopping_at_tops(Spot)
+  | passing_over_tops(Spot)
 
 // Why she has stopped of her own accord.
 pub type Halt = on_top | arrived | at_the_sea
@@ -45,7 +51,9 @@ pub type Walker {
 
 pub fn Walker.new(take day: Day, bearing: Bearing) -> Walker { Walker { day, bearing } }
 
-pub fn Walker.is_walking(self) -> Bool { @gait is :forward | :backward | :toward(_) | :to_top(_) }
+pub fn Walker.is_walking(self) -> Bool {
+  @gait is :forward | :backward | :stopping_at_tops(_) | :passing_over_tops(_)
+}
 
 pub spec fn Walker.can_sweep(self) -> Bool { @gait == :sighting and not @day.is_over }
 
@@ -76,7 +84,10 @@ pub fn Walker.go(edit self, gait: Gait) {
   claim @day.has_only_looked(old @day)
 
   if @day.is_over { return }
-  if gait is :toward(spot) | :to_top(spot) { @bearing = bearing_to(@day.position, spot) }
+  if gait is :stopping_at_tops(spot) | :passing_over_tops(spot) {
+    @bearing = bearing_to(@day.position, spot)
+  }
+
   (@gait, @should_sight_again) = (gait, false)
   @reading = if gait == :sighting { @day.sight(@bearing) } else { none }
 }
@@ -105,7 +116,7 @@ pub fn Walker.advance(edit self, seconds: F64, steering: F64) -> Halt? {
   (from, top_before) = (@day.position, @day.top_here())
   @day.walk(goal, seconds * minutes_a_second)
 
-  is_passing = @gait is :to_top(spot) and spot != @day.spot()
+  is_passing = @gait is :passing_over_tops(spot) and spot != @day.spot()
   halt: Halt? = if @day.top_here() is some(id) and id != top_before and not is_passing {
     :on_top
   } else if @day.position == goal {
@@ -117,7 +128,7 @@ pub fn Walker.advance(edit self, seconds: F64, steering: F64) -> Halt? {
   }
 
   @should_sight_again =
-    halt is not none and @gait is :toward(spot) and @day.range.top_at(spot) is none
+    halt is not none and @gait is :stopping_at_tops(spot) and @day.range.top_at(spot) is none
   if halt is not none or @day.is_over { @gait = :standing }
   halt
 }
@@ -125,7 +136,7 @@ pub fn Walker.advance(edit self, seconds: F64, steering: F64) -> Halt? {
 fn Walker.goal(self) -> Point? {
   match @gait {
     :standing | :sighting => none
-    :toward(spot) | :to_top(spot) => point_of(spot)
+    :stopping_at_tops(spot) | :passing_over_tops(spot) => point_of(spot)
     :forward => @top_ahead().map(point_of) else (@day.position + direction(@bearing) * 1000.0)
     :backward => @day.position - direction(@bearing) * 1000.0
   }

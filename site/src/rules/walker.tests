@@ -31,7 +31,7 @@ test "passing near a top draws her onto it, at any frame rate, and she can walk 
 test "a walk to a top goes over another that's in the way, at any frame rate" {
   var walker = setting_out()
   walker.turn(100.0)
-  walker.go(:to_top(Spot { x: 3800, y: 2000 }))
+  walker.go(:passing_over_tops(Spot { x: 3800, y: 2000 }))
   expect walker.until_halted(frame: each(0.001, 0.016, 0.25)) == :on_top
   expect walker.day.height() == 901 and walker.bearing == 90.0
 
@@ -41,7 +41,7 @@ test "a walk to a top goes over another that's in the way, at any frame rate" {
 
 test "water halts a walk to a top" {
   var walker = Walker(Day(Frozen.of(surveyed(ridge([500, 0, 900]))), along_ridge(0)), 0.0)
-  walker.go(:to_top(along_ridge(2)))
+  walker.go(:passing_over_tops(along_ridge(2)))
   expect walker.until_halted() == :at_the_sea and walker.day.spot().x < 100
 }
 
@@ -66,16 +66,16 @@ test "the reading follows her aim, and goes when she walks to it" {
   walker.turn(30.0)
   expect walker.reading?.top is none
 
-  walker.go(:toward(Spot { x: 700, y: 2100 }))
+  walker.go(:stopping_at_tops(Spot { x: 700, y: 2100 }))
   expect walker.reading is none and walker.bearing == 180.0
   expect walker.until_halted() == :arrived and walker.day.height() == 150
 }
 
 test "she's to sight again when a walk to the skyline ends, there or at water, but after no other" {
   (gait, halt, is_prompted) = each(
-    (Gait.toward(Spot { x: 700, y: 2100 }), Halt.arrived, true),
-    (Gait.toward(Spot { x: 0, y: 2000 }), Halt.at_the_sea, true),
-    (Gait.toward(Spot { x: 1500, y: 2000 }), Halt.on_top, false),
+    (Gait.stopping_at_tops(Spot { x: 700, y: 2100 }), Halt.arrived, true),
+    (Gait.stopping_at_tops(Spot { x: 0, y: 2000 }), Halt.at_the_sea, true),
+    (Gait.stopping_at_tops(Spot { x: 1500, y: 2000 }), Halt.on_top, false),
     (Gait.backward, Halt.at_the_sea, false),
   )
   var walker = setting_out()

@@ -12,7 +12,7 @@ pub type Way = here | away(Leg)
 // Returns none unless she has measured or climbed the top.
 pub fn Way.to(day: Day, id: Size) -> Way? {
   spec known = day.notebook.note_or_blank(id)
-  claim (result is not none) == (known.stations.size > 0 or known.is_climbed)
+  claim (result is not none) == (known.measured_from.size > 0 or known.is_climbed)
   claim if result is not none {
     (result is some(:here)) == (day.range.tops[id].spot == day.spot())
   }

@@ -14,7 +14,7 @@ pub data Peak { id: Size, rank: Int, name: Text, is_climbed: Bool, height: Int, 
 pub Peak is fields.Fields
 
 pub view PeakTable(day: Day) {
-  live flooded = game.panorama?.flooded
+  live flooded = game.flight?.flooded
   live columns = [
     column("name", "Peak", sortable: false),
     column("height", "Height", numeric: true),

@@ -39,7 +39,7 @@ pub view Stage() {
 fn animate(stage: HTMLElement) {
   landscape = document.element("canvas#landscape").get_context("2d") else return
   overlay = document.element("canvas#overlay").get_context("2d") else return
-  var easel = Easel(game.hiker?.day.range.land else return, landscape)
+  var easel = Easel(game.walker?.day.range.land else return, landscape)
   var last_marks: Marks? = none
   var last_frame = await Window.next_frame()
   loop {
@@ -63,8 +63,8 @@ fn animate(stage: HTMLElement) {
 }
 
 fn sky_needed(pen: Pen, width: F64) -> F64 {
-  if game.panorama is none { return 0.0 }
-  sky_for_labels(game.hiker?.day else return 0.0, width, text => width_of(pen, text))
+  if game.flight is none { return 0.0 }
+  sky_for_labels(game.walker?.day else return 0.0, width, text => width_of(pen, text))
 }
 
 // Each label needs a sight line traced, so the overlay is only drawn again when one of these
@@ -79,21 +79,21 @@ data Marks {
 }
 
 fn Marks.now(scene: Scene) -> Marks? {
-  day = try game.hiker?.day
+  day = try game.walker?.day
   Marks {
     scene,
     pixel_ratio: window.device_pixel_ratio,
     notebook: day.notebook,
     cairns: day.cairns,
-    flight: game.panorama,
+    flight: game.flight,
     units: preferences.units,
   }
 }
 
 fn draw_overlay(pen: Pen, camera: Camera) {
   wipe(pen, camera)
-  walker = game.hiker else return
-  if game.panorama is some(flight) {
+  walker = game.walker else return
+  if game.flight is some(flight) {
     if flight.has_arrived() {
       draw_panorama(pen, camera, walker.day, flight.flooded, preferences.units)
     }
@@ -102,7 +102,7 @@ fn draw_overlay(pen: Pen, camera: Camera) {
   }
 
   draw_landmarks(pen, camera, walker, preferences.units)
-  draw_eyepiece(pen, camera, walker, game.head?.level_raised else 0.0)
+  draw_eyepiece(pen, camera, walker, game.gaze?.level_raised else 0.0)
   draw_compass(pen, camera)
 }
 
