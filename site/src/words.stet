@@ -1,4 +1,5 @@
-// How the page words its figures.
+// How the page words times, compass points, names, limits and ranks. A single height is worded by
+// rules/units, and the closing page's figures by rules/figures.
 import ./rules/day { Day, daylight_minutes }
 import ./rules/notebook { Note }
 import ./rules/units { Units }

@@ -3,7 +3,7 @@ import browser
 import ../paint/camera { Camera, Projected }
 import ../rules/compass { Point, nearest_spot, point_of }
 import ../rules/day { Day }
-import ../rules/figures { prominence_of }
+import ../rules/figures { RankedPeak, prominence_of, ranked_peaks }
 import ../rules/range { Top }
 import ../rules/units { Units }
 import ../words
@@ -46,13 +46,13 @@ fn lay_out_labels(
   units: Units,
   measure: fn(Str) -> F64,
 ) -> Layout {
-  peaks = day.range.peaks()
-  tips = peaks.map(id => tip_of(camera, day.range.tops[id]))
+  peaks = ranked_peaks(day.range.value)
+  tips = peaks.map(peak => tip_of(camera, peak.top))
   var tags = List<Tag>()
-  for rank, id in peaks {
-    if id != (chosen else id) { continue }
-    lines = label(day, day.range.tops[id], rank + 1, camera.width, units)
-    tags.push(Tag { x: tips[rank].x, y: tips[rank].y, lines, color: color_of(day, id, chosen) })
+  for i, peak in peaks {
+    if peak.id != (chosen else peak.id) { continue }
+    lines = label(day, peak, camera.width, units)
+    tags.push(Tag { x: tips[i].x, y: tips[i].y, lines, color: color_of(day, peak.id, chosen) })
   }
 
   // From close by there may be no sky in view, so a chosen peak's label goes between the tips.
@@ -65,7 +65,7 @@ fn lay_out_labels(
   // that, one more of them gives its rank alone.
   skyline = tips.map(tip => tip.y).min() else panic("the summit is a peak")
   for whole in reverse 0..=tags.size {
-    if whole < tags.size { tags[whole].lines = [words.ordinal(whole + 1)] }
+    if whole < tags.size { tags[whole].lines = [words.ordinal(peaks[whole].rank)] }
     layout = lay_out(tags, camera.width, measure, floor: skyline - headroom)
     if layout.frames.all(frame => frame.top + frame.height <= skyline - least_headroom) {
       return layout
@@ -81,21 +81,17 @@ fn lay_out_labels(
 pub fn sky_for_labels(day: Day, view_width: F64, measure: fn(Str) -> F64) -> F64 {
   var depth = 0.0
   for units in Units.all {
-    var labels = List<List<Text>>()
-    for rank, id in day.range.peaks() {
-      labels.push(label(day, day.range.tops[id], rank + 1, view_width, units))
-    }
-
+    labels = ranked_peaks(day.range.value).map(peak => label(day, peak, view_width, units))
     depth = max(depth, depth_of_rows(labels, view_width, measure))
   }
 
   depth + headroom
 }
 
-fn label(day: Day, top: Top, rank: Int, view_width: F64, units: Units) -> List<Text> {
-  figures = "{words.ordinal(rank)}  ↓ {prominence_of(day.range.value, top, units)}"
+fn label(day: Day, peak: RankedPeak, view_width: F64, units: Units) -> List<Text> {
+  figures = "{words.ordinal(peak.rank)}  ↓ {prominence_of(day.range.value, peak.id, units)}"
   if view_width < roomy_width { return [figures] }
-  if day.cairn_at(top.spot)?.name is some(name) { [name, figures] } else { [figures] }
+  if day.cairn_at(peak.top.spot)?.name is some(name) { [name, figures] } else { [figures] }
 }
 
 fn draw_bar(pen: Pen, camera: Camera, top: Top, color: Str) {

@@ -48,31 +48,23 @@ test "a label gives the peak's rank and prominence, and its name where there's r
   var day = Day(Frozen.of(surveyed(ridge([900, 400, 2000]))), along_ridge(0))
   day.build_cairn(0.0)
   day.name_peak("Ben Nearly")
-  expect label(day, day.range.tops[0], 2, 1000.0, :feet) == ["Ben Nearly", "2nd  ↓ 500 ft"]
-  expect label(day, day.range.tops[1], 1, 1000.0, :feet) == ["1st  ↓ 2,001 ft"]
-  expect label(day, day.range.tops[0], 2, 390.0, :feet) == ["2nd  ↓ 500 ft"]
-  expect label(day, day.range.tops[0], 2, 1000.0, :metres) == ["Ben Nearly", "2nd  ↓ 152 m"]
+  [summit, rival] = ranked_peaks(day.range.value) else panic("there are two peaks")
+  expect label(day, rival, 1000.0, :feet) == ["Ben Nearly", "2nd  ↓ 500 ft"]
+  expect label(day, summit, 1000.0, :feet) == ["1st  ↓ 2,001 ft"]
+  expect label(day, rival, 390.0, :feet) == ["2nd  ↓ 500 ft"]
+  expect label(day, rival, 1000.0, :metres) == ["Ben Nearly", "2nd  ↓ 152 m"]
 }
 
 test "on a phone, each of island 7's nine labels has its rank and its prominence" {
   set_time_limit(3m)
   day = day_on(7)
-  var labels = List<Text>()
-  for i, id in day.range.peaks() {
-    labels.append(label(day, day.range.tops[id], i + 1, 360.0, :feet))
-  }
-
-  expect labels == [
+  peaks = ranked_peaks(day.range.value)
+  expect peaks.flat_map(peak => label(day, peak, 360.0, :feet)) == [
     "1st  ↓ 2,716 ft", "2nd  ↓ 732 ft", "3rd  ↓ 477 ft", "4th  ↓ 1,222 ft", "5th  ↓ 362 ft",
     "6th  ↓ 476 ft", "7th  ↓ 414 ft", "8th  ↓ 427 ft", "9th  ↓ 359 ft",
   ]
 
-  labels.clear()
-  for i, id in day.range.peaks() {
-    labels.append(label(day, day.range.tops[id], i + 1, 360.0, :metres))
-  }
-
-  expect labels == [
+  expect peaks.flat_map(peak => label(day, peak, 360.0, :metres)) == [
     "1st  ↓ 828 m", "2nd  ↓ 223 m", "3rd  ↓ 145 m", "4th  ↓ 372 m", "5th  ↓ 110 m",
     "6th  ↓ 145 m", "7th  ↓ 126 m", "8th  ↓ 130 m", "9th  ↓ 109 m",
   ]
@@ -284,7 +276,7 @@ test "labels with the longest names cover nothing either" {
 test "island 43's summit is labeled with the height that the table gives it" {
   set_time_limit(3m)
   day = day_on(43)
-  expect label(day, day.range.highest(), 1, 360.0, :metres) == ["1st  ↓ 863.5 m"]
+  expect label(day, ranked_peaks(day.range.value)[0], 360.0, :metres) == ["1st  ↓ 863.5 m"]
 }
 
 test "on a phone, no label runs off the top of the closing panorama" {

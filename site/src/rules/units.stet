@@ -44,21 +44,10 @@ pub fn Units.confuses(self, one: Int, other: Int) -> Bool {
   one != other and @whole(one) == @whole(other)
 }
 
-// A height, with a decimal if without one it would read the same as one of its rivals.
-pub fn Units.height_among(self, feet: Int, rivals: [Int]) -> Text {
-  claim if self == :feet { result == "{feet.with_commas()} ft" }
-
-  if rivals.any(rival => @confuses(feet, rival)) { finely(feet) } else { @height(feet) }
+// In metres, to one decimal. figures.stet says when a height is written so.
+pub fn with_decimal(feet: Int) -> Text {
+  "{(tenths(feet) / 10).with_commas()}.{tenths(feet) % 10} m"
 }
-
-// How far the summit is above her. A foot never reads as nothing.
-pub fn Units.shortfall(self, feet: Int, summit: Int) -> Text {
-  claim if self == :feet { result == "{(summit - feet).with_commas()} ft" }
-
-  if @confuses(feet, summit) { finely(summit - feet) } else { @height_among(summit - feet, [0]) }
-}
-
-fn finely(feet: Int) -> Text { "{(tenths(feet) / 10).with_commas()}.{tenths(feet) % 10} m" }
 
 fn tenths(feet: Int) -> Int {
   claim -500 < 1000 * result - 3048 * feet <= 500

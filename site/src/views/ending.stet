@@ -2,7 +2,7 @@
 import ../game
 import ../preferences
 import ../rules/day { Day }
-import ../rules/figures { height_of }
+import ../rules/figures { height_of, height_reached, ranked_peaks, shortfall }
 import ../rules/units { Units }
 import ../words
 import ./peak_table { PeakTable }
@@ -39,20 +39,20 @@ fn headline(day: Day) -> Str {
 }
 
 fn outcome(day: Day, units: Units) -> Text {
-  highest = day.range.highest().height
-  figure = height_of(day.range.value, day.range.highest(), units)
+  figure = height_of(day.range.value, day.range.summit, units)
   if day.is_won() { return "At {figure}, nothing on the island stood above you." }
 
   if day.top_here() == day.range.summit {
     return "You reached the summit, at {figure}, just as the light went."
   }
 
-  place = match day.top_here() {
-    none => "the open hill"
-    some(id) => day.range.peaks().find(id).map(rank => "the {words.ordinal(rank + 1)} highest peak")
-      else "a shoulder"
-  }
+  (feet, summit) = (day.height(), day.range.highest().height)
+  "You ended on {where_she_ended(day)}, at {height_reached(feet, summit, units)}. "
+    + "The summit is {shortfall(feet, summit, units)} higher."
+}
 
-  "You ended on {place}, at {units.height_among(day.height(), [highest])}. "
-    + "The summit is {units.shortfall(day.height(), highest)} higher."
+fn where_she_ended(day: Day) -> Text {
+  id = day.top_here() else return "the open hill"
+  peak = ranked_peaks(day.range.value).first_where(peak => peak.id == id) else return "a shoulder"
+  "the {words.ordinal(peak.rank)} highest peak"
 }

@@ -140,7 +140,7 @@ test "whenever she's told that she reached the summit, its height is the table's
     day.finish()
     if day.top_here() != range.summit { continue }
     for units in Units.all {
-      expect outcome(day, units).contains(" {height_of(range, range.highest(), units)},")
+      expect outcome(day, units).contains(" {height_of(range, range.summit, units)},")
       sentences.push(outcome(day, units))
     }
   }

@@ -5,7 +5,7 @@ import extra/data_table { column }
 import ../game
 import ../preferences
 import ../rules/day { Day }
-import ../rules/figures { height_of, prominence_of }
+import ../rules/figures { height_of, prominence_of, ranked_peaks }
 import ../rules/range { peak_threshold }
 import ../rules/units { Units }
 import ../words
@@ -25,10 +25,9 @@ pub view PeakTable(day: Day) {
   <p role="status">{caption(day, @flooded, preferences.units)}</p>
   <data_table.Table table={@table} label="Peaks" cards={false}>
     view cell(peak, field) {
-      top = day.range.tops[peak.id]
       match field {
-        "height" => "{height_of(day.range.value, top, preferences.units)}"
-        "prominence" => "{prominence_of(day.range.value, top, preferences.units)}"
+        "height" => "{height_of(day.range.value, peak.id, preferences.units)}"
+        "prominence" => "{prominence_of(day.range.value, peak.id, preferences.units)}"
         else => <PeakButton peak={peak} is_chosen={@flooded == peak.id}/>
       }
     }
@@ -46,31 +45,25 @@ view PeakButton(peak: Peak, is_chosen: Bool) {
 }
 
 fn peaks_of(day: Day) -> List<Peak> {
-  var peaks = List<Peak>()
-  for i, id in day.range.peaks() {
-    top = day.range.tops[id]
-    peaks.push(Peak {
-      id,
-      rank: i + 1,
-      name: words.name_of(day, id),
-      is_climbed: day.notebook.notes.get(id)?.is_climbed == true,
-      height: top.height,
-      prominence: top.prominence,
-    })
-  }
-
-  peaks
+  ranked_peaks(day.range.value).map(peak => Peak {
+    id: peak.id,
+    rank: peak.rank,
+    name: words.name_of(day, peak.id),
+    is_climbed: day.notebook.notes.get(peak.id)?.is_climbed == true,
+    height: peak.top.height,
+    prominence: peak.top.prominence,
+  })
 }
 
 fn caption(day: Day, flooded: Size?, units: Units) -> Text {
   id = flooded
     else return "Prominence ↓ is how far you must descend before climbing anything taller. "
       + "A peak needs more than {units.height(peak_threshold)}. Choose one to raise the sea to its col."
-  top = day.range.tops[id]
   if id == day.range.summit {
     return "Nothing is taller than the summit, so its prominence is its whole height above the sea."
   }
 
-  "With the sea at {units.height(top.col())}, the last dry way from this peak to taller ground is just awash. "
-    + "That's {units.height(top.prominence)} below its top."
+  sea = units.height(day.range.tops[id].col())
+  "With the sea at {sea}, the last dry way from this peak to taller ground is just awash. "
+    + "That's {prominence_of(day.range.value, id, units)} below its top."
 }
