@@ -13,7 +13,7 @@ import ../rules/walker { Walker }
 import ../words
 import ./eyepiece { ring_center, ring_reach }
 import ./ink { Pen, amber, chalk, ice, line, slate, width_of }
-import ./tags { Frame, Tag, lay_out }
+import ./tags { Frame, Tag, lay_out_around }
 
 const cairn_feet = 8.0
 const courses = 7
@@ -57,7 +57,7 @@ pub fn draw_landmarks(pen: Pen, camera: Camera, walker: Walker, units: Units) {
   }
 
   ring: List<Frame> = if sighted is some(ground) { [ground.ring] } else { [] }
-  lay_out(tags, camera.width, text => width_of(pen, text), kept_clear: ring).draw(pen)
+  lay_out_around(ring, tags, camera.width, text => width_of(pen, text)).draw(pen)
 }
 
 fn in_view(camera: Camera, day: Day, spot: Spot) -> Projected? {

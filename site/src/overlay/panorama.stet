@@ -8,7 +8,7 @@ import ../rules/range { Top }
 import ../rules/units { Units }
 import ../words
 import ./ink { Pen, amber, chalk, line, ring, slate, width_of }
-import ./tags { Frame, Layout, Tag, depth_of_rows, lay_out }
+import ./tags { Frame, Layout, Tag, depth_of_rows, lay_out_above, lay_out_around }
 
 const route_red = "#ff4f42"
 
@@ -44,48 +44,71 @@ fn lay_out_labels(
   day: Day,
   chosen: Size?,
   units: Units,
-  measure: fn(Str) -> F64,
+  text_width: fn(Str) -> F64,
+) -> Layout {
+  match chosen {
+    some(id) => lay_out_chosen(camera, day, id, units, text_width)
+    none => lay_out_range(camera, day, units, text_width)
+  }
+}
+
+// From close by there may be no sky in view, so a chosen peak's label goes between the tips.
+fn lay_out_chosen(
+  camera: Camera,
+  day: Day,
+  chosen: Size,
+  units: Units,
+  text_width: fn(Str) -> F64,
 ) -> Layout {
   peaks = ranked_peaks(day.range.value)
-  tips = peaks.map(peak => tip_of(camera, peak.top))
-  var tags = List<Tag>()
-  for i, peak in peaks {
-    if peak.id != (chosen else peak.id) { continue }
-    lines = label(day, peak, camera.width, units)
-    tags.push(Tag { x: tips[i].x, y: tips[i].y, lines, color: color_of(day, peak.id, chosen) })
-  }
+  peak = peaks.first_where(peak => peak.id == chosen) else panic("only a peak can be chosen")
+  tag = tag_on(camera, peak, label(day, peak, camera.width, units), color_of(day, chosen, chosen))
+  tips = peaks.map(other => tip_of(camera, other.top)).map(tip => Frame.around(tip.x, tip.y, 2.0))
+  lay_out_around(tips, [tag], camera.width, text_width)
+}
 
-  // From close by there may be no sky in view, so a chosen peak's label goes between the tips.
-  if chosen is not none {
-    clear = tips.map(tip => Frame.around(tip.x, tip.y, 2.0))
-    return lay_out(tags, camera.width, measure, kept_clear: clear)
-  }
+// The labels all go above the skyline, where they hide no mountain. While there's no room for that,
+// one more of them gives its rank alone.
+fn lay_out_range(camera: Camera, day: Day, units: Units, text_width: fn(Str) -> F64) -> Layout {
+  peaks = ranked_peaks(day.range.value)
+  labels = whole_labels(day, peaks, camera.width, units)
+  skyline = peaks.map(peak => tip_of(camera, peak.top).y).min() else panic("the summit is a peak")
+  for whole in reverse 0..=peaks.size {
+    tags = List.filled_by(peaks.size, i => {
+      lines: List<Text> = if i < whole { labels[i] } else { [words.ordinal(peaks[i].rank)] }
+      tag_on(camera, peaks[i], lines, color_of(day, peaks[i].id, none))
+    })
 
-  // The labels all go above the skyline, where they hide no mountain. While there's no room for
-  // that, one more of them gives its rank alone.
-  skyline = tips.map(tip => tip.y).min() else panic("the summit is a peak")
-  for whole in reverse 0..=tags.size {
-    if whole < tags.size { tags[whole].lines = [words.ordinal(peaks[whole].rank)] }
-    layout = lay_out(tags, camera.width, measure, floor: skyline - headroom)
+    layout = lay_out_above(skyline - headroom, tags, camera.width, text_width)
     if layout.frames.all(frame => frame.top + frame.height <= skyline - least_headroom) {
       return layout
     }
   }
 
   // There's no sky at all, as there may not be while the view draws back from a chosen peak.
-  Layout { tags: [], frames: [], is_crowded: false }
+  Layout { tags: [], frames: [] }
+}
+
+fn tag_on(camera: Camera, peak: RankedPeak, take lines: List<Text>, color: Str) -> Tag {
+  tip = tip_of(camera, peak.top)
+  Tag { x: tip.x, y: tip.y, lines, color }
 }
 
 // How many pixels of sky the labels need. It's enough for either unit, so that the range doesn't
 // move when she switches.
-pub fn sky_for_labels(day: Day, view_width: F64, measure: fn(Str) -> F64) -> F64 {
+pub fn sky_for_labels(day: Day, view_width: F64, text_width: fn(Str) -> F64) -> F64 {
+  peaks = ranked_peaks(day.range.value)
   var depth = 0.0
   for units in Units.all {
-    labels = ranked_peaks(day.range.value).map(peak => label(day, peak, view_width, units))
-    depth = max(depth, depth_of_rows(labels, view_width, measure))
+    labels = whole_labels(day, peaks, view_width, units)
+    depth = max(depth, depth_of_rows(labels, view_width, text_width))
   }
 
   depth + headroom
+}
+
+fn whole_labels(day: Day, peaks: [RankedPeak], view_width: F64, units: Units) -> List<List<Text>> {
+  peaks.map(peak => label(day, peak, view_width, units))
 }
 
 fn label(day: Day, peak: RankedPeak, view_width: F64, units: Units) -> List<Text> {

@@ -19,38 +19,52 @@ pub fn Frame.around(x: F64, y: F64, reach: F64) -> Frame {
 }
 
 // Each tag, and the frame that its label is drawn in.
-pub data Layout { tags: List<Tag>, frames: List<Frame>, is_crowded: Bool }
+pub data Layout { tags: List<Tag>, frames: List<Frame>, is_in_rows: Bool = false }
 
-// The earlier tags get the shorter stalks, and none covers a frame that's to be `kept_clear`. If
-// that would bring a label lower than `floor`, they're all set out in rows.
-pub fn lay_out(
-  tags: [Tag],
+// Each label is straight above its stalk, and covers no frame that's to be `kept_clear`. The
+// earlier tags get the shorter stalks.
+pub fn lay_out_around(
+  kept_clear: [Frame],
+  take tags: List<Tag>,
   view_width: F64,
-  width_of: fn(Str) -> F64,
-  kept_clear: [Frame] = [],
-  floor: F64 = F64.infinity(),
+  text_width: fn(Str) -> F64,
 ) -> Layout {
-  var frames =
-    arrange(tags.map(tag => frame_for(tag, view_width, floor, width_of)), kept_clear: kept_clear)
-  is_crowded = frames.any(frame => frame.top > floor - frame.height)
-  if is_crowded {
-    frames = in_rows(frames, tags.map(tag => tag.x), view_width, floor)
-  }
-
-  Layout { tags: tags.list(), frames, is_crowded }
+  wanted = tags.map(tag => frame_for(tag, view_width, text_width))
+  Layout { frames: arrange(wanted, kept_clear: kept_clear), tags }
 }
 
-// How far down the view these labels' rows can reach, in whatever order their stalks stand.
-pub fn depth_of_rows(labels: [List<Text>], view_width: F64, width_of: fn(Str) -> F64) -> F64 {
-  sizes = labels.map(lines => size_of(lines, width_of)).sorted_by(size => -size.0)
+// Each label is straight above its stalk, if they all find room so above `floor`. Otherwise they're
+// set out in rows, which pass the floor only if it's higher than `depth_of_rows`.
+pub fn lay_out_above(
+  floor: F64,
+  take tags: List<Tag>,
+  view_width: F64,
+  text_width: fn(Str) -> F64,
+) -> Layout {
+  frames = arrange(tags.map(tag => frame_for(tag, view_width, text_width).raised_above(floor)))
+  if frames.all(frame => frame.top <= floor - frame.height) { return Layout { tags, frames } }
+
+  rows = in_rows(frames, tags.map(tag => tag.x), view_width, floor)
+  Layout { tags, frames: rows, is_in_rows: true }
+}
+
+// How far down the view `in_rows` may need to go for these labels, in whatever order their stalks
+// stand. If the widest few fit in a row, then so do any that many. `in_rows` deals the labels out
+// evenly, so with this many rows none has more than that, and it has no cause to add another.
+pub fn depth_of_rows(labels: [List<Text>], view_width: F64, text_width: fn(Str) -> F64) -> F64 {
+  sizes = labels.map(lines => size_of(lines, text_width))
+  widths = sizes.map(size => size.0).sorted_by(width => -width)
   var in_a_row = 1
-  while in_a_row < sizes.size
-      and sizes[..in_a_row + 1].sum(size => size.0 + gap) <= view_width + gap {
+  while in_a_row < widths.size and fit_in_a_row(widths[..in_a_row + 1], view_width) {
     in_a_row += 1
   }
 
   height = sizes.map(size => size.1).max() else 0.0
   top_margin + F64(sizes.size.ceil_div(in_a_row)) * (height + gap) - gap
+}
+
+fn fit_in_a_row(widths: [F64], view_width: F64) -> Bool {
+  widths.sum(width => width + gap) <= view_width + gap
 }
 
 pub fn Layout.draw(self, pen: Pen) {
@@ -69,23 +83,28 @@ pub fn Layout.draw(self, pen: Pen) {
       write(pen, words, frame.left + frame.width / 2.0, y, tag.color)
     }
 
-    // In a crowd, stalks pass behind other labels, so a dot shows where each one ends.
-    if @is_crowded {
+    // In rows, stalks pass behind other labels, so a dot shows where each one ends.
+    if @is_in_rows {
       (x, y) = frame.joint(tag.x)
       ring(pen, x, y, 1.5, tag.color, 3.0)
     }
   }
 }
 
-fn size_of(lines: [Text], width_of: fn(Str) -> F64) -> (F64, F64) {
-  widest = lines.map(words => width_of(words)).max() else 0.0
+fn size_of(lines: [Text], text_width: fn(Str) -> F64) -> (F64, F64) {
+  widest = lines.map(words => text_width(words)).max() else 0.0
   (widest + 2.0 * padding, line_height * F64(lines.size) + padding)
 }
 
-fn frame_for(tag: Tag, view_width: F64, floor: F64, width_of: fn(Str) -> F64) -> Frame {
-  (width, height) = size_of(tag.lines, width_of)
+// Where a label would go if nothing were in its way.
+fn frame_for(tag: Tag, view_width: F64, text_width: fn(Str) -> F64) -> Frame {
+  (width, height) = size_of(tag.lines, text_width)
   left = max(min(tag.x - width / 2.0, view_width - width), 0.0)
-  Frame { left, top: min(tag.y - shortest_stalk, floor) - height, width, height }
+  Frame { left, top: tag.y - shortest_stalk - height, width, height }
+}
+
+fn Frame.raised_above(self, floor: F64) -> Frame {
+  Frame { ..self, top: min(@top, floor - @height) }
 }
 
 fn arrange(wanted: [Frame], kept_clear: [Frame] = []) -> List<Frame> {
@@ -114,7 +133,7 @@ fn in_rows(take frames: List<Frame>, stalks: [F64], view_width: F64, floor: F64)
   room = floor - top_margin - height
   var rows = deal(order, (1.0 + room / (height + gap)).floor().to_int_clamped(1, frames.size))
   while rows.size < frames.size
-      and rows.any(row => row.sum(i => frames[i].width + gap) > view_width + gap) {
+      and not rows.all(row => fit_in_a_row(row.map(i => frames[i].width), view_width)) {
     rows = deal(order, rows.size + 1)
   }
 

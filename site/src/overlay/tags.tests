@@ -60,3 +60,25 @@ test "in rows, twelve labels fit a phone's sky, however the peaks line up" (
   (stalks, widths) = (labels.map(label => F64(label.0)), labels.map(label => F64(label.1)))
   expect_in_the_sky(phone_rows(stalks, widths, F64(skyline)), F64(skyline))
 }
+
+type Letters = Int where 3 <= it <= 24
+type ViewWidth = Int where 200 <= it <= 1000
+
+test "the sky that depth_of_rows asks for is enough, however wide the labels and wherever their stalks" (
+  labels: [(Stalk, Letters, Bool); 14],
+  view_width: ViewWidth,
+) {
+  count = each(1, 5, 9, 14)
+  tags = labels[..count].map(((stalk, letters, is_named)) => Tag {
+    x: F64(stalk * view_width / 360),
+    y: 1000.0,
+    lines: List.filled(if is_named { 2 } else { 1 }, "W".repeat(letters)),
+    color: "white",
+  })
+
+  width = F64(view_width)
+  floor = depth_of_rows(tags.map(tag => tag.lines), width, text => 7.0 * F64(text.size))
+  for frame in lay_out_above(floor, tags, width, text => 7.0 * F64(text.size)).frames {
+    expect frame.top + frame.height <= floor and 0.0 <= frame.left <= width - frame.width
+  }
+}
