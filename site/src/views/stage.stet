@@ -8,7 +8,8 @@ import ../overlay/compass_strip { draw_compass }
 import ../overlay/eyepiece { draw_eyepiece }
 import ../overlay/ink { Pen, width_of }
 import ../overlay/landmarks { draw_landmarks }
-import ../overlay/panorama { draw_panorama, sky_for_labels }
+import ../overlay/panorama { draw_panorama }
+import ../overlay/peak_labels { sky_for_labels }
 import ../paint/camera { Camera }
 import ../paint/easel { Easel }
 import ../paint/painter { Scene }
