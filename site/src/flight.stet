@@ -14,6 +14,12 @@ const golden_hour = 0.79
 // To make room for its labels, the range shrinks to no less than this share of its size.
 const least_zoom = 0.6
 
+// The view circles the island by this many degrees for each one that a drag crosses.
+const drag_gearing = 4.0
+
+// The pixels for each radian in a view of this size, if the range doesn't have to shrink.
+fn full_focal(width: F64, height: F64) -> F64 { 1.5 * min(width, height * 1.7) }
+
 // The view circles a point, `aim` feet above the sea, and takes in this radius round it. `dip` is
 // how steeply it looks down. `overview` is 1 if it's of the whole island, and 0 if of one peak.
 data Orbit { x: F64, y: F64, aim: F64, radius: F64, dip: F64, sea_level: F64, overview: F64 }
@@ -110,6 +116,11 @@ pub fn Flight.circle(edit self, degrees: F64) {
   if @has_arrived() { @bearing += degrees }
 }
 
+// A drag goes by the range's full size, so it turns no faster when that has shrunk for its labels.
+pub fn Flight.drag(edit self, pixels_right: F64, width: F64, height: F64) {
+  @circle(drag_gearing * (pixels_right / full_focal(width, height)).to_degrees())
+}
+
 pub fn Flight.toggle_flood(edit self, range: Range, peak: Size) {
   @flooded = if @flooded == peak { none } else { peak }
   (@last_orbit, @shift) = (@orbit(), 0.0)
@@ -124,10 +135,10 @@ pub fn Flight.advance(edit self, seconds: F64) {
 fn Flight.orbit(self) -> Orbit { @last_orbit + (@next_orbit - @last_orbit) * smooth(@shift) }
 
 // `sky` is how many pixels the peaks' labels need, above the whole range.
-pub fn Flight.scene(self, start: Scene, sky: F64 = 0.0) -> Scene {
+pub fn Flight.scene(self, start: Scene, sky: F64) -> Scene {
   (from, orbit, share) = (start.camera, @orbit(), smooth(@progress))
   offshore = vec2(orbit.x, orbit.y) - direction(@bearing) * orbit.distance()
-  focal = 1.5 * min(from.width, from.height * 1.7)
+  focal = full_focal(from.width, from.height)
   (zoom, lift) = @span.make_room(sky, from.height, focal)
 
   // It climbs before it travels, so that it doesn't pass through a mountain.

@@ -55,15 +55,13 @@ pub fn sail_on() {
   router.push("?island={(@seed + Random.below(9998)) % 9999 + 1}")
 }
 
-// `sky` is how many pixels the closing panorama's labels need.
-pub fn scene(width: F64, height: F64, sky: F64 = 0.0) -> Scene? {
+// What she sees from where she stands. Once the day is over, that's where the flight sets off from.
+pub fn scene_on_foot(width: F64, height: F64) -> Scene? {
   her = try @walker
-  seen = Scene {
+  Scene {
     camera: try @gaze?.camera(her, width, height),
     day_gone: her.day.minutes / daylight_minutes,
   }
-
-  @flight?.scene(seen, sky: sky) else seen
 }
 
 pub fn advance(seconds: F64, steering: F64, viewport: Viewport) {
@@ -124,10 +122,14 @@ pub fn walk_to_top(id: Size) {
   go(:passing_over_tops(@walker?.day.range.tops[id].spot else return))
 }
 
-pub fn look(degrees_right: F64, slope_up: F64) {
-  if edit @flight is some(flying) { return flying.circle(-4.0 * degrees_right) }
-  @walker?.turn(degrees_right)
-  @gaze?.look_up(slope_up)
+pub fn look_up(slope: F64) { @gaze?.look_up(slope) }
+
+// A drag of so many pixels, in a view of this size. On foot, the landscape stays under the pointer.
+pub fn drag(right: F64, down: F64, width: F64, height: F64) {
+  if edit @flight is some(flight) { return flight.drag(right, width, height) }
+  focal = scene_on_foot(width, height)?.camera.focal else return
+  @walker?.turn(-(right / focal).to_degrees())
+  look_up(down / focal)
 }
 
 // She waits while a dialog is open, so that no daylight is lost behind it.

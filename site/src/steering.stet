@@ -30,7 +30,7 @@ pub fn press_key(event: KeyEvent) {
   // Once the day is over, these keys are left to scroll the table of peaks.
   if tilt_for(event.code) is some(slope) and game.flight is none {
     event.prevent_default()
-    return game.look(0.0, slope)
+    return game.look_up(slope)
   }
 
   move = move_for(event.code) else return
@@ -75,11 +75,9 @@ pub fn turning(seconds: F64) -> F64 {
 pub fn press_pointer(event: PointerEvent) { @pointers.press(event) }
 pub fn cancel_pointer(event: PointerEvent) { @pointers.cancel(event) }
 
-// The landscape stays under the pointer that drags it.
 pub fn move_pointer(event: PointerEvent) {
   motion = @pointers.move(event) else return
-  camera = game.scene(event.width, event.height)?.camera else return
-  game.look(-(motion.dx / camera.focal).to_degrees(), motion.dy / camera.focal)
+  game.drag(motion.dx, motion.dy, event.width, event.height)
 }
 
 pub fn lift_pointer(event: PointerEvent) { @pointers.lift(event) }

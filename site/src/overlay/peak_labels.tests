@@ -42,7 +42,7 @@ pub fn closing_camera(flight: Flight, width: F64, height: F64, sky: F64) -> Came
     height,
   }
 
-  flight.scene(Scene { camera, day_gone: 0.0 }, sky: sky).camera
+  flight.scene(Scene { camera, day_gone: 0.0 }, sky).camera
 }
 
 pub fn tips_of(day: Day, camera: Camera) -> List<Projected> {

@@ -51,7 +51,7 @@ fn animate(stage: HTMLElement) {
     (width, height) = (F64(max(stage.client_width, 1)), F64(max(stage.client_height, 1)))
     card_top = document.query_selector(".controls")?.get_bounding_client_rect().top else height
     game.advance(seconds, steering.turning(seconds), Viewport { width, height, card_top })
-    scene = game.scene(width, height, sky: sky_needed(overlay, width)) else return
+    scene = scene_to_draw(overlay, width, height) else return
 
     scale = min(window.device_pixel_ratio, (most_landscape_pixels / (width * height)).sqrt())
     fit(landscape.canvas, scene.camera.scaled(scale))
@@ -63,9 +63,11 @@ fn animate(stage: HTMLElement) {
   }
 }
 
-fn sky_needed(pen: Pen, width: F64) -> F64 {
-  if game.flight is none { return 0.0 }
-  sky_for_labels(game.walker?.day else return 0.0, width, text => width_of(pen, text))
+// The closing panorama leaves room for its labels, which the pen has to measure.
+fn scene_to_draw(pen: Pen, width: F64, height: F64) -> Scene? {
+  on_foot = try game.scene_on_foot(width, height)
+  flight = game.flight else return on_foot
+  flight.scene(on_foot, sky_for_labels(try game.walker?.day, width, text => width_of(pen, text)))
 }
 
 // Each label needs a sight line traced, so the overlay is only drawn again when one of these
