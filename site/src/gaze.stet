@@ -13,8 +13,19 @@ const magnification = 2.0
 // She sees at least this many pixels of ground between a reading and the card.
 const ground_above_card = 40.0
 
-// The size of the view, and how far down it the card begins, in the page's pixels.
-pub data Viewport { width: F64, height: F64, card_top: F64 }
+// The pixels that are left between the ring and the eyepiece's rim, so that the two never touch.
+const rim_clearance = 3.0
+
+// A reading may be this slope above or below the middle before the view tilts after it. So the view
+// holds still through a sweep of tops that are nearly level, and the hair stays in its middle.
+const untilted_slope = 0.08
+
+// The size of the view, and how far down it the controls begin, in the page's pixels. Those are the
+// card, and the buttons under it.
+pub data Viewport { width: F64, height: F64, controls_top: F64 }
+
+// Where the view should settle, with a tilt and a swing as in a Gaze.
+data Framing { tilt: F64, swing: F64 = 0.0 }
 
 // `swing` is how far the view is to the right of her aim, in radians. `level_raised` runs from 0,
 // with the level in her pocket, to 1 with it at her eye.
@@ -25,7 +36,7 @@ pub fn Gaze.new(walker: Walker) -> Gaze { Gaze { tilt: natural_tilt(walker) } }
 pub fn Gaze.look_up(edit self, slope: F64) { @nod = (@nod + slope).clamp(-0.6, 0.6) }
 
 pub fn Gaze.follow(edit self, walker: Walker, seconds: F64, viewport: Viewport) {
-  wanted = on_reading(walker, viewport) else Gaze(walker)
+  wanted = frame_reading(walker, viewport) else Framing { tilt: natural_tilt(walker) }
   @tilt = ease(@tilt, wanted.tilt, 4.0 * seconds)
   @swing = ease(@swing, wanted.swing, 4.0 * seconds)
   @level_raised =
@@ -55,19 +66,19 @@ fn ease(from: F64, to: F64, rate: F64) -> F64 {
 
 // The level stays as near to the horizontal and to her aim as it can, while the ring is inside the
 // eyepiece and above the card.
-fn on_reading(walker: Walker, viewport: Viewport) -> Gaze? {
+fn frame_reading(walker: Walker, viewport: Viewport) -> Framing? {
   camera = Gaze { tilt: 0.0, level_raised: 1.0 }.camera(walker, viewport.width, viewport.height)
   at = try ring_center(camera, walker)
   (middle_x, middle_y) = (camera.width / 2.0, camera.height / 2.0)
 
-  // The ring keeps to a box whose corners are just inside the round window.
-  reach = max(window_radius(camera) - ring_reach - 3.0, 0.0)
+  // The ring keeps to a box whose corners are just inside the round window, as 0.6² + 0.8² = 1.
+  reach = max(window_radius(camera) - ring_reach - rim_clearance, 0.0)
   (across, up) = (0.6 * reach, 0.8 * reach)
-  band = min(0.08 * camera.focal, up)
+  band = min(untilted_slope * camera.focal, up)
   x = at.x.clamp(middle_x - across, middle_x + across)
-  lowest = max(viewport.card_top - ground_above_card, middle_y - up)
+  lowest = max(viewport.controls_top - ground_above_card, middle_y - up)
   y = min(at.y.clamp(middle_y - band, middle_y + band), lowest)
-  Gaze { tilt: (y - at.y) / camera.focal, swing: (at.x - x) / camera.focal }
+  Framing { tilt: (y - at.y) / camera.focal, swing: (at.x - x) / camera.focal }
 }
 
 // This puts the skyline a little above the middle of the view.

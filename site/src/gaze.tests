@@ -14,19 +14,19 @@ fn sighting_near(day: Day, bearing: F64) -> Walker {
 }
 
 // The ring is 17 pixels in radius, with its outline.
-fn expect_gaze_to_settle_on_ring(walker: Walker, width: F64, height: F64, card_top: F64) {
+fn expect_gaze_to_settle_on_ring(walker: Walker, width: F64, height: F64, controls_top: F64) {
   spot = walker.reading?.spot else return
   var gaze = Gaze(walker)
   gaze.look_up(0.5)
   for _ in 0..20 {
-    gaze.follow(walker, 0.1, Viewport { width, height, card_top })
+    gaze.follow(walker, 0.1, Viewport { width, height, controls_top })
   }
 
   at = gaze.camera(walker, width, height)
     .project(point_of(spot), F64(walker.day.range.land.height(spot)))
   expect vec2(at.x - width / 2.0, at.y - height / 2.0).length() + 17.0
     < min(width * 0.48, height * 0.39)
-  expect at.y + 17.0 < card_top
+  expect at.y + 17.0 < controls_top
 }
 
 test "wherever she stands and aims, the ring settles inside the eyepiece and above the card" {
@@ -54,8 +54,8 @@ test "wherever she stands and aims, the ring settles inside the eyepiece and abo
   // The card and the buttons take from 140 pixels to 250.
   for walker in walkers {
     for (width, height) in phones {
-      card_top = F64(height - 140 - rng.below(111))
-      expect_gaze_to_settle_on_ring(walker, F64(width), F64(height), card_top)
+      controls_top = F64(height - 140 - rng.below(111))
+      expect_gaze_to_settle_on_ring(walker, F64(width), F64(height), controls_top)
     }
   }
 }

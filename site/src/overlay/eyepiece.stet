@@ -10,8 +10,13 @@ import ./ink { Pen, amber, chalk, ice, line, ring, slate }
 
 const hair = "rgb(200 30 20 / 0.9)"
 
+// The ring's radius on a top and on other ground, and the width of its dark outline, in pixels.
+const ring_on_top = 14.0
+const ring_on_ground = 5.0
+const ring_outline = 6.0
+
 // No part of the ring is further than this from the ground that it marks.
-pub const ring_reach = 17.0
+pub const ring_reach = ring_on_top + ring_outline / 2.0
 
 table color_of(verdict: Verdict) -> Str {
   :above => amber
@@ -48,8 +53,8 @@ pub fn draw_eyepiece(pen: Pen, camera: Camera, walker: Walker, raised: F64) {
   line(pen, (x, 0.0), (x, camera.height), "rgb(16 22 34 / 0.4)")
   line(pen, (0.0, camera.horizon()), (camera.width, camera.horizon()), hair, width: 1.5)
   if walker.reading is some(reading) and ring_center(camera, walker) is some(at) {
-    size = if reading.top is none { 5.0 } else { 14.0 }
-    ring(pen, at.x, at.y, size, slate, 6.0)
+    size = if reading.top is none { ring_on_ground } else { ring_on_top }
+    ring(pen, at.x, at.y, size, slate, ring_outline)
     ring(pen, at.x, at.y, size, color_of(reading.verdict), 3.5)
   }
 

@@ -48,9 +48,9 @@ fn animate(stage: HTMLElement) {
 
     // A hidden tab gets no frames, and that mustn't cost her any daylight.
     seconds = min(now - last_frame, 250.0) / 1000.0
-    (width, height) = (F64(max(stage.client_width, 1)), F64(max(stage.client_height, 1)))
-    card_top = document.query_selector(".controls")?.get_bounding_client_rect().top else height
-    game.advance(seconds, steering.turning(seconds), Viewport { width, height, card_top })
+    viewport = viewport_of(stage)
+    game.advance(seconds, steering.turning(seconds), viewport)
+    (width, height) = (viewport.width, viewport.height)
     scene = scene_to_draw(overlay, width, height) else return
 
     scale = min(window.device_pixel_ratio, (most_landscape_pixels / (width * height)).sqrt())
@@ -61,6 +61,13 @@ fn animate(stage: HTMLElement) {
     last_marks = marks
     last_frame = now
   }
+}
+
+// The closing page has no controls.
+fn viewport_of(stage: HTMLElement) -> Viewport {
+  (width, height) = (F64(max(stage.client_width, 1)), F64(max(stage.client_height, 1)))
+  controls_top = document.query_selector(".controls")?.get_bounding_client_rect().top else height
+  Viewport { width, height, controls_top }
 }
 
 // The closing panorama leaves room for its labels, which the pen has to measure.
