@@ -59,3 +59,20 @@ test "a cairn on a slope is labeled when she looks back at it" {
   turn_about(tab)
   expect ink_ahead(tab) == 24
 }
+
+test "only the cross or the small cairn of the ground that's read may touch the level's ring" {
+  (read_spot, other) = (Spot { x: 0, y: 0 }, Spot { x: 50, y: 0 })
+  (spot, x, stone, crosses, piles) = each(
+    (read_spot, 100.0, 2.4, 1, 1),
+    (read_spot, 100.0, 2.5, 1, 0),
+    (other, 100.0, 2.4, 0, 0),
+    (other, 130.0, 2.5, 1, 1),
+  )
+  var marks = Landmarks {
+    crosses: [Cross { spot, x, y: 91.0 }],
+    piles: [Pile { spot, x, y: 100.0, stone }],
+  }
+
+  marks.uncover(read_spot, Frame.around(100.0, 100.0, ring_reach))
+  expect marks.crosses.size == crosses and marks.piles.size == piles
+}
