@@ -30,13 +30,11 @@ test "the card reads a peak in plain view of the landing" {
 }
 
 // Through the level, a held key takes a little over ten seconds to turn her right round.
-fn sweep_and_walk_on(tab: BrowserTab) {
+fn sweep_by_key(tab: BrowserTab) {
   tab.press("l")
   tab.key_down("right")
   wait(11s)
   tab.key_up("right")
-  tab.press("n")
-  walk_to_first_row(tab)
 }
 
 // README.md gives this day as its example.
@@ -44,8 +42,14 @@ test "three cairns lead her to island 7's summit, and finishing is worded alike 
   set_time_limit(5m)
   tab = set_out(island: 7)
   tab.press("c")
-  for (height, name) in [("2,589 ft", "Ben Nearly"), ("2,716 ft", "Surely This One")] {
-    sweep_and_walk_on(tab)
+  for (limits, height, name) in [
+    ("2,550 to 2,599 ft", "2,589 ft", "Ben Nearly"),
+    ("2,700 to 2,749 ft", "2,716 ft", "Surely This One"),
+  ] {
+    sweep_by_key(tab)
+    tab.press("n")
+    expect tab.texts(css("dialog td"))[1] == limits
+    walk_to_first_row(tab)
     expect altimeter(tab)[0] == height
     tab.press("c")
     expect tab.value("What's this peak called?") == name
