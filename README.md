@@ -171,7 +171,7 @@ A generated island has a peak, your bearing is from 0° to 360°, and no stride 
 | views/ | The markup |
 | game.stet, steering.stet, commands.stet | The page's state and its input |
 | preferences.stet | Her choice of units, which is all that the browser keeps |
-| card.stet, words.stet | What the level's card says, and how figures are worded |
+| card.stet, words.stet | What the level's card says, and how times, names, limits and ranks are worded |
 | gaze.stet, flight.stet | The camera, during the day and at its end |
 
 It uses Stet's look, icons, dialogs, toasts, shortcuts, gestures and data tables. The keys that walk and turn don't go through widgets/shortcuts, which hears a press but not a release, and nor do those that look up and down, which are kept with them. The notebook's table has its own two-line rows and not the data table's cards, which fit half as many on a phone, and it draws them all so that Tab reaches each. The view uses extra/gestures and not extra/zoomable, since it isn't a picture with edges. The switch of units is the look's segmented buttons, and not radio buttons, since on the closing page the arrow keys turn the view. There are no tooltips, since each button shows its name.
